@@ -1,0 +1,20 @@
+# Notes
+
+## Open questions about the spec
+- **How long does a hall's distance condition last?** The spec gives no period, so it covers the
+  whole tour, however many weeks lie between two performances. It doesn't reach other tours.
+- **Where do road distances come from?** The spec names no map. A drive is the straight line times
+  the performer's `road_factor`, so a firth or a mountain can make the real one longer.
+- **Are offers sealed from the performer too?** Taken as yes. The performer sees the offers that
+  were accepted, once the tour is planned, and never the others.
+- **Is a day at home money?** Taken as no. Its value steers the route, but isn't a cost in the
+  earnings.
+
+## What must always hold
+1. A hall is only booked on a date that it offered, and only once.
+2. No other performance is nearer to a booked hall than that hall allowed.
+3. The performer never drives farther in a day, or performs on more days in a row, than they said.
+4. Earnings are the fees minus the itemized costs, to the penny.
+5. A hall never sees another hall's offer.
+6. Once a tour has closed, nobody can change an offer or a result.
+7. The performer is never sent on a tour that loses money.
