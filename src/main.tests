@@ -1,0 +1,73 @@
+// These tests run the real server on a simulated network, disk and clock, which starts on
+// 2027-03-01.
+import server/access_test { Customer }
+import server/request_search
+import server/scenarios { TestClient, anonymous, as_user }
+
+fn with_server(scenario: fn()) { scenarios.run(main, scenario) }
+
+fn sign_up(name: Str) -> TestClient {
+  as_user(name).with_login(anonymous().post("/join", "name={name}&password={name}+password", :form))
+}
+
+fn log_in(name: Str) -> TestClient {
+  as_user(name)
+    .with_login(anonymous().post("/login", "name={name}&password={name}+password", :form))
+}
+
+const spring = `{"title":"Spring tales","closes_at":"2027-03-15T12:00:00Z",`
+  + `"season":{"first_day":"2027-04-01","last_day":"2027-04-10"},`
+  + `"terms":{"home":{"latitude":52,"longitude":-2},"max_daily_km":200,"max_consecutive_shows":2,`
+  + `"fuel_per_km":0.25,"lodging_per_night":70,"home_day_value":40}}`
+
+// ## Tours
+
+test "a performer announces a tour" with scenarios {
+  with_server(() => {
+    expect anonymous().post("/tours", spring).status() == 401
+
+    tour = sign_up("tess").post("/tours", spring)
+    expect tour.status() == 201
+    expect tour.text_at("performer") == "tess"
+    expect tour.json_at("terms.road_factor") == "1.30"
+  })
+}
+
+test "a tour that makes no sense is refused" with scenarios {
+  with_server(() => {
+    tess = sign_up("tess")
+    for (good, bad) in [
+      ("Spring tales", " "),
+      ("2027-03-15", "2027-02-15"),  // It has closed already.
+      ("2027-03-15", "2027-04-01"),  // It closes after the season has begun.
+      ("2027-04-10", "2027-03-31"),
+      ("2027-04-10", "2028-04-01"),  // That's 367 days.
+      (`"latitude":52`, `"latitude":91`),
+      (`"max_daily_km":200`, `"max_daily_km":0`),
+      (`"max_consecutive_shows":2`, `"max_consecutive_shows":0`),
+      ("0.25", "-0.25"),
+      ("0.25", "0.255"),
+    ] {
+      expect tess.post("/tours", spring.replace(good, bad)).status() == 400
+    }
+
+    expect tess.post("/tours", spring.replace("2027-04-10", "2028-03-31")).status() == 201
+  })
+}
+
+// ## Every route
+
+fn set_up_customer(name: Str) -> Customer {
+  (performer, spare) = (sign_up(name), log_in(name))
+  expect performer.post("/tours", spring.replace("Spring", name)).status() == 201
+  Customer { people: [performer], leavers: [(spare, spare.new_request("POST", "/logout", ""))] }
+}
+
+test "each route keeps customers apart" with scenarios {
+  set_time_limit(5m)
+  access_test.run(with_server, set_up_customer)
+}
+
+test "no sequence of requests breaks a rule" (seed: request_search.Seed) with scenarios {
+  request_search.run(with_server, seed, set_up_customer)
+}

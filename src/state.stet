@@ -1,0 +1,39 @@
+// The stored data, and the rules that every change to it follows.
+import server/private_rows { Private }
+import server/saved_state { Tx }
+import server/store
+import ./terms { Season, Terms }
+
+pub type Title = Text where not it.is_blank() and it.size <= 400, "must be 1 to 400 bytes of text"
+
+pub data Tour {
+  performer_id: Text,
+  performer_name: Text,
+  title: Title,
+  season: Season,
+  closes_at: Moment,
+  terms: Private<Terms>,
+}
+
+pub type State { pub tours: store.Table<Text, Tour> = store.Table() }
+pub State is store.Tables
+
+pub const database = saved_state.Database<State>.new()
+
+pub State is saved_state.Stored {
+  keeps_members = true
+
+  fn rules(before: State, after: State, edit tx: Tx) {
+    // A new table won't compile until it's listed here.
+    State { tours } = after
+
+    is_own_tour = tours.all_changes(before.tours, (_, old_tour, new_tour) => {
+      match (old_tour, new_tour) {
+        (none, some(tour)) => tour.performer_id == tx.user_id and tour.terms.owner == tx.user_id
+        _ => true
+      }
+    })
+
+    tx.guard_rule("a tour belongs to the performer who announced it", is_own_tour)
+  }
+}

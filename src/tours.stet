@@ -1,0 +1,58 @@
+// The routes for announcing a tour.
+import error
+import json { Json }
+import server/http { Created, Reply, Request, Response, SignedIn }
+import server/private_rows { Private }
+import server/verbs { Verbs }
+import ./access { Viewer }
+import ./state { database, Title, Tour }
+import ./terms { Season, Terms }
+
+pub fn add_routes(edit router: http.Router<Text>) { router.write("POST /tours", announce) }
+
+data TourView is Json {
+  id: Text,
+  title: Text,
+  performer: Text,
+  season: Season,
+  closes_at: Moment,
+  terms: Terms?,
+}
+
+fn view(viewer: Viewer, id: Str, tour: Tour) -> TourView {
+  TourView {
+    id,
+    title: tour.title,
+    performer: tour.performer_name,
+    season: tour.season,
+    closes_at: tour.closes_at,
+    terms: access.terms(viewer, tour),
+  }
+}
+
+data NewTour is Json { title: Title, season: Season, closes_at: Moment, terms: Terms }
+
+fn announce(caller: SignedIn<Text>, request: Request, new: NewTour) -> Response {
+  database.write(request, caller, (state, tx) => {
+    error.check(tx.now < new.closes_at, "closes_at has already passed", code: "bad_closing")
+    error.check(
+      new.closes_at <= new.season.first_day.start_of_day(),
+      "offers have to close before the season begins",
+      code: "bad_closing",
+    )
+
+    performer = error.found(tx.members.get(tx.user_id))
+    id = tx.new_id()
+    tour = Tour {
+      performer_id: tx.user_id,
+      performer_name: performer.name,
+      title: new.title,
+      season: new.season,
+      closes_at: new.closes_at,
+      terms: Private(tx.user_id, new.terms),
+    }
+
+    state.tours.insert(id, tour)
+    Created(view(access.writer_for(tx), id, tour)).respond()
+  })
+}
