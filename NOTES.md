@@ -18,3 +18,7 @@
 5. A hall never sees another hall's offer.
 6. Once a tour has closed, nobody can change an offer or a result.
 7. The performer is never sent on a tour that loses money.
+
+## Other rules
+- A tour's dates, deadline and terms can't be edited.
+- One performer's tours need a whole day between them, since each is planned alone.

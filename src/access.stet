@@ -1,12 +1,20 @@
 // Who may see and do what. Handlers look inside private rows only through these functions, and
 // don't test the caller themselves.
+import error
+import server/http
 import server/private_rows { Reader }
 import server/saved_state { Tx }
-import ./state { Tour }
+import ./state { State, Tour }
 import ./terms { Terms }
 
 // Who is asking. The field is private, so that handlers can't read a row themselves.
 pub check Viewer { reader: Reader }
+
+pub fn viewer_for(caller: http.SignedIn<Text>) -> Viewer {
+  claim result.reader.owner == caller.id
+
+  Viewer { reader: private_rows.read_as(caller.id) }
+}
 
 // Who a change is for, which a handler can't set.
 pub fn writer_for(tx: Tx) -> Viewer {
@@ -15,9 +23,18 @@ pub fn writer_for(tx: Tx) -> Viewer {
   Viewer { reader: private_rows.read_as(tx.user_id) }
 }
 
-// Returns none for anyone but the performer.
-pub fn terms(viewer: Viewer, tour: Tour) -> Terms? {
-  claim (result is not none) == (tour.terms.owner == viewer.reader.owner)
+pub fn Viewer.id(self) -> Str { @reader.owner }
 
-  tour.terms.read(viewer.reader)
+// Anyone but the performer gets 404, as if the tour didn't exist.
+pub fn tour(state: State, viewer: Viewer, tour_id: Str) -> Tour {
+  found = error.found(state.tours.get(tour_id))
+  if found.performer_id != viewer.id() { fail error.not_found() }
+  found
+}
+
+// Returns none for anyone but the performer.
+pub fn terms(viewer: Viewer, of: Tour) -> Terms? {
+  claim (result is not none) == (of.terms.owner == viewer.reader.owner)
+
+  of.terms.read(viewer.reader)
 }

@@ -1,5 +1,6 @@
 // These tests run the real server on a simulated network, disk and clock, which starts on
 // 2027-03-01.
+import tasks
 import server/access_test { Customer }
 import server/request_search
 import server/scenarios { TestClient, anonymous, as_user }
@@ -52,6 +53,37 @@ test "a tour that makes no sense is refused" with scenarios {
     }
 
     expect tess.post("/tours", spring.replace("2027-04-10", "2028-03-31")).status() == 201
+  })
+}
+
+fn announce(performer: TestClient, body: Str = spring) -> Text {
+  "/tours/{performer.post("/tours", body).text_at("id")}"
+}
+
+test "a performer's tours are listed in pages, and hidden from strangers" with scenarios {
+  with_server(() => {
+    (tess, bo) = (sign_up("tess"), sign_up("bo"))
+    tour = announce(tess)
+    _ = announce(tess, spring.replace("2027-04", "2027-05"))
+    expect tess.get(tour).text_at("title") == "Spring tales"
+
+    first = tess.get("/tours?limit=1")
+    expect first.text_at("tours.0.season.first_day") == "2027-04-01"
+    second = tess.get("/tours?limit=1&from={first.text_at("next")}")
+    expect second.text_at("tours.0.season.first_day") == "2027-05-01"
+
+    expect bo.get(tour).status() == 404
+    expect bo.get("/tours").int_at("tours.size") == 0
+  })
+}
+
+test "a performer can't have two tours at once, even by asking twice at once" with scenarios {
+  with_server(() => {
+    tess = sign_up("tess")
+    statuses =
+      simulate(only: [], () => tasks.map_index(2, _ => tess.post("/tours", spring).status()))
+    expect statuses.sorted() == [201, 409]
+    expect sign_up("bo").post("/tours", spring).status() == 201
   })
 }
 

@@ -15,7 +15,13 @@ pub data Tour {
   terms: Private<Terms>,
 }
 
-pub type State { pub tours: store.Table<Text, Tour> = store.Table() }
+pub data TourIndexes { performer: store.Index<Text> }
+
+pub TourIndexes is store.Indexes<Text, Tour> {
+  fn add_keys(edit self, _id: Text, tour: Tour) { @performer.add(tour.performer_id) }
+}
+
+pub type State { pub tours: store.Table<Text, Tour, store.InMemory, TourIndexes> = store.Table() }
 pub State is store.Tables
 
 pub const database = saved_state.Database<State>.new()
@@ -35,5 +41,17 @@ pub State is saved_state.Stored {
     })
 
     tx.guard_rule("a tour belongs to the performer who announced it", is_own_tour)
+
+    is_as_announced = tours.all_changes(before.tours, (_, old_tour, new_tour) => {
+      old_tour is none or old_tour == new_tour
+    })
+
+    tx.guard_rule("what a tour announced never changes", is_as_announced)
+
+    tx.guard_rule(
+      "a performer has at most 1,000 tours",
+      tours.count_by(it => it.performer, tx.user_id) <= 1_000,
+      message: "You have too many tours.",
+    )
   }
 }

@@ -16,6 +16,12 @@ pub data Season { first_day: Date, last_day: Date }
 
 pub Season is Json
 
+// Whether two seasons overlap, or one begins the morning after the other ends.
+pub fn Season.touches(self, other: Season) -> Bool {
+  time.days_between(@last_day, other.first_day) <= 1
+    and time.days_between(other.last_day, @first_day) <= 1
+}
+
 pub type DailyKm = Int where 1 <= it <= 5_000
 pub type ShowCount = Int where 1 <= it <= max_season_days
 pub type RoadFactor = Decimal(2) where 1 <= it <= 5

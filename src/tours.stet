@@ -1,14 +1,19 @@
-// The routes for announcing a tour.
+// The routes for announcing tours and looking them up.
 import error
 import json { Json }
 import server/http { Created, Reply, Request, Response, SignedIn }
 import server/private_rows { Private }
 import server/verbs { Verbs }
 import ./access { Viewer }
-import ./state { database, Title, Tour }
+import ./paging { Paging }
+import ./state { database, State, Title, Tour }
 import ./terms { Season, Terms }
 
-pub fn add_routes(edit router: http.Router<Text>) { router.write("POST /tours", announce) }
+pub fn add_routes(edit router: http.Router<Text>) {
+  router.write("POST /tours", announce)
+  router.read("GET /tours", list)
+  router.read("GET /tours/:id", show)
+}
 
 data TourView is Json {
   id: Text,
@@ -41,6 +46,7 @@ fn announce(caller: SignedIn<Text>, request: Request, new: NewTour) -> Response 
       code: "bad_closing",
     )
 
+    check_is_free(state, tx.user_id, new.season)
     performer = error.found(tx.members.get(tx.user_id))
     id = tx.new_id()
     tour = Tour {
@@ -54,5 +60,35 @@ fn announce(caller: SignedIn<Text>, request: Request, new: NewTour) -> Response 
 
     state.tours.insert(id, tour)
     Created(view(access.writer_for(tx), id, tour)).respond()
+  })
+}
+
+// Each tour is planned alone, so two that touched could together break the performer's limits.
+fn check_is_free(state: State, performer_id: Str, season: Season) {
+  for row in state.tours.all_with_key(it => it.performer, performer_id) {
+    if row.value().season.touches(season) {
+      fail error.conflict("leave a whole day between your tours", code: "seasons_overlap")
+    }
+  }
+}
+
+data TourPage { tours: List<TourView>, next: Text? }
+TourPage is Json
+
+fn list(caller: SignedIn<Text>, request: Request, paging: Paging) -> TourPage {
+  database.read(request, state => {
+    viewer = access.viewer_for(caller)
+    page = state.tours
+      .all_with_key(it => it.performer, viewer.id())
+      .page(paging.from, paging.limit, (id, tour) => view(viewer, id, tour))
+
+    TourPage { tours: page.items, next: page.next }
+  })
+}
+
+fn show(caller: SignedIn<Text>, request: Request, id: Str) -> TourView {
+  database.read(request, state => {
+    viewer = access.viewer_for(caller)
+    view(viewer, id, access.tour(state, viewer, id))
   })
 }

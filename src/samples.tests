@@ -1,0 +1,20 @@
+// Values for the tests of several modules.
+import time { Date }
+import ./place { Place }
+import ./terms { Season, Terms }
+
+pub fn april(day: Int) -> Date { Date.of(2027, 4, day) else panic("April has no such day") }
+
+pub fn season(first: Int, last: Int) -> Season {
+  Season { first_day: april(first), last_day: april(last) }
+}
+
+pub const usual_terms = Terms {
+  home: Place { latitude: 0.0, longitude: 0.0 },
+  max_daily_km: 200,
+  max_consecutive_shows: 2,
+  fuel_per_km: 0.25,
+  lodging_per_night: 70,
+  home_day_value: 40,
+  road_factor: 1,
+}

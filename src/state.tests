@@ -1,0 +1,50 @@
+// These tests break each rule in `State.rules` on purpose. The routes never do, so nothing else
+// would notice if a rule were weakened or removed.
+import ./samples { april, season, usual_terms }
+
+fn tour_by(performer_id: Str) -> Tour {
+  Tour {
+    performer_id,
+    performer_name: performer_id,
+    title: "Spring tales",
+    season: season(10, 20),
+    closes_at: april(5).start_of_day(),
+    terms: Private(performer_id, usual_terms),
+  }
+}
+
+// Tess has an open tour.
+fn sample_state() -> State {
+  var state = State {}
+  state.tours.put("spring", tour_by("tess"))
+  state
+}
+
+// Returns whether the rules let `user_id` make this edit.
+fn is_allowed(
+  user_id: Str,
+  make_edit: fn(edit State),
+  before: State = sample_state(),
+  now: Moment = april(1).start_of_day(),
+) -> Bool {
+  var after = copy before, tx = saved_state.fake_tx(user_id, now)
+  make_edit(edit after)
+  saved_state.run_rules(before, after, edit tx)
+  tx.broken_rule is none
+}
+
+test "a tour belongs to the performer who announced it" {
+  expect is_allowed("bo", state => state.tours.put("other", tour_by("bo")))
+  expect not is_allowed("cy", state => state.tours.put("other", tour_by("bo")))
+}
+
+test "what a tour announced never changes" {
+  retitled = Tour { ..tour_by("tess"), title: "Other tales" }
+  expect not is_allowed("tess", state => state.tours.put("spring", retitled))
+  expect not is_allowed("bo", state => state.tours.put("spring", tour_by("bo")))
+}
+
+test "a performer has at most 1,000 tours" {
+  expect is_allowed("bo", state => for i in 0..1_000 { state.tours.put("{i}", tour_by("bo")) })
+  expect not is_allowed("bo", state => for i in 0..1_001 { state.tours.put("{i}", tour_by("bo")) })
+}
