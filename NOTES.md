@@ -22,3 +22,4 @@
 ## Other rules
 - A tour's dates, deadline and terms can't be edited.
 - One performer's tours need a whole day between them, since each is planned alone.
+- A hall is invited by its account's name, which can't be an e-mail address. Nothing verifies names.

@@ -25,10 +25,20 @@ pub fn writer_for(tx: Tx) -> Viewer {
 
 pub fn Viewer.id(self) -> Str { @reader.owner }
 
-// Anyone but the performer gets 404, as if the tour didn't exist.
+// The performer and the invited halls may see a tour. Anyone else gets 404, as if it didn't exist.
 pub fn tour(state: State, viewer: Viewer, tour_id: Str) -> Tour {
   found = error.found(state.tours.get(tour_id))
-  if found.performer_id != viewer.id() { fail error.not_found() }
+  is_invited = state.invitations.has((tour_id, viewer.id()))
+  if found.performer_id != viewer.id() and not is_invited { fail error.not_found() }
+  found
+}
+
+pub fn own_tour(state: State, viewer: Viewer, tour_id: Str) -> Tour {
+  found = tour(state, viewer, tour_id)
+  if found.performer_id != viewer.id() {
+    fail error.forbidden("that's only for the tour's performer", code: "not_the_performer")
+  }
+
   found
 }
 

@@ -1,9 +1,10 @@
 // These tests run the real server on a simulated network, disk and clock, which starts on
 // 2027-03-01.
+import json
 import tasks
 import server/access_test { Customer }
 import server/request_search
-import server/scenarios { TestClient, anonymous, as_user }
+import server/scenarios { Reply, TestClient, anonymous, as_user, day, wait }
 
 fn with_server(scenario: fn()) { scenarios.run(main, scenario) }
 
@@ -87,17 +88,74 @@ test "a performer can't have two tours at once, even by asking twice at once" wi
   })
 }
 
+// ## Invitations
+
+fn invite(performer: TestClient, tour: Str, hall: Str) -> Reply {
+  performer.post("{tour}/halls", json.object().put("hall", hall).finish())
+}
+
+fn invited_hall(performer: TestClient, tour: Str, name: Str) -> TestClient {
+  hall = sign_up(name)
+  expect invite(performer, tour, name).status() == 201
+  hall
+}
+
+test "an invited hall sees the tour, but not its terms or the other halls" with scenarios {
+  with_server(() => {
+    tess = sign_up("tess")
+    tour = announce(tess)
+    ash = invited_hall(tess, tour, "ash")
+    expect tess.get("{tour}/halls").text_at("halls.0.hall") == "ash"
+
+    for reply in [ash.get(tour), ash.get("/invitations")] {
+      expect reply.contains("Spring tales") and not reply.contains("terms")
+    }
+
+    expect ash.get("{tour}/halls").status() == 403
+    expect sign_up("birch").get("/invitations").int_at("tours.size") == 0
+    expect invite(ash, tour, "birch").status() == 403
+  })
+}
+
+test "an invitation is for another account, once, before closing" with scenarios {
+  with_server(() => {
+    tess = sign_up("tess")
+    tour = announce(tess)
+    _ = invited_hall(tess, tour, "ash")
+    expect invite(tess, tour, "ASH").status() == 409
+    expect invite(tess, tour, "tess").status() == 400
+    expect invite(tess, tour, "birch").status() == 400
+
+    _ = sign_up("birch")
+    wait(day * 15)
+    expect invite(tess, tour, "birch").status() == 409
+  })
+}
+
+test "an account that couldn't be invited can't be made" with scenarios {
+  with_server(() => {
+    login = `{"name":"hall@example.org","password":"a long password"}`
+    expect anonymous().post("/join", login).status() == 400
+  })
+}
+
 // ## Every route
 
 fn set_up_customer(name: Str) -> Customer {
   (performer, spare) = (sign_up(name), log_in(name))
-  expect performer.post("/tours", spring.replace("Spring", name)).status() == 201
-  Customer { people: [performer], leavers: [(spare, spare.new_request("POST", "/logout", ""))] }
+  tour = announce(performer, spring.replace("Spring", name))
+  hall = invited_hall(performer, tour, "{name}-hall")
+  Customer {
+    people: [performer, hall],
+    leavers: [(spare, spare.new_request("POST", "/logout", ""))],
+  }
 }
 
 test "each route keeps customers apart" with scenarios {
   set_time_limit(5m)
-  access_test.run(with_server, set_up_customer)
+
+  // A hall doesn't belong to one performer, so anyone who knows its name may invite it.
+  access_test.run(with_server, set_up_customer, [:shared_input("POST /tours/:id/halls", "hall")])
 }
 
 test "no sequence of requests breaks a rule" (seed: request_search.Seed) with scenarios {

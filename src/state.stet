@@ -1,4 +1,5 @@
 // The stored data, and the rules that every change to it follows.
+import error
 import server/private_rows { Private }
 import server/saved_state { Tx }
 import server/store
@@ -15,13 +16,36 @@ pub data Tour {
   terms: Private<Terms>,
 }
 
+pub fn Tour.is_open(self, now: Moment) -> Bool { now < @closes_at }
+
+pub fn Tour.check_is_open(self, now: Moment) {
+  if not @is_open(now) {
+    fail error.conflict("offers for this tour have closed", code: "closed")
+  }
+}
+
 pub data TourIndexes { performer: store.Index<Text> }
 
 pub TourIndexes is store.Indexes<Text, Tour> {
   fn add_keys(edit self, _id: Text, tour: Tour) { @performer.add(tour.performer_id) }
 }
 
-pub type State { pub tours: store.Table<Text, Tour, store.InMemory, TourIndexes> = store.Table() }
+// A tour's id, and then the id of a hall's account.
+pub type HallKey = (Text, Text)
+
+pub data Invitation { hall_name: Text }
+pub data InvitationIndexes { hall: store.Index<Text> }
+
+pub InvitationIndexes is store.Indexes<HallKey, Invitation> {
+  fn add_keys(edit self, key: HallKey, _invitation: Invitation) { @hall.add(key.1) }
+}
+
+pub type State {
+  pub tours: store.Table<Text, Tour, store.InMemory, TourIndexes> = store.Table(),
+  pub invitations: store.Table<HallKey, Invitation, store.InMemory, InvitationIndexes> =
+    store.Table(),
+}
+
 pub State is store.Tables
 
 pub const database = saved_state.Database<State>.new()
@@ -31,7 +55,7 @@ pub State is saved_state.Stored {
 
   fn rules(before: State, after: State, edit tx: Tx) {
     // A new table won't compile until it's listed here.
-    State { tours } = after
+    State { tours, invitations } = after
 
     is_own_tour = tours.all_changes(before.tours, (_, old_tour, new_tour) => {
       match (old_tour, new_tour) {
@@ -47,6 +71,22 @@ pub State is saved_state.Stored {
     })
 
     tx.guard_rule("what a tour announced never changes", is_as_announced)
+
+    is_by_performer = invitations.all_changes(before.invitations, ((tour_id, _), _, _) => {
+      before.tours.get(tour_id) is some(tour)
+        and tour.performer_id == tx.user_id
+        and tour.is_open(tx.now)
+    })
+
+    tx.guard_rule("only the performer chooses the halls, and only until closing", is_by_performer)
+
+    tx.guard_rule(
+      "a tour has at most 500 halls",
+      invitations.all_changes(before.invitations, ((tour_id, _), _, _) => {
+        invitations.count_under(tour_id) <= 500
+      }),
+      message: "This tour has too many halls.",
+    )
 
     tx.guard_rule(
       "a performer has at most 1,000 tours",

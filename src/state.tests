@@ -13,11 +13,16 @@ fn tour_by(performer_id: Str) -> Tour {
   }
 }
 
-// Tess has an open tour.
+// Tess has an open tour, to which Ash is invited.
 fn sample_state() -> State {
   var state = State {}
   state.tours.put("spring", tour_by("tess"))
+  invite(edit state, "ash")
   state
+}
+
+fn invite(edit state: State, hall: Str) {
+  state.invitations.put(("spring", hall), Invitation { hall_name: hall })
 }
 
 // Returns whether the rules let `user_id` make this edit.
@@ -47,4 +52,15 @@ test "what a tour announced never changes" {
 test "a performer has at most 1,000 tours" {
   expect is_allowed("bo", state => for i in 0..1_000 { state.tours.put("{i}", tour_by("bo")) })
   expect not is_allowed("bo", state => for i in 0..1_001 { state.tours.put("{i}", tour_by("bo")) })
+}
+
+test "only the performer chooses the halls, and only until closing" {
+  expect is_allowed("tess", state => invite(edit state, "birch"))
+  expect not is_allowed("birch", state => invite(edit state, "birch"))
+  expect not is_allowed("tess", state => invite(edit state, "birch"), now: april(5).start_of_day())
+}
+
+test "a tour has at most 500 halls" {
+  expect is_allowed("tess", state => for i in 1..500 { invite(edit state, "{i}") })
+  expect not is_allowed("tess", state => for i in 1..501 { invite(edit state, "{i}") })
 }

@@ -15,7 +15,7 @@ pub fn add_routes(edit router: http.Router<Text>) {
   router.read("GET /tours/:id", show)
 }
 
-data TourView is Json {
+pub data TourView {
   id: Text,
   title: Text,
   performer: Text,
@@ -24,7 +24,9 @@ data TourView is Json {
   terms: Terms?,
 }
 
-fn view(viewer: Viewer, id: Str, tour: Tour) -> TourView {
+pub TourView is Json
+
+pub fn view(viewer: Viewer, id: Str, tour: Tour) -> TourView {
   TourView {
     id,
     title: tour.title,
@@ -72,8 +74,8 @@ fn check_is_free(state: State, performer_id: Str, season: Season) {
   }
 }
 
-data TourPage { tours: List<TourView>, next: Text? }
-TourPage is Json
+pub data TourPage { tours: List<TourView>, next: Text? }
+pub TourPage is Json
 
 fn list(caller: SignedIn<Text>, request: Request, paging: Paging) -> TourPage {
   database.read(request, state => {

@@ -1,0 +1,56 @@
+// The routes by which a performer invites halls, and a hall finds its invitations.
+import error
+import json { Json }
+import server/http { Created, Reply, Request, Response, SignedIn }
+import server/verbs { Verbs }
+import ./access
+import ./paging { Paging }
+import ./state { database, Invitation }
+import ./tours { TourPage }
+
+pub fn add_routes(edit router: http.Router<Text>) {
+  router.write("POST /tours/:id/halls", invite)
+  router.read("GET /tours/:id/halls", list_halls)
+  router.read("GET /invitations", list_tours)
+}
+
+data NewInvitation is Json { hall: Text }
+data HallView is Json { hall: Text }
+
+fn invite(caller: SignedIn<Text>, request: Request, id: Str, new: NewInvitation) -> Response {
+  database.write(request, caller, (state, tx) => {
+    access.own_tour(state, access.writer_for(tx), id).check_is_open(tx.now)
+    hall = tx.members.by_name(new.hall)
+      else fail error.bad_request("no account has that name", code: "unknown_hall")
+    error.check(hall.id != tx.user_id, "you can't invite yourself", code: "own_tour")
+    if state.invitations.has((id, hall.id)) {
+      fail error.conflict("that hall is already invited", code: "already_invited")
+    }
+
+    state.invitations.insert((id, hall.id), Invitation { hall_name: hall.name })
+    Created(HallView { hall: hall.name }).respond()
+  })
+}
+
+data HallList is Json { halls: List<HallView> }
+
+fn list_halls(caller: SignedIn<Text>, request: Request, id: Str) -> HallList {
+  database.read(request, state => {
+    _ = access.own_tour(state, access.viewer_for(caller), id)
+    invitations = state.invitations.all().under(id).values()
+    HallList { halls: invitations.map(invitation => HallView { hall: invitation.hall_name }) }
+  })
+}
+
+fn list_tours(caller: SignedIn<Text>, request: Request, paging: Paging) -> TourPage {
+  database.read(request, state => {
+    viewer = access.viewer_for(caller)
+    page = state.invitations
+      .all_with_key(it => it.hall, viewer.id())
+      .page(paging.from, paging.limit, ((id, _), _) => {
+        tours.view(viewer, id, access.tour(state, viewer, id))
+      })
+
+    TourPage { tours: page.items, next: page.next }
+  })
+}
