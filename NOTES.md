@@ -23,3 +23,5 @@
 - A tour's dates, deadline and terms can't be edited.
 - One performer's tours need a whole day between them, since each is planned alone.
 - A hall is invited by its account's name, which can't be an e-mail address. Nothing verifies names.
+- A hall makes one offer for each tour, for one performance, and may replace or withdraw it until
+  closing. The performer can see who has offered.

@@ -4,6 +4,7 @@ import error
 import server/http
 import server/private_rows { Reader }
 import server/saved_state { Tx }
+import ./offer { Offer }
 import ./state { State, Tour }
 import ./terms { Terms }
 
@@ -42,9 +43,23 @@ pub fn own_tour(state: State, viewer: Viewer, tour_id: Str) -> Tour {
   found
 }
 
+pub fn invited_tour(state: State, viewer: Viewer, tour_id: Str) -> Tour {
+  found = tour(state, viewer, tour_id)
+  if not state.invitations.has((tour_id, viewer.id())) {
+    fail error.forbidden("that's only for an invited hall", code: "not_a_hall")
+  }
+
+  found
+}
+
 // Returns none for anyone but the performer.
 pub fn terms(viewer: Viewer, of: Tour) -> Terms? {
   claim (result is not none) == (of.terms.owner == viewer.reader.owner)
 
   of.terms.read(viewer.reader)
+}
+
+pub fn own_offer(state: State, viewer: Viewer, tour_id: Str) -> Offer? {
+  stored = try state.offers.get((tour_id, viewer.id()))
+  stored.read(viewer.reader)
 }

@@ -15,7 +15,7 @@ pub fn add_routes(edit router: http.Router<Text>) {
 }
 
 data NewInvitation is Json { hall: Text }
-data HallView is Json { hall: Text }
+data HallView is Json { hall: Text, has_offered: Bool }
 
 fn invite(caller: SignedIn<Text>, request: Request, id: Str, new: NewInvitation) -> Response {
   database.write(request, caller, (state, tx) => {
@@ -28,7 +28,7 @@ fn invite(caller: SignedIn<Text>, request: Request, id: Str, new: NewInvitation)
     }
 
     state.invitations.insert((id, hall.id), Invitation { hall_name: hall.name })
-    Created(HallView { hall: hall.name }).respond()
+    Created(HallView { hall: hall.name, has_offered: false }).respond()
   })
 }
 
@@ -37,8 +37,11 @@ data HallList is Json { halls: List<HallView> }
 fn list_halls(caller: SignedIn<Text>, request: Request, id: Str) -> HallList {
   database.read(request, state => {
     _ = access.own_tour(state, access.viewer_for(caller), id)
-    invitations = state.invitations.all().under(id).values()
-    HallList { halls: invitations.map(invitation => HallView { hall: invitation.hall_name }) }
+    halls = state.invitations.all().under(id).to_list().map(((key, invitation)) => {
+      HallView { hall: invitation.hall_name, has_offered: state.offers.has(key) }
+    })
+
+    HallList { halls }
   })
 }
 

@@ -13,6 +13,7 @@ import server/saved_state
 import ./access
 import ./accounts
 import ./invitations
+import ./offers
 import ./state { database }
 import ./tours
 
@@ -23,6 +24,7 @@ fn add_routes(edit router: http.Router<Text>) {
   accounts.add_routes(edit router)
   tours.add_routes(edit router)
   invitations.add_routes(edit router)
+  offers.add_routes(edit router)
   router.health("/healthz", () => true)
 }
 

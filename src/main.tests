@@ -5,6 +5,7 @@ import tasks
 import server/access_test { Customer }
 import server/request_search
 import server/scenarios { Reply, TestClient, anonymous, as_user, day, wait }
+import server/two_worlds
 
 fn with_server(scenario: fn()) { scenarios.run(main, scenario) }
 
@@ -139,12 +140,91 @@ test "an account that couldn't be invited can't be made" with scenarios {
   })
 }
 
+// ## Offers
+
+// An offer from a hall that's `north` degrees from the performer's home. A degree is 111 km.
+fn offer_body(north: F64, dates: [Str], fee: Int, min_distance_km: Int = 0) -> Text {
+  json
+    .object()
+    .object("location", json.object().put("latitude", 52.0 + north).put("longitude", -2.0))
+    .put("dates", dates)
+    .put("fee", fee)
+    .put("bed_included", true)
+    .put("min_distance_km", min_distance_km)
+    .finish()
+}
+
+fn usual_offer(fee: Int) -> Text { offer_body(0.5, ["2027-04-03"], fee) }
+
+test "a hall makes, changes and withdraws an offer that only it can read" with scenarios {
+  with_server(() => {
+    tess = sign_up("tess")
+    tour = announce(tess)
+    (ash, birch) = (invited_hall(tess, tour, "ash"), invited_hall(tess, tour, "birch"))
+    expect ash.put("{tour}/offer", usual_offer(300)).status() == 200
+    expect ash.put("{tour}/offer", usual_offer(350)).status() == 200
+    expect ash.get("{tour}/offer").json_at("fee") == "350.00"
+
+    expect birch.get("{tour}/offer").status() == 404
+    expect tess.get("{tour}/offer").status() == 403
+    expect tess.get("{tour}/halls").json_at("halls")
+      == `[{"hall":"ash","has_offered":true},{"hall":"birch","has_offered":false}]`
+
+    expect ash.delete("{tour}/offer").status() == 204
+    expect ash.get("{tour}/offer").status() == 404
+  })
+}
+
+test "an offer is from an invited hall, for dates in the season, before closing" with scenarios {
+  with_server(() => {
+    tess = sign_up("tess")
+    tour = announce(tess)
+    ash = invited_hall(tess, tour, "ash")
+    expect sign_up("birch").put("{tour}/offer", usual_offer(300)).status() == 404
+    expect tess.put("{tour}/offer", usual_offer(300)).status() == 403
+    for bad in [
+      offer_body(0.5, [], 300),
+      offer_body(0.5, ["2027-03-31"], 300),
+      offer_body(0.5, ["2027-04-03", "2027-04-11"], 300),
+      offer_body(0.5, ["2027-04-03"], -1),
+      offer_body(0.5, ["2027-04-03"], 300, min_distance_km: -1),
+    ] {
+      expect ash.put("{tour}/offer", bad).status() == 400
+    }
+
+    expect ash.put("{tour}/offer", offer_body(0.5, ["2027-04-10", "2027-04-01"], 0)).status() == 200
+    wait(day * 15)
+    expect ash.put("{tour}/offer", usual_offer(300)).status() == 409
+    expect ash.delete("{tour}/offer").status() == 409
+  })
+}
+
+test "another hall can't tell that Ash has made an offer" with scenarios {
+  two_worlds.run(with_server, worlds => {
+    tess = sign_up("tess")
+    tour = announce(tess)
+    (ash, birch) = (invited_hall(tess, tour, "ash"), invited_hall(tess, tour, "birch"))
+    expect birch.put("{tour}/offer", usual_offer(300)).status() == 200
+    _ = worlds.secretly(
+      owner: ash,
+      outsiders: [birch, anonymous()],
+      () => ash.put("{tour}/offer", usual_offer(350)),
+    )
+  })
+}
+
 // ## Every route
 
 fn set_up_customer(name: Str) -> Customer {
   (performer, spare) = (sign_up(name), log_in(name))
   tour = announce(performer, spring.replace("Spring", name))
   hall = invited_hall(performer, tour, "{name}-hall")
+  expect hall.put("{tour}/offer", usual_offer(300)).status() == 200
+
+  // The two swap roles, so that the first person can use every route.
+  return_tour = announce(hall, spring.replace("Spring", "{name}'s other"))
+  expect invite(hall, return_tour, name).status() == 201
+  expect performer.put("{return_tour}/offer", usual_offer(200)).status() == 200
   Customer {
     people: [performer, hall],
     leavers: [(spare, spare.new_request("POST", "/logout", ""))],

@@ -1,7 +1,8 @@
 // Values for the tests of several modules.
 import time { Date }
+import ./offer { Offer }
 import ./place { Place }
-import ./terms { Season, Terms }
+import ./terms { Price, Season, Terms }
 
 pub fn april(day: Int) -> Date { Date.of(2027, 4, day) else panic("April has no such day") }
 
@@ -17,4 +18,12 @@ pub const usual_terms = Terms {
   lodging_per_night: 70,
   home_day_value: 40,
   road_factor: 1,
+}
+
+// A place on the equator that's just under `km` east of home, or west if that's negative.
+pub fn east(km: Int) -> Place { Place { latitude: 0.0, longitude: F64(km) / 111.2 } }
+
+pub fn offer_at(km: Int, days: [Int], fee: Price) -> Offer {
+  dates = days.map(day => april(day))
+  Offer { location: east(km), dates, fee, bed_included: false, min_distance_km: 0 }
 }

@@ -3,6 +3,7 @@ import error
 import server/private_rows { Private }
 import server/saved_state { Tx }
 import server/store
+import ./offer { Offer }
 import ./terms { Season, Terms }
 
 pub type Title = Text where not it.is_blank() and it.size <= 400, "must be 1 to 400 bytes of text"
@@ -44,6 +45,7 @@ pub type State {
   pub tours: store.Table<Text, Tour, store.InMemory, TourIndexes> = store.Table(),
   pub invitations: store.Table<HallKey, Invitation, store.InMemory, InvitationIndexes> =
     store.Table(),
+  pub offers: store.Table<HallKey, Private<Offer>> = store.Table(),
 }
 
 pub State is store.Tables
@@ -55,7 +57,7 @@ pub State is saved_state.Stored {
 
   fn rules(before: State, after: State, edit tx: Tx) {
     // A new table won't compile until it's listed here.
-    State { tours, invitations } = after
+    State { tours, invitations, offers } = after
 
     is_own_tour = tours.all_changes(before.tours, (_, old_tour, new_tour) => {
       match (old_tour, new_tour) {
@@ -79,6 +81,20 @@ pub State is saved_state.Stored {
     })
 
     tx.guard_rule("only the performer chooses the halls, and only until closing", is_by_performer)
+
+    is_own_offer = offers.all_changes(before.offers, ((tour_id, hall_id), _, new_offer) => {
+      hall_id == tx.user_id
+        and invitations.has((tour_id, hall_id))
+        and (new_offer is none or new_offer?.owner == hall_id)
+    })
+
+    tx.guard_rule("only an invited hall makes or changes its offer", is_own_offer)
+
+    is_in_time = offers.all_changes(before.offers, ((tour_id, _), _, _) => {
+      before.tours.get(tour_id) is some(tour) and tour.is_open(tx.now)
+    })
+
+    tx.guard_rule("no offer changes after closing", is_in_time)
 
     tx.guard_rule(
       "a tour has at most 500 halls",

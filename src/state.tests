@@ -1,6 +1,6 @@
 // These tests break each rule in `State.rules` on purpose. The routes never do, so nothing else
 // would notice if a rule were weakened or removed.
-import ./samples { april, season, usual_terms }
+import ./samples { april, offer_at, season, usual_terms }
 
 fn tour_by(performer_id: Str) -> Tour {
   Tour {
@@ -13,12 +13,17 @@ fn tour_by(performer_id: Str) -> Tour {
   }
 }
 
-// Tess has an open tour, to which Ash is invited.
+// Tess has an open tour, for which Ash has made an offer.
 fn sample_state() -> State {
   var state = State {}
   state.tours.put("spring", tour_by("tess"))
   invite(edit state, "ash")
+  make_offer(edit state, "ash", 300)
   state
+}
+
+fn make_offer(edit state: State, hall: Str, fee: terms.Price) {
+  state.offers.put(("spring", hall), Private(hall, offer_at(50, [12], fee)))
 }
 
 fn invite(edit state: State, hall: Str) {
@@ -63,4 +68,21 @@ test "only the performer chooses the halls, and only until closing" {
 test "a tour has at most 500 halls" {
   expect is_allowed("tess", state => for i in 1..500 { invite(edit state, "{i}") })
   expect not is_allowed("tess", state => for i in 1..501 { invite(edit state, "{i}") })
+}
+
+test "only an invited hall makes or changes its offer" {
+  expect is_allowed("ash", state => make_offer(edit state, "ash", 400))
+  expect not is_allowed("tess", state => make_offer(edit state, "ash", 400))
+  expect not is_allowed("birch", state => make_offer(edit state, "birch", 400))
+  expect not is_allowed("birch", state => state.offers.remove(("spring", "ash")))
+
+  for_birch = Private("birch", offer_at(50, [12], 300))
+  expect not is_allowed("ash", state => state.offers.put(("spring", "ash"), for_birch))
+}
+
+test "no offer changes after closing" {
+  closing = april(5).start_of_day()
+  expect is_allowed("ash", state => make_offer(edit state, "ash", 400), now: closing - 1ms)
+  expect not is_allowed("ash", state => make_offer(edit state, "ash", 400), now: closing)
+  expect not is_allowed("ash", state => state.offers.remove(("spring", "ash")), now: closing)
 }

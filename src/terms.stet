@@ -16,6 +16,8 @@ pub data Season { first_day: Date, last_day: Date }
 
 pub Season is Json
 
+pub fn Season.has(self, date: Date) -> Bool { @first_day <= date <= @last_day }
+
 // Whether two seasons overlap, or one begins the morning after the other ends.
 pub fn Season.touches(self, other: Season) -> Bool {
   time.days_between(@last_day, other.first_day) <= 1

@@ -1,0 +1,18 @@
+// What a hall offers for one performance.
+import json { Json }
+import time { Date }
+import ./place { Place }
+import ./terms { max_season_days, Price }
+
+pub type Dates = List<Date> where 1 <= it.size <= max_season_days, "must have 1 to 366 dates"
+pub type RadiusKm = Int where 0 <= it <= 20_000
+
+pub data Offer {
+  location: Place,
+  dates: Dates,
+  fee: Price,
+  bed_included: Bool,
+  min_distance_km: RadiusKm,  // No other performance may be nearer than this, in a straight line.
+}
+
+pub Offer is Json
