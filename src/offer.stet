@@ -16,3 +16,6 @@ pub data Offer {
 }
 
 pub Offer is Json
+
+// An offer that's been opened at closing, with the name of the hall that made it.
+pub data Bid { hall: Text, offer: Offer }

@@ -40,3 +40,11 @@ pub data Terms {
 }
 
 pub Terms is Json
+
+// The longest drive is half of the way around the earth, at the largest road factor.
+pub type Km = Int where 0 <= it <= 100_500
+
+// The length of a drive, rounded up to a whole kilometer.
+pub fn Terms.road_km(self, from: Place, to: Place) -> Km {
+  (place.meters_between(from, to) * @road_factor.units).ceil_div(100 * 1_000)
+}
