@@ -1,0 +1,38 @@
+import random
+import ./cases { small_problem }
+import ./earnings
+import ./itinerary
+
+// Books the halls on any days that have room, whether or not they pay.
+fn any_route(problem: Problem, seed: Int) -> Route {
+  var route = Route.empty(problem), rng = random.new(seed)
+  for hall in 0..problem.bids.size {
+    day = rng.choice(problem.offered_days[hall]) else panic("every hall offers a day")
+    booking = Booking { hall, day }
+    if route.has_rival(problem, hall) { continue }
+    gain = route.gain_with(problem, booking) else continue
+    route = route.adding(problem, booking)
+    expect route.gain == gain
+  }
+
+  route
+}
+
+test "any route keeps the promises, and gains its earnings less the days away" (seed: Int) {
+  problem = small_problem(seed, max_halls: 12, max_days: 30)
+  route = any_route(problem, seed)
+  days = legs.lay_out(problem, route.visits(problem))
+  expect itinerary.keeps_promises(days, problem.season, problem.terms, problem.bids)
+
+  days_away = days.count(day => day.show is not none or day.km > 0 or day.night is not :home)
+  earned = earnings.statement(days, problem.terms).earnings
+  expect route.gain == earned - problem.terms.home_day_value * days_away
+}
+
+test "a removal is priced as if the route were made again" (seed: Int) {
+  problem = small_problem(seed, max_halls: 12, max_days: 30)
+  route = any_route(problem, seed)
+  for at, removed in route.bookings {
+    expect route.gain_without(problem, at) == route.keeping(problem, it => it != removed)?.gain
+  }
+}
