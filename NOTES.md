@@ -25,3 +25,13 @@
 - A hall is invited by its account's name, which can't be an e-mail address. Nothing verifies names.
 - A hall makes one offer for each tour, for one performance, and may replace or withdraw it until
   closing. The performer can see who has offered.
+- The performer starts at home and is back by the end of the season's last day. After a show they
+  either drive home that night, within that day's limit, or sleep in the village. A hall's bed is
+  for that night alone.
+- A day counts as at home only if it has no show and no driving.
+- Each drive is rounded up to a whole kilometer. A distance condition is a straight line, and a hall
+  at exactly that distance meets it.
+- A hall that exactly covers its costs is booked. Between equal offers the choice is arbitrary, but
+  the same offers always give the same tour.
+- An unsuccessful hall is compared with the final route, with no other show moved. If several things
+  stood in its way, it's told distance before dates, and dates before cost.

@@ -1,0 +1,64 @@
+// Turns the opened offers into an itinerary, its earnings and an answer for each hall.
+import time { Date }
+import ./earnings { Statement }
+import ./itinerary { Day }
+import ./legs
+import ./offer { Bid }
+import ./problem { Problem }
+import ./route { Booking, Route }
+import ./search
+import ./terms { Season, Terms }
+
+pub type Reason = dates | distance | cost
+
+// What stood in a hall's way. The wording is fixed, so that it can't quote another hall's offer.
+pub table Obstacle | reason: Reason | explanation: Str {
+  too_far          | :distance      | "The hall is too far from the performer's home for a tour this short."
+  too_near         | :distance      | "Another performance is nearer than you or its hall would allow."
+  no_free_date     | :dates         | "Each of your dates is needed for another show, for driving or for rest."
+  fee_too_low      | :cost          | "A date was free, but the fee wouldn't cover the extra travel and time away."
+}
+
+pub type Outcome = booked(Date) | declined(Obstacle)
+
+// `outcomes` is in the order of the bids.
+pub data Plan { days: List<Day>, statement: Statement, outcomes: List<Outcome> }
+
+pub fn plan(season: Season, terms: Terms, bids: [Bid]) -> Plan {
+  problem = Problem(season, terms, bids)
+  route = search.best_route(problem)
+  days = legs.lay_out(problem, route.visits(problem))
+  statement = earnings.statement(days, terms)
+  if not itinerary.keeps_promises(days, season, terms, bids) or statement.earnings < 0 {
+    panic("the search found a tour that breaks a promise")
+  }
+
+  outcomes = List<Outcome>.filled_by(bids.size, hall => {
+    match days.first_where(day => day.show?.hall == bids[hall].hall) {
+      some(day) => :booked(day.date)
+      none => :declined(obstacle(problem, route, hall))
+    }
+  })
+
+  Plan { days, statement, outcomes }
+}
+
+// If there are several, this gives the one that the hall could do least about: new dates are no use
+// to a hall that's too near, and a higher fee is no use without a date.
+fn obstacle(problem: Problem, route: Route, hall: Size) -> Obstacle {
+  if is_out_of_reach(problem, hall) { return :too_far }
+  if route.has_rival(problem, hall) { return :too_near }
+  opening = route.best_opening(problem, hall) else return :no_free_date
+  if opening.gain >= route.gain { panic("the search books every hall that pays its way") }
+  :fee_too_low
+}
+
+// Whether no day of the season would do, even with no other show.
+fn is_out_of_reach(problem: Problem, hall: Size) -> Bool {
+  empty = Route.empty(problem)
+  for day in 0..problem.dates.size {
+    if empty.gain_with(problem, Booking { hall, day }) is not none { return false }
+  }
+
+  true
+}
