@@ -33,7 +33,7 @@ test "a date may be needed for rest or for driving" {
   expect outcomes([offer_at(10, [3], 300), offer_at(20, [4], 200), offer_at(30, [5], 300)])
     == [booked(3), :declined(:no_free_date), booked(5)]
   expect outcomes([offer_at(210, [3], 500), offer_at(-150, [4], 400)])
-    == [booked(3), :declined(:no_free_date)]
+    == [:declined(:no_free_date), booked(4)]
   expect outcomes([offer_at(300, [1, 10], 900)]) == [:declined(:no_free_date)]
 }
 
