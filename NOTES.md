@@ -35,3 +35,5 @@
   the same offers always give the same tour.
 - An unsuccessful hall is compared with the final route, with no other show moved. If several things
   stood in its way, it's told distance before dates, and dates before cost.
+- The performer may close a tour before its deadline. Nothing is sent to the halls, which have to
+  ask for their results.

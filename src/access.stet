@@ -4,9 +4,9 @@ import error
 import server/http
 import server/private_rows { Reader }
 import server/saved_state { Tx }
-import ./offer { Offer }
+import ./offer { Bid, Offer }
 import ./state { State, Tour }
-import ./terms { Terms }
+import ./terms { Season, Terms }
 
 // Who is asking. The field is private, so that handlers can't read a row themselves.
 pub check Viewer { reader: Reader }
@@ -62,4 +62,24 @@ pub fn terms(viewer: Viewer, of: Tour) -> Terms? {
 pub fn own_offer(state: State, viewer: Viewer, tour_id: Str) -> Offer? {
   stored = try state.offers.get((tour_id, viewer.id()))
   stored.read(viewer.reader)
+}
+
+pub data Opened { season: Season, terms: Terms, bids: List<Bid> }
+
+// The one way to read several halls' offers. package.stet keeps it for the planning job.
+pub fn open_offers(state: State, tour_id: Str) -> Opened {
+  claim state.tours.row(tour_id)?.status == :planning
+
+  closed = state.tours.get(tour_id) else panic("a tour that has closed is kept")
+  if closed.status is not :planning { panic("offers are only opened to plan a tour") }
+
+  bids = state.offers.all().under(tour_id).to_list().map(((key, stored)) => {
+    invitation = state.invitations.get(key) else panic("only an invited hall makes an offer")
+    offer = stored.read(private_rows.read_as(key.1)) else panic("an offer belongs to its hall")
+    Bid { hall: invitation.hall_name, offer }
+  })
+
+  performer_terms = closed.terms.read(private_rows.read_as(closed.performer_id))
+    else panic("the terms belong to the performer")
+  Opened { season: closed.season, terms: performer_terms, bids }
 }

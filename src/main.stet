@@ -12,19 +12,25 @@ import server/private_rows
 import server/saved_state
 import ./access
 import ./accounts
+import ./closing
 import ./invitations
 import ./offers
 import ./state { database }
 import ./tours
 
 // These are the only ways to look inside a private row.
-claim never uses private_rows.read_as except [access.viewer_for, access.writer_for]
+claim never uses private_rows.read_as except [
+  access.viewer_for,
+  access.writer_for,
+  access.open_offers,
+]
 
 fn add_routes(edit router: http.Router<Text>) {
   accounts.add_routes(edit router)
   tours.add_routes(edit router)
   invitations.add_routes(edit router)
   offers.add_routes(edit router)
+  closing.add_jobs(edit router)
   router.health("/healthz", () => true)
 }
 

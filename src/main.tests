@@ -4,7 +4,9 @@ import json
 import tasks
 import server/access_test { Customer }
 import server/request_search
-import server/scenarios { Reply, TestClient, anonymous, as_user, day, wait }
+import server/scenarios {
+  Reply, TestClient, anonymous, as_user, becomes_true, day, kill, start, wait,
+}
 import server/two_worlds
 
 fn with_server(scenario: fn()) { scenarios.run(main, scenario) }
@@ -210,6 +212,44 @@ test "another hall can't tell that Ash has made an offer" with scenarios {
       outsiders: [birch, anonymous()],
       () => ash.put("{tour}/offer", usual_offer(350)),
     )
+  })
+}
+
+// ## Closing
+
+fn wait_until_planned(performer: TestClient, tour: Str) {
+  expect becomes_true(1h, () => performer.get(tour).text_at("status") == "planned")
+}
+
+fn close_and_plan(performer: TestClient, tour: Str) {
+  expect performer.post("{tour}/close", "").status() == 202
+  wait_until_planned(performer, tour)
+}
+
+test "a tour is planned at its deadline, even if the server was down then" with scenarios {
+  with_server(() => {
+    tess = sign_up("tess")
+    tour = announce(tess)
+    wait(day * 14)
+    expect tess.get(tour).text_at("status") == "open"
+
+    kill()
+    wait(day)
+    start([])
+    wait_until_planned(tess, tour)
+  })
+}
+
+test "only the performer can close early, and that ends the offers" with scenarios {
+  with_server(() => {
+    tess = sign_up("tess")
+    tour = announce(tess)
+    ash = invited_hall(tess, tour, "ash")
+    expect ash.post("{tour}/close", "").status() == 403
+
+    close_and_plan(tess, tour)
+    expect ash.put("{tour}/offer", usual_offer(300)).status() == 409
+    expect tess.post("{tour}/close", "").status() == 409
   })
 }
 

@@ -21,8 +21,8 @@ pub table Obstacle | reason: Reason | explanation: Str {
 
 pub type Outcome = booked(Date) | declined(Obstacle)
 
-// `outcomes` is in the order of the bids.
-pub data Plan { days: List<Day>, statement: Statement, outcomes: List<Outcome> }
+// `outcomes` has each bid's, by its hall's name.
+pub data Plan { days: List<Day>, statement: Statement, outcomes: Map<Text, Outcome> }
 
 pub fn plan(season: Season, terms: Terms, bids: [Bid]) -> Plan {
   problem = Problem(season, terms, bids)
@@ -33,12 +33,13 @@ pub fn plan(season: Season, terms: Terms, bids: [Bid]) -> Plan {
     panic("the search found a tour that breaks a promise")
   }
 
-  outcomes = List<Outcome>.filled_by(bids.size, hall => {
-    match days.first_where(day => day.show?.hall == bids[hall].hall) {
+  var outcomes = Map<Text, Outcome>()
+  for hall, bid in bids {
+    outcomes[bid.hall] = match days.first_where(day => day.show?.hall == bid.hall) {
       some(day) => :booked(day.date)
       none => :declined(obstacle(problem, route, hall))
     }
-  })
+  }
 
   Plan { days, statement, outcomes }
 }

@@ -9,7 +9,7 @@ fn plan_for(offers: [Offer], terms: Terms = usual_terms) -> Plan {
   plan(season(1, 10), terms, bids)
 }
 
-fn outcomes(offers: [Offer]) -> List<Outcome> { plan_for(offers).outcomes }
+fn outcomes(offers: [Offer]) -> List<Outcome> { plan_for(offers).outcomes.values() }
 
 fn booked(day: Int) -> Outcome { :booked(april(day)) }
 
@@ -39,7 +39,7 @@ test "a date may be needed for rest or for driving" {
 
 test "arriving a day early can leave room to drive home after the show" {
   made = plan_for([offer_at(150, [3], 500), offer_at(-150, [4], 400)])
-  expect made.outcomes == [booked(3), booked(4)]
+  expect made.outcomes.values() == [booked(3), booked(4)]
   expect made.days[..5].map(day => (day.km, day.km_after_show))
     == [(0, 0), (150, 0), (0, 150), (150, 0), (150, 0)]
 }
@@ -76,10 +76,10 @@ test "dates are chosen to keep a trip short, in whatever order they were offered
 test "every tour can be planned, and each booked hall is told its date" (seed: Int) {
   problem = small_problem(seed)
   made = plan(problem.season, problem.terms, problem.bids)
-  expect made.outcomes.count(outcome => outcome is :booked(_)) == made.statement.fees.size
-  for i, outcome in made.outcomes {
+  expect made.outcomes.count((_, outcome) => outcome is :booked(_)) == made.statement.fees.size
+  for hall, outcome in made.outcomes {
     if outcome is :booked(date) {
-      expect made.statement.fees.any(fee => fee.date == date and fee.hall == problem.bids[i].hall)
+      expect made.statement.fees.any(fee => fee.date == date and fee.hall == hall)
     }
   }
 }

@@ -144,7 +144,7 @@ pub fn Route.best_opening(self, problem: Problem, hall: Size) -> Opening? {
 
 // Adds a booking for which `gain_with` has found room.
 pub fn Route.adding(self, problem: Problem, booking: Booking) -> Route {
-  var bookings = @bookings
+  var bookings = copy @bookings
   bookings.insert(@position_for(booking.day), booking)
   Route.of(problem, bookings) else panic("the route has room for this booking")
 }

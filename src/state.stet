@@ -4,9 +4,12 @@ import server/private_rows { Private }
 import server/saved_state { Tx }
 import server/store
 import ./offer { Offer }
+import ./planner { Outcome, Plan }
 import ./terms { Season, Terms }
 
 pub type Title = Text where not it.is_blank() and it.size <= 400, "must be 1 to 400 bytes of text"
+
+pub type Status = open | planning | planned
 
 pub data Tour {
   performer_id: Text,
@@ -15,9 +18,11 @@ pub data Tour {
   season: Season,
   closes_at: Moment,
   terms: Private<Terms>,
+  status: Status = :open,
 }
 
-pub fn Tour.is_open(self, now: Moment) -> Bool { now < @closes_at }
+// The change that closes a tour may run late, so this looks at the deadline too.
+pub fn Tour.is_open(self, now: Moment) -> Bool { @status is :open and now < @closes_at }
 
 pub fn Tour.check_is_open(self, now: Moment) {
   if not @is_open(now) {
@@ -25,10 +30,13 @@ pub fn Tour.check_is_open(self, now: Moment) {
   }
 }
 
-pub data TourIndexes { performer: store.Index<Text> }
+pub data TourIndexes { performer: store.Index<Text>, closes: store.Due }
 
 pub TourIndexes is store.Indexes<Text, Tour> {
-  fn add_keys(edit self, _id: Text, tour: Tour) { @performer.add(tour.performer_id) }
+  fn add_keys(edit self, _id: Text, tour: Tour) {
+    @performer.add(tour.performer_id)
+    if tour.status is :open { @closes.add(tour.closes_at) }
+  }
 }
 
 // A tour's id, and then the id of a hall's account.
@@ -46,6 +54,8 @@ pub type State {
   pub invitations: store.Table<HallKey, Invitation, store.InMemory, InvitationIndexes> =
     store.Table(),
   pub offers: store.Table<HallKey, Private<Offer>> = store.Table(),
+  pub plans: store.Table<Text, Private<Plan>> = store.Table(),
+  pub outcomes: store.Table<HallKey, Private<Outcome>> = store.Table(),
 }
 
 pub State is store.Tables
@@ -54,10 +64,11 @@ pub const database = saved_state.Database<State>.new()
 
 pub State is saved_state.Stored {
   keeps_members = true
+  keeps_jobs = true
 
   fn rules(before: State, after: State, edit tx: Tx) {
     // A new table won't compile until it's listed here.
-    State { tours, invitations, offers } = after
+    State { tours, invitations, offers, plans, outcomes } = after
 
     is_own_tour = tours.all_changes(before.tours, (_, old_tour, new_tour) => {
       match (old_tour, new_tour) {
@@ -69,10 +80,28 @@ pub State is saved_state.Stored {
     tx.guard_rule("a tour belongs to the performer who announced it", is_own_tour)
 
     is_as_announced = tours.all_changes(before.tours, (_, old_tour, new_tour) => {
-      old_tour is none or old_tour == new_tour
+      match (old_tour, new_tour) {
+        (some(was), some(tour)) => tour == Tour { ..was, status: tour.status }
+        (some(_), none) => false
+        (none, _) => true
+      }
     })
 
     tx.guard_rule("what a tour announced never changes", is_as_announced)
+
+    is_in_order = tours.all_changes(before.tours, (id, old_tour, new_tour) => {
+      match (old_tour?.status, new_tour) {
+        (_, none) => true
+        (none, some(tour)) => tour.status is :open
+        (some(status), some(tour)) => match (status, tour.status) {
+          (:open, :planning) => tour.performer_id == tx.user_id or tour.closes_at <= tx.now
+          (:planning, :planned) => plans.has(id)
+          _ => status == tour.status
+        }
+      }
+    })
+
+    tx.guard_rule("a tour closes at its deadline or its performer's word, for good", is_in_order)
 
     is_by_performer = invitations.all_changes(before.invitations, ((tour_id, _), _, _) => {
       before.tours.get(tour_id) is some(tour)
@@ -95,6 +124,23 @@ pub State is saved_state.Stored {
     })
 
     tx.guard_rule("no offer changes after closing", is_in_time)
+
+    is_plan_final = plans.all_changes(before.plans, (tour_id, old_plan, new_plan) => {
+      old_plan is none
+        and before.tours.get(tour_id) is some(tour)
+        and tour.status is :planning
+        and new_plan?.owner == tour.performer_id
+    })
+
+    tx.guard_rule("a plan is saved once, after closing, for its performer", is_plan_final)
+
+    is_outcome_final = outcomes.all_changes(before.outcomes, (key, old_outcome, new_outcome) => {
+      old_outcome is none
+        and before.tours.get(key.0)?.status == :planning
+        and new_outcome?.owner == key.1
+    })
+
+    tx.guard_rule("an outcome is saved once, with the plan, for its hall", is_outcome_final)
 
     tx.guard_rule(
       "a tour has at most 500 halls",

@@ -86,3 +86,51 @@ test "no offer changes after closing" {
   expect not is_allowed("ash", state => make_offer(edit state, "ash", 400), now: closing)
   expect not is_allowed("ash", state => state.offers.remove(("spring", "ash")), now: closing)
 }
+
+fn set_status(edit state: State, status: Status) {
+  state.tours.put("spring", Tour { ..tour_by("tess"), status })
+}
+
+fn save_plan(edit state: State, owner: Str = "tess") {
+  state.plans.put("spring", Private(owner, planner.plan(season(10, 20), usual_terms, [])))
+  set_status(edit state, :planned)
+}
+
+fn save_outcome(edit state: State, owner: Str = "ash", outcome: Outcome = :declined(:too_near)) {
+  state.outcomes.put(("spring", "ash"), Private(owner, outcome))
+}
+
+fn closed_state() -> State {
+  var state = sample_state()
+  set_status(edit state, :planning)
+  state
+}
+
+test "a tour closes at its deadline or its performer's word, for good" {
+  expect is_allowed("tess", state => set_status(edit state, :planning))
+  expect is_allowed("", state => set_status(edit state, :planning), now: april(5).start_of_day())
+  expect not is_allowed("ash", state => set_status(edit state, :planning))
+  expect not is_allowed("tess", state => set_status(edit state, :open), closed_state())
+  expect not is_allowed("", state => set_status(edit state, :planned), closed_state())
+  expect not is_allowed("ash", state => make_offer(edit state, "ash", 400), closed_state())
+}
+
+test "results are saved once, after closing, for those that they belong to" {
+  expect is_allowed("", state => save_plan(edit state), closed_state())
+  expect not is_allowed("", state => save_plan(edit state, "ash"), closed_state())
+  expect not is_allowed("", state => save_plan(edit state))
+
+  expect is_allowed("", state => save_outcome(edit state), closed_state())
+  expect not is_allowed("", state => save_outcome(edit state, "birch"), closed_state())
+  expect not is_allowed("", state => save_outcome(edit state))
+
+  var planned = closed_state()
+  save_plan(edit planned)
+  save_outcome(edit planned)
+  expect not is_allowed("tess", state => state.plans.remove("spring"), planned)
+  expect not is_allowed(
+    "ash",
+    state => save_outcome(edit state, "ash", :booked(april(12))),
+    planned,
+  )
+}

@@ -1,18 +1,20 @@
-// The routes for announcing tours and looking them up.
+// The routes for announcing tours, looking them up and closing them.
 import error
 import json { Json }
 import server/http { Created, Reply, Request, Response, SignedIn }
 import server/private_rows { Private }
 import server/verbs { Verbs }
 import ./access { Viewer }
+import ./closing
 import ./paging { Paging }
-import ./state { database, State, Title, Tour }
+import ./state { database, State, Status, Title, Tour }
 import ./terms { Season, Terms }
 
 pub fn add_routes(edit router: http.Router<Text>) {
   router.write("POST /tours", announce)
   router.read("GET /tours", list)
   router.read("GET /tours/:id", show)
+  router.write("POST /tours/:id/close", close_early)
 }
 
 pub data TourView {
@@ -21,6 +23,7 @@ pub data TourView {
   performer: Text,
   season: Season,
   closes_at: Moment,
+  status: Status,
   terms: Terms?,
 }
 
@@ -33,6 +36,7 @@ pub fn view(viewer: Viewer, id: Str, tour: Tour) -> TourView {
     performer: tour.performer_name,
     season: tour.season,
     closes_at: tour.closes_at,
+    status: tour.status,
     terms: access.terms(viewer, tour),
   }
 }
@@ -92,5 +96,13 @@ fn show(caller: SignedIn<Text>, request: Request, id: Str) -> TourView {
   database.read(request, state => {
     viewer = access.viewer_for(caller)
     view(viewer, id, access.tour(state, viewer, id))
+  })
+}
+
+fn close_early(caller: SignedIn<Text>, request: Request, id: Str) -> Response {
+  database.write(request, caller, (state, tx) => {
+    access.own_tour(state, access.writer_for(tx), id).check_is_open(tx.now)
+    closing.close(edit state, edit tx, id)
+    http.empty(202)
   })
 }

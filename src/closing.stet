@@ -1,0 +1,60 @@
+// Closing a tour and planning it. Planning can take seconds, so it's a saved job that works outside
+// any change. The offers are frozen by then, and so a job that's run again gives the same plan.
+import cores
+import error
+import tasks
+import server/http
+import server/jobs
+import server/private_rows { Private }
+import server/saved_state { Tx }
+import ./access
+import ./planner { Plan }
+import ./state { database, State, Tour }
+
+data Planning {}
+Planning is jobs.Queue { name = "planning" }
+
+pub fn add_jobs(edit router: http.Router<Text>) {
+  router.background(
+    () => jobs.when_due(database, state => state.tours.times(it => it.closes), close)
+  )
+
+  // Halls are waiting for their answers, so this is never given up. Two at a time leaves cores free
+  // for requests.
+  options = jobs.Options {
+    give_up: :not_ever,
+    max_concurrent: 2,
+    try_timeout: 10m,
+    limits: tasks.Limits { cpu: :total(2m) },
+  }
+
+  router.background(() => Planning {}.run(database, :one_peer, make_plan, save_plan, options))
+}
+
+pub fn close(edit state: State, edit tx: Tx, tour_id: Str) {
+  tour = state.tours.get(tour_id) else panic("a tour that's closing exists")
+  if tour.status is not :open { panic("a tour closes once") }
+
+  state.tours.put(tour_id, Tour { ..tour, status: :planning })
+  Planning {}.add(edit tx, tour.performer_id, tour_id)
+}
+
+fn make_plan(job: jobs.Job<Text>) -> Plan {
+  opened = access.open_offers(database.state(), job.value)
+  cores.compute(() => planner.plan(opened.season, opened.terms, opened.bids))
+    else fail error.unavailable("planning was interrupted")
+}
+
+// The performer gets the plan, and each hall gets a row with its own outcome alone.
+fn save_plan(edit state: State, edit _tx: Tx, tour_id: Text, plan: Plan) {
+  tour = state.tours.get(tour_id) else panic("a tour that has closed is kept")
+  if tour.status is not :planning { panic("a tour is planned once") }
+
+  for (key, invitation) in state.invitations.all().under(tour_id).to_list() {
+    outcome = plan.outcomes.get(invitation.hall_name) else continue  // It made no offer.
+    state.outcomes.insert(key, Private(key.1, outcome))
+  }
+
+  state.plans.insert(tour_id, Private(tour.performer_id, plan))
+  state.tours.put(tour_id, Tour { ..tour, status: :planned })
+}
