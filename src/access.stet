@@ -5,6 +5,7 @@ import server/http
 import server/private_rows { Reader }
 import server/saved_state { Tx }
 import ./offer { Bid, Offer }
+import ./planner { Outcome, Plan }
 import ./state { State, Tour }
 import ./terms { Season, Terms }
 
@@ -61,6 +62,17 @@ pub fn terms(viewer: Viewer, of: Tour) -> Terms? {
 
 pub fn own_offer(state: State, viewer: Viewer, tour_id: Str) -> Offer? {
   stored = try state.offers.get((tour_id, viewer.id()))
+  stored.read(viewer.reader)
+}
+
+pub fn own_outcome(state: State, viewer: Viewer, tour_id: Str) -> Outcome? {
+  stored = try state.outcomes.get((tour_id, viewer.id()))
+  stored.read(viewer.reader)
+}
+
+// A plan holds the accepted offers, so this returns none for anyone but the performer.
+pub fn plan(state: State, viewer: Viewer, tour_id: Str) -> Plan? {
+  stored = try state.plans.get(tour_id)
   stored.read(viewer.reader)
 }
 

@@ -15,6 +15,7 @@ import ./accounts
 import ./closing
 import ./invitations
 import ./offers
+import ./results
 import ./state { database }
 import ./tours
 
@@ -30,6 +31,7 @@ fn add_routes(edit router: http.Router<Text>) {
   tours.add_routes(edit router)
   invitations.add_routes(edit router)
   offers.add_routes(edit router)
+  results.add_routes(edit router)
   closing.add_jobs(edit router)
   router.health("/healthz", () => true)
 }

@@ -253,6 +253,118 @@ test "only the performer can close early, and that ends the offers" with scenari
   })
 }
 
+// ## Results
+
+fn offering_hall(performer: TestClient, tour: Str, name: Str, offer: Str) -> TestClient {
+  hall = invited_hall(performer, tour, name)
+  expect hall.put("{tour}/offer", offer).status() == 200
+  hall
+}
+
+test "the performer gets an itinerary, and each hall its own answer" with scenarios {
+  with_server(() => {
+    tess = sign_up("tess")
+    tour = announce(tess)
+    ash = offering_hall(tess, tour, "ash", offer_body(2.0, ["2027-04-03"], 600, 30))
+    birch = offering_hall(tess, tour, "birch", offer_body(2.5, ["2027-04-05"], 500))
+    cedar = offering_hall(tess, tour, "cedar", offer_body(1.9, ["2027-04-04"], 200))
+    damson = offering_hall(tess, tour, "damson", offer_body(0.2, ["2027-04-03"], 150))
+    elm = offering_hall(tess, tour, "elm", offer_body(0.5, ["2027-04-09"], 20))
+    fir = invited_hall(tess, tour, "fir")
+    expect tess.get("{tour}/itinerary").status() == 409
+    expect ash.get("{tour}/result").status() == 409
+
+    close_and_plan(tess, tour)
+    expect ash.get("{tour}/result").body == `{"outcome":"booked","date":"2027-04-03","fee":600.00}`
+    expect birch.get("{tour}/result").text_at("date") == "2027-04-05"
+    expect [cedar, damson, elm].map(hall => hall.get("{tour}/result").text_at("reason"))
+      == ["distance", "dates", "cost"]
+    expect fir.get("{tour}/result").status() == 404
+    expect ash.get("{tour}/itinerary").status() == 403
+
+    // It's 290 km to Ash, 73 on to Birch and 362 home.
+    made = tess.get("{tour}/itinerary")
+    days = List<Text>.filled_by(8, i => {
+      "{made.text_at("days.{i}.activity")} {made.int_at("days.{i}.km")} {made.text_at("days.{i}.night")}"
+    })
+
+    expect days == [
+      "at_home 0 home",
+      "travel 200 lodging",
+      "show 90 hall_bed",
+      "travel 73 lodging",
+      "show 0 hall_bed",
+      "travel 200 lodging",
+      "travel 162 home",
+      "at_home 0 home",
+    ]
+
+    expect made.text_at("days.1.hall") == "ash" and not made.json_at("days.5").contains("hall")
+    expect made.int_at("days_at_home") == 4 and made.int_at("total_km") == 725
+    expect made.json_at("statement.total_fees") == "1100.00"
+    expect made.json_at("statement.total_costs") == "391.25"
+    expect made.json_at("statement.earnings") == "708.75"
+    expect made.json_at("unsuccessful.0") == `{"hall":"cedar","reason":"distance"}`
+  })
+}
+
+test "an offer that races with the closing is either refused or planned" with scenarios {
+  with_server(() => {
+    tess = sign_up("tess")
+    tour = announce(tess)
+    ash = offering_hall(tess, tour, "ash", usual_offer(300))
+    statuses = simulate(only: [], () => tasks.map_index(3, i => {
+      if i == 0 { return ash.put("{tour}/offer", usual_offer(400)).status() }
+      tess.post("{tour}/close", "").status()
+    }))
+
+    expect statuses[1..].sorted() == [202, 409]
+    expect statuses[0] is 200 | 409
+    wait_until_planned(tess, tour)
+    fee = if statuses[0] == 200 { "400.00" } else { "300.00" }
+    expect tess.get("{tour}/itinerary").json_at("statement.total_fees") == fee
+    expect ash.get("{tour}/result").json_at("fee") == fee
+  })
+}
+
+test "whatever fails while a tour closes, everyone gets the same plan" with scenarios {
+  with_server(() => {
+    tess = sign_up("tess")
+    tour = announce(tess)
+    ash = offering_hall(tess, tour, "ash", usual_offer(300))
+    birch = offering_hall(tess, tour, "birch", usual_offer(200))
+    closed = simulate(() => {
+      reply = tess.post("{tour}/close", "")
+      wait(5s)
+      reply
+    })
+
+    if closed.end is not :status(202) { _ = tess.post("{tour}/close", "") }
+    wait_until_planned(tess, tour)
+    expect tess.get("{tour}/itinerary").json_at("statement.fees")
+      == `[{"date":"2027-04-03","hall":"ash","amount":300.00}]`
+    expect ash.get("{tour}/result").text_at("outcome") == "booked"
+    expect birch.get("{tour}/result").text_at("reason") == "dates"
+  })
+}
+
+test "a hall that loses learns nothing of the winning offer" with scenarios {
+  two_worlds.run(with_server, worlds => {
+    tess = sign_up("tess")
+    tour = announce(tess)
+    ash = invited_hall(tess, tour, "ash")
+    birch = offering_hall(tess, tour, "birch", usual_offer(200))
+    _ = worlds.secretly_either(
+      owner: ash,
+      outsiders: [birch, anonymous()],
+      () => ash.put("{tour}/offer", usual_offer(300)),
+      () => ash.put("{tour}/offer", offer_body(-0.3, ["2027-04-03"], 900, 10)),
+    )
+
+    close_and_plan(tess, tour)
+  })
+}
+
 // ## Every route
 
 fn set_up_customer(name: Str) -> Customer {
@@ -265,6 +377,15 @@ fn set_up_customer(name: Str) -> Customer {
   return_tour = announce(hall, spring.replace("Spring", "{name}'s other"))
   expect invite(hall, return_tour, name).status() == 201
   expect performer.put("{return_tour}/offer", usual_offer(200)).status() == 200
+
+  // Each also has a tour that's been planned.
+  for (host, guest, guest_name) in [(performer, hall, "{name}-hall"), (hall, performer, "{name}")] {
+    planned = announce(host, spring.replace("Spring", name).replace("2027-04", "2027-05"))
+    expect invite(host, planned, guest_name).status() == 201
+    expect guest.put("{planned}/offer", offer_body(0.5, ["2027-05-03"], 300)).status() == 200
+    close_and_plan(host, planned)
+  }
+
   Customer {
     people: [performer, hall],
     leavers: [(spare, spare.new_request("POST", "/logout", ""))],

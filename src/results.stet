@@ -1,0 +1,112 @@
+// The routes that show a planned tour: the itinerary to the performer, and to each hall its own
+// outcome.
+import error
+import json { Json }
+import time { Date }
+import server/http { Request, SignedIn }
+import server/verbs { Verbs }
+import ./access
+import ./earnings { Statement }
+import ./itinerary { Day, Night }
+import ./place { Place }
+import ./planner { Plan, Reason }
+import ./state { database, Tour }
+import ./terms { Money }
+
+pub fn add_routes(edit router: http.Router<Text>) {
+  router.read("GET /tours/:id/itinerary", show_itinerary)
+  router.read("GET /tours/:id/result", show_result)
+}
+
+fn check_is_planned(tour: Tour) {
+  if tour.status is not :planned {
+    fail error.conflict("this tour hasn't been planned yet", code: "not_planned")
+  }
+}
+
+// ## For the performer
+
+type Activity = at_home | travel | rest | show
+
+data DayView {
+  date: Date,
+  activity: Activity,
+  hall: Text?,  // Where the show is, or which hall a day on the road leads to.
+  location: Place?,
+  km: Int,
+  night: Night,
+}
+
+data Unsuccessful { hall: Text, reason: Reason }
+
+data ItineraryView is Json {
+  days: List<DayView>,
+  days_at_home: Int,
+  total_km: Int,
+  statement: Statement,
+  unsuccessful: List<Unsuccessful>,
+}
+
+fn show_itinerary(caller: SignedIn<Text>, request: Request, id: Str) -> ItineraryView {
+  database.read(request, state => {
+    viewer = access.viewer_for(caller)
+    check_is_planned(access.own_tour(state, viewer, id))
+    itinerary_view(access.plan(state, viewer, id) else panic("a planned tour has a plan"))
+  })
+}
+
+fn itinerary_view(plan: Plan) -> ItineraryView {
+  days = List<DayView>.filled_by(plan.days.size, i => day_view(plan.days[i], plan.days[i..]))
+  unsuccessful = plan.outcomes.filter_map((hall, outcome) => match outcome {
+    :declined(obstacle) => some(Unsuccessful { hall, reason: obstacle.reason })
+    :booked(_) => none
+  })
+
+  ItineraryView {
+    days,
+    days_at_home: days.count(day => day.activity is :at_home),
+    total_km: days.sum(day => day.km),
+    statement: plan.statement,
+    unsuccessful,
+  }
+}
+
+fn day_view(day: Day, from_today: [Day]) -> DayView {
+  next_stop = from_today.first_where(later => later.show is not none or later.night is :home)
+    else panic("a tour ends at home")
+  DayView {
+    date: day.date,
+    activity: activity(day),
+    hall: next_stop.show?.hall,
+    location: next_stop.show?.offer.location,
+    km: day.total_km(),
+    night: day.night,
+  }
+}
+
+fn activity(day: Day) -> Activity {
+  if day.show is not none { return :show }
+  if day.km > 0 { return :travel }
+  if day.night is :home { :at_home } else { :rest }
+}
+
+// ## For a hall
+
+data Booked { date: Date, fee: Money }
+data Declined { reason: Reason, explanation: Text }
+
+type ResultView = booked(Booked) | declined(Declined)
+ResultView is Json { tag = :member("outcome") }
+
+fn show_result(caller: SignedIn<Text>, request: Request, id: Str) -> ResultView {
+  database.read(request, state => {
+    viewer = access.viewer_for(caller)
+    check_is_planned(access.invited_tour(state, viewer, id))
+    offer = access.own_offer(state, viewer, id) else fail error.not_found("you made no offer")
+    match access.own_outcome(state, viewer, id) else panic("every offer gets an outcome") {
+      :booked(date) => ResultView.booked(Booked { date, fee: offer.fee })
+      :declined(obstacle) =>
+        ResultView.declined(Declined { reason: obstacle.reason, explanation: obstacle.explanation })
+    }
+  })
+}
