@@ -20,7 +20,9 @@
 7. The performer is never sent on a tour that loses money.
 
 ## Other rules
-- A tour's dates, deadline and terms can't be edited.
+- A tour's dates, deadline and terms can't be edited. Until closing, the performer may cancel it or
+  withdraw an invitation, which deletes the offers concerned. After that, nothing is deleted, and
+  nor is an account ever.
 - One performer's tours need a whole day between them, since each is planned alone.
 - A hall is invited by its account's name, which can't be an e-mail address. Nothing verifies names.
 - A hall makes one offer for each tour, for one performance, and may replace or withdraw it until

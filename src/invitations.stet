@@ -11,6 +11,7 @@ import ./tours { TourPage }
 pub fn add_routes(edit router: http.Router<Text>) {
   router.write("POST /tours/:id/halls", invite)
   router.read("GET /tours/:id/halls", list_halls)
+  router.write("DELETE /tours/:id/halls/:name", uninvite)
   router.read("GET /invitations", list_tours)
 }
 
@@ -29,6 +30,17 @@ fn invite(caller: SignedIn<Text>, request: Request, id: Str, new: NewInvitation)
 
     state.invitations.insert((id, hall.id), Invitation { hall_name: hall.name })
     Created(HallView { hall: hall.name, has_offered: false }).respond()
+  })
+}
+
+fn uninvite(caller: SignedIn<Text>, request: Request, id: Str, name: Str) -> Response {
+  database.write(request, caller, (state, tx) => {
+    access.own_tour(state, access.writer_for(tx), id).check_is_open(tx.now)
+    hall = error.found(tx.members.by_name(name))
+    if not state.invitations.has((id, hall.id)) { fail error.not_found() }
+
+    state.remove_invitation((id, hall.id))
+    http.empty(204)
   })
 }
 

@@ -362,6 +362,41 @@ test "a hall that loses learns nothing of the winning offer" with scenarios {
     )
 
     close_and_plan(tess, tour)
+    expect birch.delete("{tour}/offer").status() == 409
+  })
+}
+
+// ## Second thoughts
+
+test "a hall that's no longer invited isn't booked" with scenarios {
+  with_server(() => {
+    tess = sign_up("tess")
+    tour = announce(tess)
+    ash = offering_hall(tess, tour, "ash", usual_offer(300))
+    birch = offering_hall(tess, tour, "birch", usual_offer(200))
+    expect birch.delete("{tour}/halls/ash").status() == 403
+    expect tess.delete("{tour}/halls/ash").status() == 204
+    expect tess.delete("{tour}/halls/ash").status() == 404
+    expect ash.get(tour).status() == 404
+
+    close_and_plan(tess, tour)
+    expect birch.get("{tour}/result").text_at("outcome") == "booked"
+    expect tess.delete("{tour}/halls/birch").status() == 409
+  })
+}
+
+test "a tour can be canceled until it closes, which frees its season" with scenarios {
+  with_server(() => {
+    tess = sign_up("tess")
+    tour = announce(tess)
+    ash = offering_hall(tess, tour, "ash", usual_offer(300))
+    expect ash.delete(tour).status() == 403
+    expect tess.delete(tour).status() == 204
+    expect ash.get("/invitations").int_at("tours.size") == 0
+
+    again = announce(tess)
+    close_and_plan(tess, again)
+    expect tess.delete(again).status() == 409
   })
 }
 
@@ -369,8 +404,13 @@ test "a hall that loses learns nothing of the winning offer" with scenarios {
 
 fn set_up_customer(name: Str) -> Customer {
   (performer, spare) = (sign_up(name), log_in(name))
+  canceled = announce(performer, spring.replace("Spring", name).replace("2027-04", "2027-06"))
+  expect performer.delete(canceled).status() == 204
+
   tour = announce(performer, spring.replace("Spring", name))
   hall = invited_hall(performer, tour, "{name}-hall")
+  expect performer.delete("{tour}/halls/{name}-hall").status() == 204
+  expect invite(performer, tour, "{name}-hall").status() == 201
   expect hall.put("{tour}/offer", usual_offer(300)).status() == 200
 
   // The two swap roles, so that the first person can use every route.

@@ -62,6 +62,17 @@ pub State is store.Tables
 
 pub const database = saved_state.Database<State>.new()
 
+pub fn State.remove_invitation(edit self, key: HallKey) {
+  @invitations.remove(key)
+  @offers.remove(key)
+}
+
+pub fn State.remove_tour(edit self, id: Str) {
+  @tours.remove(id)
+  _ = @invitations.remove_range(:under(id))
+  _ = @offers.remove_range(:under(id))
+}
+
 pub State is saved_state.Stored {
   keeps_members = true
   keeps_jobs = true
@@ -82,12 +93,12 @@ pub State is saved_state.Stored {
     is_as_announced = tours.all_changes(before.tours, (_, old_tour, new_tour) => {
       match (old_tour, new_tour) {
         (some(was), some(tour)) => tour == Tour { ..was, status: tour.status }
-        (some(_), none) => false
+        (some(was), none) => was.performer_id == tx.user_id and was.is_open(tx.now)
         (none, _) => true
       }
     })
 
-    tx.guard_rule("what a tour announced never changes", is_as_announced)
+    tx.guard_rule("a tour stays as announced, unless it's canceled before closing", is_as_announced)
 
     is_in_order = tours.all_changes(before.tours, (id, old_tour, new_tour) => {
       match (old_tour?.status, new_tour) {
@@ -112,12 +123,26 @@ pub State is saved_state.Stored {
     tx.guard_rule("only the performer chooses the halls, and only until closing", is_by_performer)
 
     is_own_offer = offers.all_changes(before.offers, ((tour_id, hall_id), _, new_offer) => {
-      hall_id == tx.user_id
-        and invitations.has((tour_id, hall_id))
-        and (new_offer is none or new_offer?.owner == hall_id)
+      is_invited = invitations.has((tour_id, hall_id))
+      match new_offer {
+        some(offer) => hall_id == tx.user_id and is_invited and offer.owner == hall_id
+        none => hall_id == tx.user_id or not is_invited
+      }
     })
 
     tx.guard_rule("only an invited hall makes or changes its offer", is_own_offer)
+
+    leaves_no_offer = invitations.all_changes(before.invitations, (key, _, invitation) => {
+      invitation is not none or not offers.has(key)
+    })
+
+    tx.guard_rule("an offer goes with its invitation", leaves_no_offer)
+
+    leaves_no_invitation = tours.all_changes(before.tours, (id, _, tour) => {
+      tour is not none or invitations.count_under(id) == 0
+    })
+
+    tx.guard_rule("an invitation goes with its tour", leaves_no_invitation)
 
     is_in_time = offers.all_changes(before.offers, ((tour_id, _), _, _) => {
       before.tours.get(tour_id) is some(tour) and tour.is_open(tx.now)

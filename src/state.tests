@@ -48,10 +48,14 @@ test "a tour belongs to the performer who announced it" {
   expect not is_allowed("cy", state => state.tours.put("other", tour_by("bo")))
 }
 
-test "what a tour announced never changes" {
+test "a tour stays as announced, unless it's canceled before closing" {
   retitled = Tour { ..tour_by("tess"), title: "Other tales" }
   expect not is_allowed("tess", state => state.tours.put("spring", retitled))
   expect not is_allowed("bo", state => state.tours.put("spring", tour_by("bo")))
+
+  expect is_allowed("tess", state => state.remove_tour("spring"))
+  expect not is_allowed("ash", state => state.remove_tour("spring"))
+  expect not is_allowed("tess", state => state.remove_tour("spring"), closed_state())
 }
 
 test "a performer has at most 1,000 tours" {
@@ -133,4 +137,11 @@ test "results are saved once, after closing, for those that they belong to" {
     state => save_outcome(edit state, "ash", :booked(april(12))),
     planned,
   )
+}
+
+test "nothing outlasts the tour or the invitation that it belongs to" {
+  expect is_allowed("tess", state => state.remove_invitation(("spring", "ash")))
+  expect not is_allowed("tess", state => state.offers.remove(("spring", "ash")))
+  expect not is_allowed("tess", state => state.invitations.remove(("spring", "ash")))
+  expect not is_allowed("tess", state => state.tours.remove("spring"))
 }

@@ -1,4 +1,4 @@
-// The routes for announcing tours, looking them up and closing them.
+// The routes for announcing tours, looking them up, closing them and canceling them.
 import error
 import json { Json }
 import server/http { Created, Reply, Request, Response, SignedIn }
@@ -15,6 +15,7 @@ pub fn add_routes(edit router: http.Router<Text>) {
   router.read("GET /tours", list)
   router.read("GET /tours/:id", show)
   router.write("POST /tours/:id/close", close_early)
+  router.write("DELETE /tours/:id", cancel)
 }
 
 pub data TourView {
@@ -104,5 +105,13 @@ fn close_early(caller: SignedIn<Text>, request: Request, id: Str) -> Response {
     access.own_tour(state, access.writer_for(tx), id).check_is_open(tx.now)
     closing.close(edit state, edit tx, id)
     http.empty(202)
+  })
+}
+
+fn cancel(caller: SignedIn<Text>, request: Request, id: Str) -> Response {
+  database.write(request, caller, (state, tx) => {
+    access.own_tour(state, access.writer_for(tx), id).check_is_open(tx.now)
+    state.remove_tour(id)
+    http.empty(204)
   })
 }
