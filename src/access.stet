@@ -61,17 +61,27 @@ pub fn terms(viewer: Viewer, of: Tour) -> Terms? {
 }
 
 pub fn own_offer(state: State, viewer: Viewer, tour_id: Str) -> Offer? {
+  claim if result is not none {
+    state.offers.row((tour_id, viewer.reader.owner))?.owner == viewer.reader.owner
+  }
+
   stored = try state.offers.get((tour_id, viewer.id()))
   stored.read(viewer.reader)
 }
 
 pub fn own_outcome(state: State, viewer: Viewer, tour_id: Str) -> Outcome? {
+  claim if result is not none {
+    state.outcomes.row((tour_id, viewer.reader.owner))?.owner == viewer.reader.owner
+  }
+
   stored = try state.outcomes.get((tour_id, viewer.id()))
   stored.read(viewer.reader)
 }
 
 // A plan holds the accepted offers, so this returns none for anyone but the performer.
 pub fn plan(state: State, viewer: Viewer, tour_id: Str) -> Plan? {
+  claim if result is not none { state.plans.row(tour_id)?.owner == viewer.reader.owner }
+
   stored = try state.plans.get(tour_id)
   stored.read(viewer.reader)
 }

@@ -16,7 +16,7 @@ Planning is jobs.Queue { name = "planning" }
 
 pub fn add_jobs(edit router: http.Router<Text>) {
   router.background(
-    () => jobs.when_due(database, state => state.tours.times(it => it.closes), close)
+    () => jobs.when_due(database, state => state.tours.times(it => it.closes), close_at_deadline)
   )
 
   // Halls are waiting for their answers, so this is never given up. Two at a time leaves cores free
@@ -29,6 +29,14 @@ pub fn add_jobs(edit router: http.Router<Text>) {
   }
 
   router.background(() => Planning {}.run(database, :one_peer, make_plan, save_plan, options))
+}
+
+fn close_at_deadline(edit state: State, edit tx: Tx, tour_id: Str) {
+  tour = state.tours.get(tour_id) else panic("a tour that's due exists")
+
+  // The clock may have been set back since this fell due. Failing has it tried again later.
+  if tx.now < tour.closes_at { fail error.unavailable("the deadline hasn't come yet") }
+  close(edit state, edit tx, tour_id)
 }
 
 pub fn close(edit state: State, edit tx: Tx, tour_id: Str) {

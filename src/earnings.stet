@@ -19,7 +19,24 @@ pub data Statement {
 
 pub Statement is Json
 
+pub spec fn pennies_paid(day: Day) -> Int {
+  if day.show is some(bid) { bid.offer.fee.units } else { 0 }
+}
+
+pub spec fn pennies_spent(day: Day, terms: Terms) -> Int {
+  lodging = if day.night is :lodging { terms.lodging_per_night.units } else { 0 }
+  terms.fuel_per_km.units * (day.km + day.km_after_show) + lodging
+}
+
 pub fn statement(days: [Day], terms: Terms) -> Statement {
+  claim result.total_fees == result.fees.sum(fee => fee.amount)
+  claim result.total_costs == result.costs.sum(cost => cost.amount)
+  claim result.earnings == result.total_fees - result.total_costs
+
+  // No fee, kilometer or paid night is left out, or counted twice.
+  claim result.total_fees.units == days.sum(day => pennies_paid(day))
+  claim result.total_costs.units == days.sum(day => pennies_spent(day, terms))
+
   var fees = List<Fee>(), costs = List<Cost>()
   for day in days {
     if day.show is some(bid) {

@@ -42,8 +42,24 @@ fn is_as_offered(days: [Day], bids: [Bid]) -> Bool {
   })
 }
 
-// No hall is booked twice, and every hall has the distance that it asked for.
+// If both days have a show, the second is at another hall, and as far away as the first asked.
+pub spec fn leaves_room(day: Day, other_day: Day) -> Bool {
+  if day.show is some(bid) and other_day.show is some(other) {
+    bid.hall != other.hall
+      and meters_between(bid.offer.location, other.offer.location)
+        >= bid.offer.min_distance_km * 1_000
+  } else {
+    true
+  }
+}
+
 fn keeps_shows_apart(days: [Day]) -> Bool {
+  claim result == every i, day in days {
+    every j, other in days {
+      if i != j { leaves_room(day, other) }
+    }
+  }
+
   for i, day in days {
     bid = day.show else continue
     for j, other_day in days {
@@ -57,9 +73,22 @@ fn keeps_shows_apart(days: [Day]) -> Bool {
   true
 }
 
+pub spec fn has_break(days: [Day], first: Int, last: Int) -> Bool {
+  any i, day in days { first <= i <= last and day.show is none }
+}
+
 fn has_enough_rest(days: [Day], terms: Terms) -> Bool {
+  spec most = terms.max_consecutive_shows
+  claim if result {
+    every last in most..days.size { has_break(days, last - most, last) }
+  }
+
   var in_a_row = 0
-  for day in days {
+  for at, day in days {
+    invariant 0 <= in_a_row <= min(at, most)
+    invariant in_a_row == at or days[at - in_a_row - 1].show is none
+    invariant every last in most..at { has_break(days, last - most, last) }
+
     in_a_row = if day.show is none { 0 } else { in_a_row + 1 }
     if in_a_row > terms.max_consecutive_shows { return false }
   }

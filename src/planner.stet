@@ -25,6 +25,42 @@ pub type Outcome = booked(Date) | declined(Obstacle)
 pub data Plan { days: List<Day>, statement: Statement, outcomes: Map<Text, Outcome> }
 
 pub fn plan(season: Season, terms: Terms, bids: [Bid]) -> Plan {
+  // The days are those of the season, in order.
+  claim result.days.size == time.days_between(season.first_day, season.last_day) + 1
+  claim every i, day in result.days { time.days_between(season.first_day, day.date) == i }
+
+  // A hall is booked on the terms that it offered, and on one of its dates.
+  claim every day in result.days {
+    if day.show is some(bid) { bids.has(bid) and bid.offer.dates.has(day.date) }
+  }
+
+  // It's booked once, and no other show is nearer than it allowed.
+  claim every i, day in result.days {
+    every j, other in result.days {
+      if i != j { itinerary.leaves_room(day, other) }
+    }
+  }
+
+  // What a hall is told agrees with the itinerary.
+  claim every name, outcome in result.outcomes {
+    match outcome {
+      :booked(date) => result.days.any(day => day.date == date and day.show?.hall == name)
+      :declined(_) => result.days.all(day => day.show?.hall != name)
+    }
+  }
+
+  // No day has too much driving, and any stretch that's too long to perform through has a break.
+  claim every day in result.days { day.km + day.km_after_show <= terms.max_daily_km }
+  claim every last in terms.max_consecutive_shows..result.days.size {
+    itinerary.has_break(result.days, last - terms.max_consecutive_shows, last)
+  }
+
+  // The earnings are those of this itinerary, and the performer never pays to tour.
+  claim result.statement.earnings.units
+    == result.days.sum(day => earnings.pennies_paid(day))
+      - result.days.sum(day => earnings.pennies_spent(day, terms))
+  claim result.statement.earnings >= 0
+
   problem = Problem(season, terms, bids)
   route = search.best_route(problem)
   days = legs.lay_out(problem, route.visits(problem))

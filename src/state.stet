@@ -81,6 +81,8 @@ pub State is saved_state.Stored {
     // A new table won't compile until it's listed here.
     State { tours, invitations, offers, plans, outcomes } = after
 
+    // ## Tours
+
     is_own_tour = tours.all_changes(before.tours, (_, old_tour, new_tour) => {
       match (old_tour, new_tour) {
         (none, some(tour)) => tour.performer_id == tx.user_id and tour.terms.owner == tx.user_id
@@ -88,7 +90,9 @@ pub State is saved_state.Stored {
       }
     })
 
-    tx.guard_rule("a tour belongs to the performer who announced it", is_own_tour)
+    kept_is_own_tour =
+      tx.keeps_rule("a tour belongs to the performer who announced it", is_own_tour)
+    proved require kept_is_own_tour
 
     is_as_announced = tours.all_changes(before.tours, (_, old_tour, new_tour) => {
       match (old_tour, new_tour) {
@@ -98,7 +102,11 @@ pub State is saved_state.Stored {
       }
     })
 
-    tx.guard_rule("a tour stays as announced, unless it's canceled before closing", is_as_announced)
+    kept_is_as_announced = tx.keeps_rule(
+      "a tour stays as announced, unless it's canceled before closing",
+      is_as_announced,
+    )
+    proved require kept_is_as_announced
 
     is_in_order = tours.all_changes(before.tours, (id, old_tour, new_tour) => {
       match (old_tour?.status, new_tour) {
@@ -112,7 +120,11 @@ pub State is saved_state.Stored {
       }
     })
 
-    tx.guard_rule("a tour closes at its deadline or its performer's word, for good", is_in_order)
+    kept_is_in_order =
+      tx.keeps_rule("a tour closes at its deadline or its performer's word, for good", is_in_order)
+    proved require kept_is_in_order
+
+    // ## Invitations and offers
 
     is_by_performer = invitations.all_changes(before.invitations, ((tour_id, _), _, _) => {
       before.tours.get(tour_id) is some(tour)
@@ -120,7 +132,9 @@ pub State is saved_state.Stored {
         and tour.is_open(tx.now)
     })
 
-    tx.guard_rule("only the performer chooses the halls, and only until closing", is_by_performer)
+    kept_is_by_performer =
+      tx.keeps_rule("only the performer chooses the halls, and only until closing", is_by_performer)
+    proved require kept_is_by_performer
 
     is_own_offer = offers.all_changes(before.offers, ((tour_id, hall_id), _, new_offer) => {
       is_invited = invitations.has((tour_id, hall_id))
@@ -130,25 +144,33 @@ pub State is saved_state.Stored {
       }
     })
 
-    tx.guard_rule("only an invited hall makes or changes its offer", is_own_offer)
+    kept_is_own_offer =
+      tx.keeps_rule("only an invited hall makes or changes its offer", is_own_offer)
+    proved require kept_is_own_offer
 
     leaves_no_offer = invitations.all_changes(before.invitations, (key, _, invitation) => {
       invitation is not none or not offers.has(key)
     })
 
-    tx.guard_rule("an offer goes with its invitation", leaves_no_offer)
+    kept_leaves_no_offer = tx.keeps_rule("an offer goes with its invitation", leaves_no_offer)
+    proved require kept_leaves_no_offer
 
     leaves_no_invitation = tours.all_changes(before.tours, (id, _, tour) => {
       tour is not none or invitations.count_under(id) == 0
     })
 
-    tx.guard_rule("an invitation goes with its tour", leaves_no_invitation)
+    kept_leaves_no_invitation =
+      tx.keeps_rule("an invitation goes with its tour", leaves_no_invitation)
+    proved require kept_leaves_no_invitation
 
     is_in_time = offers.all_changes(before.offers, ((tour_id, _), _, _) => {
       before.tours.get(tour_id) is some(tour) and tour.is_open(tx.now)
     })
 
-    tx.guard_rule("no offer changes after closing", is_in_time)
+    kept_is_in_time = tx.keeps_rule("no offer changes after closing", is_in_time)
+    proved require kept_is_in_time
+
+    // ## Results
 
     is_plan_final = plans.all_changes(before.plans, (tour_id, old_plan, new_plan) => {
       old_plan is none
@@ -157,7 +179,9 @@ pub State is saved_state.Stored {
         and new_plan?.owner == tour.performer_id
     })
 
-    tx.guard_rule("a plan is saved once, after closing, for its performer", is_plan_final)
+    kept_is_plan_final =
+      tx.keeps_rule("a plan is saved once, after closing, for its performer", is_plan_final)
+    proved require kept_is_plan_final
 
     is_outcome_final = outcomes.all_changes(before.outcomes, (key, old_outcome, new_outcome) => {
       old_outcome is none
@@ -165,7 +189,12 @@ pub State is saved_state.Stored {
         and new_outcome?.owner == key.1
     })
 
-    tx.guard_rule("an outcome is saved once, with the plan, for its hall", is_outcome_final)
+    kept_is_outcome_final =
+      tx.keeps_rule("an outcome is saved once, with the plan, for its hall", is_outcome_final)
+    proved require kept_is_outcome_final
+
+    // ## Quotas
+    // A request may break these, and then gets 409 with the message.
 
     tx.guard_rule(
       "a tour has at most 500 halls",
