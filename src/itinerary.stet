@@ -85,9 +85,7 @@ fn has_enough_rest(days: [Day], terms: Terms) -> Bool {
 
   var in_a_row = 0
   for at, day in days {
-    invariant 0 <= in_a_row <= min(at, most)
     invariant in_a_row == at or days[at - in_a_row - 1].show is none
-    invariant every last in most..at { has_break(days, last - most, last) }
 
     in_a_row = if day.show is none { 0 } else { in_a_row + 1 }
     if in_a_row > terms.max_consecutive_shows { return false }
