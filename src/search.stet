@@ -11,6 +11,7 @@ import ./terms { Money }
 const rounds_for_any_tour = 200
 const rounds_per_pair_of_halls = 25
 const work_allowed = 400_000_000
+const work_per_day_tried = 6  // Comparing two halls counts as 1.
 
 const max_days_torn_out = 8
 
@@ -49,8 +50,8 @@ pub fn best_route(problem: Problem) -> Route {
 // A round looks at every offered day, and compares every hall with those that are booked.
 fn round_count(problem: Problem) -> Int {
   hall_count = problem.bids.size
-  work_per_round =
-    problem.offered_days.sum(days => days.size) + hall_count * min(hall_count, problem.dates.size)
+  work_per_round = work_per_day_tried * problem.offered_days.sum(days => days.size)
+    + hall_count * min(hall_count, problem.dates.size)
   wanted = rounds_for_any_tour + rounds_per_pair_of_halls * hall_count * hall_count
   min(wanted, work_allowed / work_per_round)
 }
