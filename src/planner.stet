@@ -55,7 +55,11 @@ pub fn plan(season: Season, terms: Terms, bids: [Bid]) -> Plan {
     itinerary.has_break(result.days, last - terms.max_consecutive_shows, last)
   }
 
-  // The earnings are those of this itinerary, and the performer never pays to tour.
+  // The earnings are those of the items and of this itinerary, and the performer never pays to
+  // tour.
+  claim result.statement.earnings
+    == result.statement.fees.sum(fee => fee.amount)
+      - result.statement.costs.sum(cost => cost.amount)
   claim result.statement.earnings.units
     == result.days.sum(day => earnings.pennies_paid(day))
       - result.days.sum(day => earnings.pennies_spent(day, terms))
