@@ -7,6 +7,8 @@
   the performer's `road_factor`, so a firth or a mountain can make the real one longer.
 - **Are offers sealed from the performer too?** Taken as yes. The performer sees the offers that
   were accepted, once the tour is planned, and never the others.
+- **Can two performers book one hall for the same date?** Each tour is planned alone, so a hall has
+  to offer them different dates.
 - **Is a day at home money?** Taken as no. Its value steers the route, but isn't a cost in the
   earnings.
 
