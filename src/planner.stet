@@ -41,12 +41,21 @@ pub fn plan(season: Season, terms: Terms, bids: [Bid]) -> Plan {
     }
   }
 
+  // Each hall that made an offer gets an answer, and no other does.
+  claim every bid in bids { result.outcomes.has(bid.hall) }
+  claim every name, _ in result.outcomes { bids.any(bid => bid.hall == name) }
+
   // What a hall is told agrees with the itinerary.
   claim every name, outcome in result.outcomes {
     match outcome {
       :booked(date) => result.days.any(day => day.date == date and day.show?.hall == name)
       :declined(_) => result.days.all(day => day.show?.hall != name)
     }
+  }
+
+  // The performer never arrives at a hall that wasn't told of that date.
+  claim every day in result.days {
+    if day.show is some(bid) { result.outcomes.get(bid.hall) == Outcome.booked(day.date) }
   }
 
   // No day has too much driving, and any stretch that's too long to perform through has a break.
