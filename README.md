@@ -88,10 +88,9 @@ NOTES.md has the choices that were made where the spec is silent.
 fail, the tour would stay in `planning`, with an error in the log.
 - A hall is booked at most once, on one of its dates, with no other show nearer than it allowed.
 - No day has more driving, and no run has more shows, than the performer's limits.
+- The days' kilometers are the whole journey, from home to each hall and back, and a free bed was
+  offered.
 - The earnings aren't negative.
-
-**Checked on every plan, with a check that's only tested:** the days' kilometers add up to the
-distances between the stops, the tour ends at home, and a free bed was offered.
 
 **Only tested**
 - The distances between places.

@@ -2,7 +2,7 @@
 // search apart from distances, so the search can change without putting a promise at risk.
 import time { Date }
 import ./offer { Bid }
-import ./place { meters_between }
+import ./place { meters_between, Place }
 import ./terms { Km, Season, Terms }
 
 pub type Night = home | hall_bed | lodging
@@ -24,6 +24,7 @@ pub fn keeps_promises(days: [Day], season: Season, terms: Terms, bids: [Bid]) ->
     and days.all(day => day.total_km() <= terms.max_daily_km)
     and has_enough_rest(days, terms)
     and is_one_journey(days, terms)
+    and days.all(day => day.night is not :hall_bed or day.show?.offer.bed_included == true)
 }
 
 fn covers_season(days: [Day], season: Season) -> Bool {
@@ -94,27 +95,59 @@ fn has_enough_rest(days: [Day], terms: Terms) -> Bool {
   true
 }
 
+// A stop is a show or a night at home. This is the last one in `earlier`, or home if it has none.
+pub spec fn last_stop(earlier: [Day], home: Place) -> Place {
+  day = earlier.last() else return home
+  if day.night is :home { return home }
+  day.show?.offer.location else last_stop(earlier[..earlier.size - 1], home)
+}
+
+// The kilometers that are written down after that stop.
+pub spec fn km_since_stop(earlier: [Day]) -> Int {
+  day = earlier.last() else return 0
+  if day.night is :home { return 0 }
+  if day.show is none { km_since_stop(earlier[..earlier.size - 1]) + day.km } else { 0 }
+}
+
+// The kilometers before a show are the whole road to its hall, and those before a night at home are
+// the whole road there. Nothing is driven after a show but the way home.
+pub spec fn follows_on(earlier: [Day], day: Day, terms: Terms) -> Bool {
+  (from, km) = (last_stop(earlier, terms.home), km_since_stop(earlier) + day.km)
+  if day.show is some(bid) {
+    km == terms.road_km(from, bid.offer.location)
+      and day.km_after_show
+        == if day.night is :home { terms.road_km(bid.offer.location, terms.home) } else { 0 }
+  } else {
+    day.km_after_show == 0 and if day.night is :home { km == terms.road_km(from, terms.home) }
+  }
+}
+
 // Follows the performer from home and back. The kilometers have to add up to each hall and each
 // night at home, or a limit on driving could be met by leaving some of it out.
 fn is_one_journey(days: [Day], terms: Terms) -> Bool {
-  var last_stop = terms.home, km_since = 0
-  for day in days {
+  claim if result {
+    days.last()?.night == :home and every i, day in days { follows_on(days[..i], day, terms) }
+  }
+
+  var from = terms.home, km_since = 0
+  for at, day in days {
+    invariant identical(from, last_stop(days[..at], terms.home))
+    invariant km_since == km_since_stop(days[..at])
+    invariant every i in 0..at { follows_on(days[..i], days[i], terms) }
+
+    if day.km_after_show > 0 and (day.show is none or day.night is not :home) { return false }
+
     km_since += day.km
     if day.show is some(bid) {
-      if km_since != terms.road_km(last_stop, bid.offer.location) { return false }
-      last_stop = bid.offer.location
-      km_since = 0
+      if km_since != terms.road_km(from, bid.offer.location) { return false }
+      from = bid.offer.location
+      km_since = day.km_after_show
     }
 
-    km_since += day.km_after_show
-    match day.night {
-      :home => {
-        if km_since != terms.road_km(last_stop, terms.home) { return false }
-        last_stop = terms.home
-        km_since = 0
-      }
-      :hall_bed => if day.show?.offer.bed_included != true or km_since != 0 { return false }
-      :lodging => {}
+    if day.night is :home {
+      if km_since != terms.road_km(from, terms.home) { return false }
+      from = terms.home
+      km_since = 0
     }
   }
 

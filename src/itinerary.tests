@@ -78,3 +78,9 @@ test "no driving and no night away is left out" {
   expect not passes_after(days => days[0].night = :hall_bed)
   expect not passes_after(days => days[1].night = :hall_bed)
 }
+
+test "nothing is driven after a show but the whole way home" {
+  expect not passes_after(days => (days[1].km_after_show, days[2].km) = (20, 30))
+  expect not passes_after(days => (days[2].km_after_show, days[3].km) = (20, 180))
+  expect not passes_after(days => (days[3].km_after_show, days[3].km) = (20, 180))
+}

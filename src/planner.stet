@@ -64,6 +64,14 @@ pub fn plan(season: Season, terms: Terms, bids: [Bid]) -> Plan {
     itinerary.has_break(result.days, last - terms.max_consecutive_shows, last)
   }
 
+  // Those kilometers are the whole journey, from home and back, and a bed is only free on the night
+  // of a show whose hall offered one.
+  claim every i, day in result.days { itinerary.follows_on(result.days[..i], day, terms) }
+  claim result.days.last()?.night == :home
+  claim every day in result.days {
+    if day.night is :hall_bed { day.show is some(bid) and bid.offer.bed_included }
+  }
+
   // The earnings are those of the items and of this itinerary, and the performer never pays to
   // tour.
   claim result.statement.earnings

@@ -46,5 +46,11 @@ pub type Km = Int where 0 <= it <= 100_500
 
 // The length of a drive, rounded up to a whole kilometer.
 pub fn Terms.road_km(self, from: Place, to: Place) -> Km {
+  spec hundredths_of_meters = place.meters_between(from, to) * @road_factor.units
+  claim (result - 1) * 100_000 < hundredths_of_meters <= result * 100_000
+
+  // A drive is never shorter than the straight line.
+  claim result * 1_000 >= place.meters_between(from, to)
+
   (place.meters_between(from, to) * @road_factor.units).ceil_div(100 * 1_000)
 }
