@@ -1,3 +1,4 @@
+import ./globe { travel }
 import ./offer { Offer }
 import ./samples { april, offer_at, season, usual_terms }
 
@@ -56,6 +57,19 @@ test "a show is as its hall offered" {
 test "a hall gets the distance that it asked for" {
   expect passes(trip(birch(49)), second: birch(49))
   expect not passes(trip(birch(50)), second: birch(50))
+}
+
+test "a hall is refused if it's too near by a centimeter" {
+  (extra_meters, is_allowed) = each((-3.0, false), (-0.01, false), (0.01, true), (3.0, true))
+  location = travel(ash().offer.location, 37, 50_000.0 + extra_meters)
+  fussy = Day {
+    date: april(3),
+    show: Bid { ..birch(), offer: Offer { ..birch(50).offer, location } },
+  }
+
+  other = Day { date: april(2), show: ash() }
+  expect keeps_shows_apart([other, fussy]) == is_allowed
+  expect keeps_shows_apart([fussy, other]) == is_allowed
 }
 
 test "the performer's limits are kept" {

@@ -1,7 +1,9 @@
 // The usual terms are 200 km a day, 2 shows in a row, 0.25 a km, 70 a night and 40 for a day at
 // home.
 import ./cases { small_problem }
+import ./globe { Bearing, travel }
 import ./offer { Offer }
+import ./place { Place }
 import ./samples { april, offer_at, season, usual_terms }
 
 fn plan_for(offers: [Offer], terms: Terms = usual_terms) -> Plan {
@@ -49,6 +51,27 @@ test "a distance condition holds for both halls, whichever of them set it" {
   expect outcomes([fussy, offer_at(70, [9], 200)]) == [booked(2), :declined(:too_near)]
   expect outcomes([fussy, offer_at(70, [9], 400)]) == [:declined(:too_near), booked(9)]
   expect outcomes([fussy, offer_at(81, [9], 200)]) == [booked(2), booked(9)]
+}
+
+type Radius = Int where 1 <= it <= 150
+
+test "a distance condition holds to the meter" (village: Place, bearing: Bearing, km: Radius) {
+  terms = Terms { ..usual_terms, home: village }
+  for (extra_meters, is_allowed) in [(-3.0, false), (-0.01, false), (0.01, true), (3.0, true)] {
+    near = Offer { ..offer_at(0, [2], 900), location: village }
+    far = Offer {
+      ..offer_at(0, [8], 800),
+      location: travel(village, bearing, F64(km * 1_000) + extra_meters),
+    }
+
+    expected = [booked(2), if is_allowed { booked(8) } else { :declined(:too_near) }]
+    for offers in [
+      [Offer { ..near, min_distance_km: km }, far],
+      [near, Offer { ..far, min_distance_km: km }],
+    ] {
+      expect plan_for(offers, terms).outcomes.values() == expected
+    }
+  }
 }
 
 test "a hall may be out of reach on every date" {
