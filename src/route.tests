@@ -2,6 +2,7 @@ import random
 import ./cases { small_problem }
 import ./earnings
 import ./itinerary
+import ./model { Model }
 
 // Books the halls on any days that have room, whether or not they pay.
 fn any_route(problem: Problem, seed: Int) -> Route {
@@ -34,5 +35,22 @@ test "a removal is priced as if the route were made again" (seed: Int) {
   route = any_route(problem, seed)
   for at, removed in route.bookings {
     expect route.gain_without(problem, at) == route.keeping(problem, it => it != removed)?.gain
+  }
+}
+
+test "one more booking is priced, or refused, as a plain model would" (seed: Int) {
+  problem = small_problem(seed, max_halls: 12, max_days: 30)
+  model = Model(problem.season, problem.terms, problem.bids)
+  route = any_route(problem, seed)
+  shows = route.bookings.map(booking => (booking.hall, model.dates[booking.day]))
+  expect route.gain == model.gain_of(shows)
+
+  for hall in 0..problem.bids.size {
+    if route.day_of(hall) is not none { continue }
+    for day, date in model.dates {
+      gain = route.gain_with(problem, Booking { hall, day })
+      expect model.gain_of(shows + [(hall, date)])
+        == if route.has_rival(problem, hall) { none } else { gain }
+    }
   }
 }
