@@ -96,6 +96,7 @@ fail, the tour would stay in `planning`, with an error in the log.
 - The distances between places, to the meter, against another formula.
 - That a plan is always found, and is a good one. The search isn't sure to find the best. It matches
   an exhaustive search on 300 small tours, which has distances and prices of its own.
-- The reasons that halls are given, and that the replies show the plan faithfully.
+- The reasons that halls are given, against that search on generated tours.
+- That the replies show the plan faithfully.
 - That a hall's replies give away nothing else of another's offer, beyond what its own result implies.
 - That a tour is still planned after a crash or a disk fault, and at the largest size.

@@ -2,6 +2,7 @@
 // home.
 import ./cases { small_problem }
 import ./globe { Bearing, travel }
+import ./model { Model }
 import ./offer { Offer }
 import ./place { Place }
 import ./samples { april, offer_at, season, usual_terms }
@@ -105,4 +106,56 @@ test "every tour can be planned, and each booked hall is told its date" (seed: I
       expect made.statement.fees.any(fee => fee.date == date and fee.hall == hall)
     }
   }
+}
+
+// What NOTES.md says that a hall is told, if it isn't among the shows.
+fn true_obstacle(model: Model, shows: [(Size, Date)], hall: Size, offer: Offer) -> Obstacle {
+  if model.dates.all(date => model.gain_of([(hall, date)]) is none) { return :too_far }
+  if shows.any(show => model.are_too_near(hall, show.0)) { return :too_near }
+
+  best = offer.dates.filter_map(date => model.gain_of(shows + [(hall, date)])).max()
+    else return :no_free_date
+  expect model.gain_of(shows) is some(gain) and best < gain  // Or it should have been booked.
+  :fee_too_low
+}
+
+// Returns the obstacles that came up.
+fn check_answers(problem: Problem) -> List<Obstacle> {
+  made = plan(problem.season, problem.terms, problem.bids)
+  model = Model(problem.season, problem.terms, problem.bids)
+  var shows = List<(Size, Date)>()
+  for day in made.days {
+    bid = day.show else continue
+    shows.push((problem.bids.find(bid) else panic("a show is one of the bids"), day.date))
+  }
+
+  var obstacles = List<Obstacle>()
+  for hall, bid in problem.bids {
+    if shows.any(show => show.0 == hall) {
+      // No hall is booked that the performer would be better off without.
+      without = model.gain_of(shows.filter(show => show.0 != hall))
+      expect model.gain_of(shows) is some(gain) and (without else gain) <= gain
+    } else {
+      expected = true_obstacle(model, shows, hall, bid.offer)
+      expect made.outcomes.get(bid.hall) == Outcome.declined(expected)
+      obstacles.push(expected)
+    }
+  }
+
+  obstacles
+}
+
+test "each unsuccessful hall is told what really stood in its way" (seed: Int) {
+  _ = check_answers(small_problem(seed, max_halls: 12, max_days: 20))
+}
+
+test "the generated tours bring up every obstacle" {
+  var seen = List<Obstacle>()
+  for seed in 0..100 { seen.append(check_answers(small_problem(seed))) }
+  for obstacle in Obstacle.all { expect seen.count(it => it == obstacle) >= 10 }
+}
+
+test "each obstacle is put down to dates, distance or cost" {
+  expect [Obstacle.too_far, :too_near, :no_free_date, :fee_too_low].map(it => it.reason)
+    == [:distance, :distance, :dates, :cost]
 }
