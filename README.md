@@ -83,6 +83,7 @@ NOTES.md has the choices that were made where the spec is silent.
   and the store, and doesn't follow an offer once it's been read.
 - Only an invited hall writes its offer, though it's deleted if the invitation is. No offer changes
   after closing, a closed tour never reopens, and a saved plan or result never changes.
+- A whole day lies between any two tours of one performer.
 
 **Checked on every plan,** and it's proved that the planner returns none that fails. If one did
 fail, the tour would stay in `planning`, with an error in the log.

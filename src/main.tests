@@ -91,6 +91,23 @@ test "a performer can't have two tours at once, even by asking twice at once" wi
   })
 }
 
+test "a performer's next tour may begin after one whole day, and no sooner" with scenarios {
+  with_server(() => {
+    tess = sign_up("tess")
+    close_and_plan(tess, announce(tess))
+    later = spring.replace("04-10", "04-20")
+    earlier = spring.replace("04-01", "03-20")
+    for (body, status) in [
+      (later.replace("04-01", "04-11"), 409),
+      (earlier.replace("04-10", "03-31"), 409),
+      (later.replace("04-01", "04-12"), 201),
+      (earlier.replace("04-10", "03-30"), 201),
+    ] {
+      expect tess.post("/tours", body).status() == status
+    }
+  })
+}
+
 // ## Invitations
 
 fn invite(performer: TestClient, tour: Str, hall: Str) -> Reply {

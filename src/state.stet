@@ -73,6 +73,12 @@ pub fn State.remove_tour(edit self, id: Str) {
   _ = @offers.remove_range(:under(id))
 }
 
+// This doesn't call `Season.touches`, or a slip there would change the rule along with the route.
+pub fn are_apart(a: Season, b: Season) -> Bool {
+  a.last_day.day_number() + 1 < b.first_day.day_number()
+    or b.last_day.day_number() + 1 < a.first_day.day_number()
+}
+
 pub State is saved_state.Stored {
   keeps_members = true
   keeps_jobs = true
@@ -123,6 +129,22 @@ pub State is saved_state.Stored {
     kept_is_in_order =
       tx.keeps_rule("a tour closes at its deadline or its performer's word, for good", is_in_order)
     proved require kept_is_in_order
+
+    // Each tour is planned alone and ends at home. So a day between them is what keeps the
+    // performer's limits from one to the next. A season can't change, so only new ones are tested.
+    has_day_between = tours.all_changes(before.tours, (id, old_tour, new_tour) => {
+      match (old_tour, new_tour) {
+        (none, some(tour)) => tours
+          .all_with_key(it => it.performer, tour.performer_id)
+          .to_list()
+          .all(((other_id, other)) => other_id == id or are_apart(tour.season, other.season))
+        _ => true
+      }
+    })
+
+    kept_has_day_between =
+      tx.keeps_rule("a whole day lies between a performer's tours", has_day_between)
+    proved require kept_has_day_between
 
     // ## Invitations and offers
 

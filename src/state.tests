@@ -58,9 +58,41 @@ test "a tour stays as announced, unless it's canceled before closing" {
   expect not is_allowed("tess", state => state.remove_tour("spring"), closed_state())
 }
 
+// A tour that runs between two days, which are counted from the last day of March.
+fn add_tour(edit state: State, performer_id: Str, first: Int, last: Int) {
+  days = [first, last].map(day => april(1).plus_days(day - 1) else panic("there's no such day"))
+  tour = Tour { ..tour_by(performer_id), season: Season { first_day: days[0], last_day: days[1] } }
+  state.tours.put("{performer_id} {first}", tour)
+}
+
+test "a whole day lies between a performer's tours" {
+  // Tess already has the 10th to the 20th.
+  for (first, last) in [(6, 8), (22, 22)] {
+    expect is_allowed("tess", state => add_tour(edit state, "tess", first, last))
+  }
+
+  for (first, last) in [(6, 9), (6, 10), (12, 13), (6, 30), (20, 25), (21, 21)] {
+    expect not is_allowed("tess", state => add_tour(edit state, "tess", first, last))
+    expect not is_allowed(
+      "tess",
+      state => add_tour(edit state, "tess", first, last),
+      closed_state(),
+    )
+    expect is_allowed("bo", state => add_tour(edit state, "bo", first, last))
+  }
+
+  expect not is_allowed("bo", state => for day in [7, 8] { add_tour(edit state, "bo", day, day) })
+}
+
 test "a performer has at most 1,000 tours" {
-  expect is_allowed("bo", state => for i in 0..1_000 { state.tours.put("{i}", tour_by("bo")) })
-  expect not is_allowed("bo", state => for i in 0..1_001 { state.tours.put("{i}", tour_by("bo")) })
+  var almost_full = State {}
+  for i in 1..1_000 { add_tour(edit almost_full, "bo", 10 + 2 * i, 10 + 2 * i) }
+  expect is_allowed("bo", state => add_tour(edit state, "bo", 6, 6), almost_full)
+  expect not is_allowed(
+    "bo",
+    state => for day in [6, 8] { add_tour(edit state, "bo", day, day) },
+    almost_full,
+  )
 }
 
 test "only the performer chooses the halls, and only until closing" {

@@ -7,7 +7,7 @@ import server/verbs { Verbs }
 import ./access { Viewer }
 import ./closing
 import ./paging { Paging }
-import ./state { database, State, Status, Title, Tour }
+import ./state { are_apart, database, State, Status, Title, Tour }
 import ./terms { Season, Terms }
 
 pub fn add_routes(edit router: http.Router<Text>) {
@@ -72,6 +72,13 @@ fn announce(caller: SignedIn<Text>, request: Request, new: NewTour) -> Response 
 
 // Each tour is planned alone, so two that touched could together break the performer's limits.
 fn check_is_free(state: State, performer_id: Str, season: Season) {
+  // It refuses just the seasons that it has to.
+  claim succeeds == every id: Text {
+    if state.tours.row(id) is some(tour) and tour.performer_id == performer_id {
+      are_apart(season, tour.season)
+    }
+  }
+
   for row in state.tours.all_with_key(it => it.performer, performer_id) {
     if row.value().season.touches(season) {
       fail error.conflict("leave a whole day between your tours", code: "seasons_overlap")
