@@ -77,6 +77,8 @@ NOTES.md has the choices that were made where the spec is silent.
 **Proved**
 - Earnings are exactly the itemized fees minus the itemized costs, and those totals are the
   itinerary's fees, kilometers and paid nights at the performer's rates.
+- The planner is given the tour's own season and terms, and every one of its offers under the name
+  of the hall's invitation, and no others.
 - The planner gives each hall that made an offer an answer, which agrees with its itinerary.
 - A saved offer can only be read for the hall that made it, or by the planning job after closing.
   The plan, which holds the accepted offers, can only be read for the performer. This trusts sign-in

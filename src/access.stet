@@ -2,11 +2,11 @@
 // don't test the caller themselves.
 import error
 import server/http
-import server/private_rows { Reader }
+import server/private_rows { Private, Reader }
 import server/saved_state { Tx }
 import ./offer { Bid, Offer }
 import ./planner { Outcome, Plan }
-import ./state { State, Tour }
+import ./state { HallKey, State, Tour }
 import ./terms { Season, Terms }
 
 // Who is asking. The field is private, so that handlers can't read a row themselves.
@@ -88,20 +88,49 @@ pub fn plan(state: State, viewer: Viewer, tour_id: Str) -> Plan? {
 
 pub data Opened { season: Season, terms: Terms, bids: List<Bid> }
 
+// Whether this is the offer that's saved under `key`, with the name that its hall was invited by.
+spec fn is_saved_as(state: State, key: HallKey, bid: Bid) -> Bool {
+  state.offers.row(key) is some(stored)
+    and stored == Private(key.1, bid.offer)
+    and state.invitations.row(key)?.hall_name == bid.hall
+}
+
 // The one way to read several halls' offers. package.stet keeps it for the planning job.
 pub fn open_offers(state: State, tour_id: Str) -> Opened {
   claim state.tours.row(tour_id)?.status == :planning
+  claim state.tours.row(tour_id) is some(tour)
+    and tour.season == result.season
+    and tour.terms == Private(tour.performer_id, result.terms)
+
+  // The bids are all of this tour's offers, and nothing else.
+  claim result.bids.size == state.offers.count_under(tour_id)
+  claim every hall_id: Text {
+    if state.offers.row((tour_id, hall_id)) is not none {
+      any bid in result.bids { is_saved_as(state, (tour_id, hall_id), bid) }
+    }
+  }
+
+  claim every bid in result.bids {
+    any hall_id: Text { is_saved_as(state, (tour_id, hall_id), bid) }
+  }
 
   closed = state.tours.get(tour_id) else panic("a tour that has closed is kept")
   if closed.status is not :planning { panic("offers are only opened to plan a tour") }
 
-  bids = state.offers.all().under(tour_id).to_list().map(((key, stored)) => {
-    invitation = state.invitations.get(key) else panic("only an invited hall makes an offer")
-    offer = stored.read(private_rows.read_as(key.1)) else panic("an offer belongs to its hall")
-    Bid { hall: invitation.hall_name, offer }
-  })
+  keys = state.offers.keys_in(:under(tour_id))
+  bids = keys.map(key => open_offer(state, key))
+  prove every i in 0..keys.size { is_saved_as(state, (tour_id, keys[i].1), bids[i]) }
 
   performer_terms = closed.terms.read(private_rows.read_as(closed.performer_id))
     else panic("the terms belong to the performer")
   Opened { season: closed.season, terms: performer_terms, bids }
+}
+
+fn open_offer(state: State, key: HallKey) -> Bid {
+  claim is_saved_as(state, key, result)
+
+  stored = state.offers.get(key) else panic("the key is an offer's")
+  invitation = state.invitations.get(key) else panic("only an invited hall makes an offer")
+  offer = stored.read(private_rows.read_as(key.1)) else panic("an offer belongs to its hall")
+  Bid { hall: invitation.hall_name, offer }
 }

@@ -48,6 +48,20 @@ pub fn close(edit state: State, edit tx: Tx, tour_id: Str) {
 }
 
 fn make_plan(job: jobs.Job<Text>) -> Plan {
+  // The plan is the planner's, for just what was opened for this job's tour.
+  claim before planner.plan(season, terms, bids) {
+    any access.open_offers(_, tour_id) returned opened {
+      tour_id == job.value
+        and season == opened.season
+        and identical(terms, opened.terms)
+        and identical(bids, opened.bids)
+    }
+  }
+
+  claim if succeeds {
+    any planner.plan(_, _, _) returned made { identical(made, result) }
+  }
+
   opened = access.open_offers(database.state(), job.value)
   cores.compute(() => planner.plan(opened.season, opened.terms, opened.bids))
     else fail error.unavailable("planning was interrupted")
