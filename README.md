@@ -80,6 +80,7 @@ NOTES.md has the choices that were made where the spec is silent.
 - The planner is given the tour's own season and terms, and every one of its offers under the name
   of the hall's invitation, and no others.
 - The planner gives each hall that made an offer an answer, which agrees with its itinerary.
+- Once a plan is saved, each hall that offered has a saved result, which is the one in that plan.
 - A saved offer can only be read for the hall that made it, or by the planning job after closing.
   The plan, which holds the accepted offers, can only be read for the performer. This trusts sign-in
   and the store, and doesn't follow an offer once it's been read.

@@ -9,7 +9,7 @@ import server/private_rows { Private }
 import server/saved_state { Tx }
 import ./access
 import ./planner { Plan }
-import ./state { database, State, Tour }
+import ./state { database, HallKey, State, Tour }
 
 data Planning {}
 Planning is jobs.Queue { name = "planning" }
@@ -72,11 +72,38 @@ fn save_plan(edit state: State, edit _tx: Tx, tour_id: Text, plan: Plan) {
   tour = state.tours.get(tour_id) else panic("a tour that has closed is kept")
   if tour.status is not :planning { panic("a tour is planned once") }
 
-  for (key, invitation) in state.invitations.all().under(tour_id).to_list() {
-    outcome = plan.outcomes.get(invitation.hall_name) else continue  // It made no offer.
-    state.outcomes.insert(key, Private(key.1, outcome))
-  }
-
+  save_outcomes(edit state, tour_id, plan)
   state.plans.insert(tour_id, Private(tour.performer_id, plan))
   state.tours.put(tour_id, Tour { ..tour, status: :planned })
+}
+
+spec fn has_planned_outcome(state: State, key: HallKey, plan: Plan) -> Bool {
+  state.invitations.row(key) is some(invitation)
+    and plan.outcomes.get(invitation.hall_name) is some(outcome)
+    and state.outcomes.row(key) == Private(key.1, outcome)
+}
+
+fn save_outcomes(edit state: State, tour_id: Str, plan: Plan) {
+  claim every key: HallKey {
+    if key.0 == tour_id and state.offers.row(key) is not none {
+      has_planned_outcome(state, key, plan) and (old state).outcomes.row(key) is none
+    } else {
+      identical(state.outcomes.row(key), (old state).outcomes.row(key))
+    }
+  }
+
+  keys = state.offers.keys_in(:under(tour_id))
+  for done, key in keys {
+    invariant every other: HallKey {
+      if keys[..done].has(other) {
+        has_planned_outcome(state, other, plan) and (old state).outcomes.row(other) is none
+      } else {
+        identical(state.outcomes.row(other), (old state).outcomes.row(other))
+      }
+    }
+
+    invitation = state.invitations.get(key) else panic("only an invited hall makes an offer")
+    outcome = plan.outcomes.get(invitation.hall_name) else panic("the planner answers every offer")
+    state.outcomes.insert(key, Private(key.1, outcome))
+  }
 }

@@ -19,11 +19,12 @@ import ./results
 import ./state { database }
 import ./tours
 
-// These are the only ways to look inside a private row.
+// These are the only ways to look inside a private row. The rules only compare what they read.
 claim never uses private_rows.read_as except [
   access.viewer_for,
   access.writer_for,
   access.open_offers,
+  state.State.rules,
 ]
 
 fn add_routes(edit router: http.Router<Text>) {

@@ -43,10 +43,15 @@ pub TourIndexes is store.Indexes<Text, Tour> {
 pub type HallKey = (Text, Text)
 
 pub data Invitation { hall_name: Text }
-pub data InvitationIndexes { hall: store.Index<Text> }
+pub data InvitationIndexes { hall: store.Index<Text>, name: store.Index<(Text, Text)> }
 
 pub InvitationIndexes is store.Indexes<HallKey, Invitation> {
-  fn add_keys(edit self, key: HallKey, _invitation: Invitation) { @hall.add(key.1) }
+  fn add_keys(edit self, key: HallKey, invitation: Invitation) {
+    @hall.add(key.1)
+
+    // A plan knows a hall by its name, so two with the same one would get each other's answer.
+    @name.add_unique((key.0, invitation.hall_name))
+  }
 }
 
 pub type State {
@@ -77,6 +82,12 @@ pub fn State.remove_tour(edit self, id: Str) {
 pub fn are_apart(a: Season, b: Season) -> Bool {
   a.last_day.day_number() + 1 < b.first_day.day_number()
     or b.last_day.day_number() + 1 < a.first_day.day_number()
+}
+
+// This reads anyone's plan, so main.stet only lets the rules call it.
+fn outcome_in(stored: Private<Plan>, hall_name: Str) -> Outcome? {
+  plan = try stored.read(private_rows.read_as(stored.owner))
+  plan.outcomes.get(hall_name)
 }
 
 pub State is saved_state.Stored {
@@ -214,6 +225,27 @@ pub State is saved_state.Stored {
     kept_is_outcome_final =
       tx.keeps_rule("an outcome is saved once, with the plan, for its hall", is_outcome_final)
     proved require kept_is_outcome_final
+
+    is_outcome_as_planned = outcomes.all_changes(before.outcomes, (key, _, outcome) => {
+      offers.has(key)
+        and not before.plans.has(key.0)
+        and invitations.get(key) is some(invitation)
+        and plans.read(key.0, plan => outcome_in(plan, invitation.hall_name)) is some(some(planned))
+        and outcome == Private(key.1, planned)
+    })
+
+    kept_is_outcome_as_planned =
+      tx.keeps_rule("a hall's outcome is the one that the plan has for it", is_outcome_as_planned)
+    proved require kept_is_outcome_as_planned
+
+    answers_every_offer = plans.all_changes(before.plans, (tour_id, _, _) => {
+      tours.get(tour_id)?.status == :planned
+        and offers.keys_in(:under(tour_id)).all(key => outcomes.has(key))
+    })
+
+    kept_answers_every_offer =
+      tx.keeps_rule("once there's a plan, each hall that offered has a result", answers_every_offer)
+    proved require kept_answers_every_offer
 
     // ## Quotas
     // A request may break these, and then gets 409 with the message.

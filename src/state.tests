@@ -1,5 +1,6 @@
 // These tests break each rule in `State.rules` on purpose. The routes never do, so nothing else
 // would notice if a rule were weakened or removed.
+import ./offer { Bid }
 import ./samples { april, offer_at, season, usual_terms }
 
 fn tour_by(performer_id: Str) -> Tour {
@@ -30,17 +31,26 @@ fn invite(edit state: State, hall: Str) {
   state.invitations.put(("spring", hall), Invitation { hall_name: hall })
 }
 
-// Returns whether the rules let `user_id` make this edit.
+// Returns the first rule that `user_id` would break by making this edit, or "" if there's none.
+fn broken_rule(
+  user_id: Str,
+  make_edit: fn(edit State),
+  before: State,
+  now: Moment = april(1).start_of_day(),
+) -> Text {
+  var after = copy before, tx = saved_state.fake_tx(user_id, now)
+  make_edit(edit after)
+  saved_state.run_rules(before, after, edit tx)
+  "{(tx.broken_rule else return "").text()}"
+}
+
 fn is_allowed(
   user_id: Str,
   make_edit: fn(edit State),
   before: State = sample_state(),
   now: Moment = april(1).start_of_day(),
 ) -> Bool {
-  var after = copy before, tx = saved_state.fake_tx(user_id, now)
-  make_edit(edit after)
-  saved_state.run_rules(before, after, edit tx)
-  tx.broken_rule is none
+  broken_rule(user_id, make_edit, before, now) == ""
 }
 
 test "a tour belongs to the performer who announced it" {
@@ -127,13 +137,28 @@ fn set_status(edit state: State, status: Status) {
   state.tours.put("spring", Tour { ..tour_by("tess"), status })
 }
 
+// The plan books Ash for the 12th.
 fn save_plan(edit state: State, owner: Str = "tess") {
-  state.plans.put("spring", Private(owner, planner.plan(season(10, 20), usual_terms, [])))
+  bids = [Bid { hall: "ash", offer: offer_at(50, [12], 300) }]
+  state.plans.put("spring", Private(owner, planner.plan(season(10, 20), usual_terms, bids)))
   set_status(edit state, :planned)
 }
 
-fn save_outcome(edit state: State, owner: Str = "ash", outcome: Outcome = :declined(:too_near)) {
+fn save_outcome(edit state: State, owner: Str = "ash", outcome: Outcome = :booked(april(12))) {
   state.outcomes.put(("spring", "ash"), Private(owner, outcome))
+}
+
+fn save_results(edit state: State) {
+  save_plan(edit state)
+  save_outcome(edit state)
+}
+
+// Saves sound results, spoils them in the same change, and returns the rule that objects.
+fn rule_against(spoil: fn(edit State), before: State = closed_state()) -> Text {
+  broken_rule("", state => {
+    save_results(edit state)
+    spoil(edit state)
+  }, before)
 }
 
 fn closed_state() -> State {
@@ -152,23 +177,50 @@ test "a tour closes at its deadline or its performer's word, for good" {
 }
 
 test "results are saved once, after closing, for those that they belong to" {
-  expect is_allowed("", state => save_plan(edit state), closed_state())
-  expect not is_allowed("", state => save_plan(edit state, "ash"), closed_state())
-  expect not is_allowed("", state => save_plan(edit state))
+  plan_rule = "a plan is saved once, after closing, for its performer"
+  outcome_rule = "an outcome is saved once, with the plan, for its hall"
+  expect is_allowed("", state => save_results(edit state), closed_state())
+  expect rule_against(state => save_plan(edit state, "ash")) == plan_rule
+  expect rule_against(state => set_status(edit state, :open), sample_state()) == plan_rule
 
-  expect is_allowed("", state => save_outcome(edit state), closed_state())
-  expect not is_allowed("", state => save_outcome(edit state, "birch"), closed_state())
-  expect not is_allowed("", state => save_outcome(edit state))
+  expect rule_against(state => save_outcome(edit state, "birch")) == outcome_rule
+  expect broken_rule("", state => save_outcome(edit state), sample_state()) == outcome_rule
 
   var planned = closed_state()
-  save_plan(edit planned)
-  save_outcome(edit planned)
-  expect not is_allowed("tess", state => state.plans.remove("spring"), planned)
-  expect not is_allowed(
-    "ash",
-    state => save_outcome(edit state, "ash", :booked(april(12))),
-    planned,
-  )
+  save_results(edit planned)
+  expect broken_rule("tess", state => state.plans.remove("spring"), planned) == plan_rule
+  expect broken_rule("ash", state => save_outcome(edit state, "ash", :booked(april(13))), planned)
+    == outcome_rule
+}
+
+test "a hall's outcome is the one that the plan has for it" {
+  rule = "a hall's outcome is the one that the plan has for it"
+  expect rule_against(state => save_outcome(edit state, "ash", :booked(april(13)))) == rule
+  expect rule_against(state => save_outcome(edit state, "ash", :declined(:too_near))) == rule
+  expect broken_rule("", state => save_outcome(edit state), closed_state()) == rule
+
+  // The plan names Ash, whose offer is no longer there.
+  var withdrawn = closed_state()
+  withdrawn.offers.remove(("spring", "ash"))
+  expect rule_against(_ => {}, withdrawn) == rule
+}
+
+test "once there's a plan, each hall that offered has a result" {
+  rule = "once there's a plan, each hall that offered has a result"
+  expect rule_against(state => state.outcomes.remove(("spring", "ash"))) == rule
+  expect rule_against(state => set_status(edit state, :planning)) == rule
+
+  var with_birch = closed_state()
+  invite(edit with_birch, "birch")
+  expect rule_against(_ => {}, with_birch) == ""
+  make_offer(edit with_birch, "birch", 200)
+  expect rule_against(_ => {}, with_birch) == rule
+}
+
+test "no two halls of a tour have the same name" {
+  invitations = sample_state().invitations
+  expect invitations.has_conflict(("spring", "birch"), Invitation { hall_name: "ash" })
+  expect not invitations.has_conflict(("autumn", "ash"), Invitation { hall_name: "ash" })
 }
 
 test "nothing outlasts the tour or the invitation that it belongs to" {
