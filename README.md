@@ -84,6 +84,8 @@ NOTES.md has the choices that were made where the spec is silent.
 - A saved offer can only be read for the hall that made it, or by the planning job after closing.
   The plan, which holds the accepted offers, can only be read for the performer. This trusts sign-in
   and the store, and doesn't follow an offer once it's been read.
+- No reply to a GET depends on another hall's saved offer or result, except that the performer can
+  tell who has offered. Nor does one depend on the plan, for anyone but the performer.
 - Only an invited hall writes its offer, though it's deleted if the invitation is. No offer changes
   after closing, a closed tour never reopens, and a saved plan or result never changes.
 - A whole day lies between any two tours of one performer.

@@ -3,9 +3,9 @@ import error
 import json { Json }
 import server/http { Created, Reply, Request, Response, SignedIn }
 import server/verbs { Verbs }
-import ./access
+import ./access { Viewer }
 import ./paging { Paging }
-import ./state { database, Invitation }
+import ./state { database, Invitation, State }
 import ./tours { TourPage }
 
 pub fn add_routes(edit router: http.Router<Text>) {
@@ -16,7 +16,8 @@ pub fn add_routes(edit router: http.Router<Text>) {
 }
 
 data NewInvitation is Json { hall: Text }
-data HallView is Json { hall: Text, has_offered: Bool }
+pub data HallView { hall: Text, has_offered: Bool }
+pub HallView is Json
 
 fn invite(caller: SignedIn<Text>, request: Request, id: Str, new: NewInvitation) -> Response {
   database.write(request, caller, (state, tx) => {
@@ -44,28 +45,30 @@ fn uninvite(caller: SignedIn<Text>, request: Request, id: Str, name: Str) -> Res
   })
 }
 
-data HallList is Json { halls: List<HallView> }
+pub data HallList { halls: List<HallView> }
+pub HallList is Json
 
 fn list_halls(caller: SignedIn<Text>, request: Request, id: Str) -> HallList {
-  database.read(request, state => {
-    _ = access.own_tour(state, access.viewer_for(caller), id)
-    halls = state.invitations.all().under(id).to_list().map(((key, invitation)) => {
-      HallView { hall: invitation.hall_name, has_offered: state.offers.has(key) }
-    })
+  database.read(request, state => halls_for(state, access.viewer_for(caller), id))
+}
 
-    HallList { halls }
+pub fn halls_for(state: State, viewer: Viewer, id: Str) -> HallList {
+  _ = access.own_tour(state, viewer, id)
+  halls = state.invitations.all().under(id).to_list().map(((key, invitation)) => {
+    HallView { hall: invitation.hall_name, has_offered: state.offers.has(key) }
   })
+
+  HallList { halls }
 }
 
 fn list_tours(caller: SignedIn<Text>, request: Request, paging: Paging) -> TourPage {
-  database.read(request, state => {
-    viewer = access.viewer_for(caller)
-    page = state.invitations
-      .all_with_key(it => it.hall, viewer.id())
-      .page(paging.from, paging.limit, ((id, _), _) => {
-        tours.view(viewer, id, access.tour(state, viewer, id))
-      })
+  database.read(request, state => tours_for(state, access.viewer_for(caller), paging))
+}
 
-    TourPage { tours: page.items, next: page.next }
-  })
+pub fn tours_for(state: State, viewer: Viewer, paging: Paging) -> TourPage {
+  page = state.invitations
+    .all_with_key(it => it.hall, viewer.id())
+    .page(paging.from, paging.limit, ((id, _), _) => tours.tour_for(state, viewer, id))
+
+  TourPage { tours: page.items, next: page.next }
 }

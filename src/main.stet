@@ -15,6 +15,7 @@ import ./accounts
 import ./closing
 import ./invitations
 import ./offers
+import ./privacy
 import ./results
 import ./state { database }
 import ./tours
@@ -28,6 +29,9 @@ claim never uses private_rows.read_as except [
 ]
 
 fn add_routes(edit router: http.Router<Text>) {
+  // A new route that reads has to be added to the proofs in privacy.stet.
+  claim before http.Router.adds(_, route, _) { route.writes or privacy.covers(route.text) }
+
   accounts.add_routes(edit router)
   tours.add_routes(edit router)
   invitations.add_routes(edit router)

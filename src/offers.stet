@@ -4,9 +4,9 @@ import error
 import server/http { Request, Response, SignedIn }
 import server/private_rows { Private }
 import server/verbs { Verbs }
-import ./access
+import ./access { Viewer }
 import ./offer { Offer }
-import ./state { database }
+import ./state { database, State }
 
 pub fn add_routes(edit router: http.Router<Text>) {
   // allow(mass-assignment): an Offer has only what the hall says, and its key says whose it is.
@@ -28,11 +28,12 @@ fn make(caller: SignedIn<Text>, request: Request, id: Str, offer: Offer) -> Resp
 }
 
 fn show(caller: SignedIn<Text>, request: Request, id: Str) -> Offer {
-  database.read(request, state => {
-    viewer = access.viewer_for(caller)
-    _ = access.invited_tour(state, viewer, id)
-    error.found(access.own_offer(state, viewer, id))
-  })
+  database.read(request, state => offer_for(state, access.viewer_for(caller), id))
+}
+
+pub fn offer_for(state: State, viewer: Viewer, id: Str) -> Offer {
+  _ = access.invited_tour(state, viewer, id)
+  error.found(access.own_offer(state, viewer, id))
 }
 
 fn withdraw(caller: SignedIn<Text>, request: Request, id: Str) -> Response {

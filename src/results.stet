@@ -5,12 +5,12 @@ import json { Json }
 import time { Date }
 import server/http { Request, SignedIn }
 import server/verbs { Verbs }
-import ./access
+import ./access { Viewer }
 import ./earnings { Statement }
 import ./itinerary { Day, Night }
 import ./place { Place }
 import ./planner { Plan, Reason }
-import ./state { database, Tour }
+import ./state { database, State, Tour }
 import ./terms { Money }
 
 pub fn add_routes(edit router: http.Router<Text>) {
@@ -26,9 +26,9 @@ fn check_is_planned(tour: Tour) {
 
 // ## For the performer
 
-type Activity = at_home | travel | rest | show
+pub type Activity = at_home | travel | rest | show
 
-data DayView {
+pub data DayView {
   date: Date,
   activity: Activity,
   hall: Text?,  // Where the show is, or which hall a day on the road leads to.
@@ -37,9 +37,9 @@ data DayView {
   night: Night,
 }
 
-data Unsuccessful { hall: Text, reason: Reason }
+pub data Unsuccessful { hall: Text, reason: Reason }
 
-data ItineraryView is Json {
+pub data ItineraryView {
   days: List<DayView>,
   days_at_home: Int,
   total_km: Int,
@@ -47,12 +47,15 @@ data ItineraryView is Json {
   unsuccessful: List<Unsuccessful>,
 }
 
+pub ItineraryView is Json
+
 fn show_itinerary(caller: SignedIn<Text>, request: Request, id: Str) -> ItineraryView {
-  database.read(request, state => {
-    viewer = access.viewer_for(caller)
-    check_is_planned(access.own_tour(state, viewer, id))
-    itinerary_view(access.plan(state, viewer, id) else panic("a planned tour has a plan"))
-  })
+  database.read(request, state => itinerary_for(state, access.viewer_for(caller), id))
+}
+
+pub fn itinerary_for(state: State, viewer: Viewer, id: Str) -> ItineraryView {
+  check_is_planned(access.own_tour(state, viewer, id))
+  itinerary_view(access.plan(state, viewer, id) else panic("a planned tour has a plan"))
 }
 
 fn itinerary_view(plan: Plan) -> ItineraryView {
@@ -92,21 +95,22 @@ fn activity(day: Day) -> Activity {
 
 // ## For a hall
 
-data Booked { date: Date, fee: Money }
-data Declined { reason: Reason, explanation: Text }
+pub data Booked { date: Date, fee: Money }
+pub data Declined { reason: Reason, explanation: Text }
 
-type ResultView = booked(Booked) | declined(Declined)
-ResultView is Json { tag = :member("outcome") }
+pub type ResultView = booked(Booked) | declined(Declined)
+pub ResultView is Json { tag = :member("outcome") }
 
 fn show_result(caller: SignedIn<Text>, request: Request, id: Str) -> ResultView {
-  database.read(request, state => {
-    viewer = access.viewer_for(caller)
-    check_is_planned(access.invited_tour(state, viewer, id))
-    offer = access.own_offer(state, viewer, id) else fail error.not_found("you made no offer")
-    match access.own_outcome(state, viewer, id) else panic("every offer gets an outcome") {
-      :booked(date) => ResultView.booked(Booked { date, fee: offer.fee })
-      :declined(obstacle) =>
-        ResultView.declined(Declined { reason: obstacle.reason, explanation: obstacle.explanation })
-    }
-  })
+  database.read(request, state => result_for(state, access.viewer_for(caller), id))
+}
+
+pub fn result_for(state: State, viewer: Viewer, id: Str) -> ResultView {
+  check_is_planned(access.invited_tour(state, viewer, id))
+  offer = access.own_offer(state, viewer, id) else fail error.not_found("you made no offer")
+  match access.own_outcome(state, viewer, id) else panic("every offer gets an outcome") {
+    :booked(date) => :booked(Booked { date, fee: offer.fee })
+    :declined(obstacle) =>
+      :declined(Declined { reason: obstacle.reason, explanation: obstacle.explanation })
+  }
 }

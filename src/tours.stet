@@ -90,21 +90,23 @@ pub data TourPage { tours: List<TourView>, next: Text? }
 pub TourPage is Json
 
 fn list(caller: SignedIn<Text>, request: Request, paging: Paging) -> TourPage {
-  database.read(request, state => {
-    viewer = access.viewer_for(caller)
-    page = state.tours
-      .all_with_key(it => it.performer, viewer.id())
-      .page(paging.from, paging.limit, (id, tour) => view(viewer, id, tour))
+  database.read(request, state => list_for(state, access.viewer_for(caller), paging))
+}
 
-    TourPage { tours: page.items, next: page.next }
-  })
+pub fn list_for(state: State, viewer: Viewer, paging: Paging) -> TourPage {
+  page = state.tours
+    .all_with_key(it => it.performer, viewer.id())
+    .page(paging.from, paging.limit, (id, tour) => view(viewer, id, tour))
+
+  TourPage { tours: page.items, next: page.next }
 }
 
 fn show(caller: SignedIn<Text>, request: Request, id: Str) -> TourView {
-  database.read(request, state => {
-    viewer = access.viewer_for(caller)
-    view(viewer, id, access.tour(state, viewer, id))
-  })
+  database.read(request, state => tour_for(state, access.viewer_for(caller), id))
+}
+
+pub fn tour_for(state: State, viewer: Viewer, id: Str) -> TourView {
+  view(viewer, id, access.tour(state, viewer, id))
 }
 
 fn close_early(caller: SignedIn<Text>, request: Request, id: Str) -> Response {
