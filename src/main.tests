@@ -383,6 +383,103 @@ test "a hall that loses learns nothing of the winning offer" with scenarios {
   })
 }
 
+// Ash makes one of two offers, and is booked for either. Birch's result has `told` in it, and Birch
+// mustn't be able to tell which offer it was.
+fn expect_sealed_from_birch(birch_offer: Str, told: Str, first: Str, second: Str) {
+  two_worlds.run(with_server, worlds => {
+    tess = sign_up("tess")
+    tour = announce(tess)
+    ash = invited_hall(tess, tour, "ash")
+    birch = offering_hall(tess, tour, "birch", birch_offer)
+    _ = worlds.secretly_either(
+      owner: ash,
+      outsiders: [birch],
+      () => ash.put("{tour}/offer", first),
+      () => ash.put("{tour}/offer", second),
+    )
+
+    close_and_plan(tess, tour)
+    expect ash.get("{tour}/result").text_at("outcome") == "booked"
+    expect birch.get("{tour}/result").contains(told)
+    expect birch.delete("{tour}/offer").status() == 409
+  })
+}
+
+// This differs from `usual_offer` in every field.
+fn other_offer(north: F64, date: Str, fee: Int, min_distance_km: Int) -> Text {
+  offer_body(north, [date], fee, min_distance_km).replace("true", "false")
+}
+
+test "a booked hall learns nothing of another that's booked" with scenarios {
+  expect_sealed_from_birch(
+    offer_body(0.2, ["2027-04-04"], 400),
+    told: `"outcome":"booked","date":"2027-04-04"`,
+    first: usual_offer(300),
+    second: other_offer(-0.3, "2027-04-08", 900, 10),
+  )
+}
+
+// In one world it's Birch's condition that stands in the way, and in the other it's Ash's.
+test "a hall that loses on distance learns nothing of the hall that's too near" with scenarios {
+  expect_sealed_from_birch(
+    offer_body(0.45, ["2027-04-06"], 200, 10),
+    told: `"reason":"distance"`,
+    first: usual_offer(300),
+    second: other_offer(0.2, "2027-04-09", 900, 60),
+  )
+}
+
+test "a hall that loses on cost learns nothing of the fee that was enough" with scenarios {
+  expect_sealed_from_birch(
+    offer_body(0.4, ["2027-04-06"], 20),
+    told: `"reason":"cost"`,
+    first: usual_offer(300),
+    second: other_offer(-0.3, "2027-04-09", 900, 10),
+  )
+}
+
+test "the performer and the winner learn nothing of a losing offer but its reason" with scenarios {
+  (reason, first, second) = each(
+    ("dates", offer_body(0.1, ["2027-04-03"], 200), other_offer(-0.3, "2027-04-03", 450, 5)),
+    ("distance", offer_body(0.45, ["2027-04-06"], 200), other_offer(30.0, "2027-04-09", 900, 5)),
+    ("cost", offer_body(-0.4, ["2027-04-06"], 20), other_offer(-0.2, "2027-04-09", 35, 5)),
+  )
+
+  two_worlds.run(with_server, worlds => {
+    tess = sign_up("tess")
+    tour = announce(tess)
+    ash = offering_hall(tess, tour, "ash", offer_body(0.5, ["2027-04-03"], 600, 20))
+    birch = invited_hall(tess, tour, "birch")
+    _ = worlds.secretly_either(
+      owner: birch,
+      outsiders: [tess, ash],
+      () => birch.put("{tour}/offer", first),
+      () => birch.put("{tour}/offer", second),
+    )
+
+    close_and_plan(tess, tour)
+    expect tess.get("{tour}/itinerary").text_at("unsuccessful.0.reason") == reason
+    for (client, statuses) in [(tess, [403, 409, 409]), (ash, [409, 403, 403])] {
+      expect ["{tour}/offer", "{tour}/halls/birch", tour].map(path => client.delete(path).status())
+        == statuses
+    }
+  })
+}
+
+test "the performer learns nothing of an offer while the tour is open" with scenarios {
+  two_worlds.run(with_server, worlds => {
+    tess = sign_up("tess")
+    tour = announce(tess)
+    ash = invited_hall(tess, tour, "ash")
+    _ = worlds.secretly_either(
+      owner: ash,
+      outsiders: [tess],
+      () => ash.put("{tour}/offer", usual_offer(300)),
+      () => ash.put("{tour}/offer", other_offer(-0.3, "2027-04-08", 900, 10)),
+    )
+  })
+}
+
 // ## Second thoughts
 
 test "a hall that's no longer invited isn't booked" with scenarios {
