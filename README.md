@@ -81,6 +81,8 @@ NOTES.md has the choices that were made where the spec is silent.
   of the hall's invitation, and no others.
 - The planner gives each hall that made an offer an answer, which agrees with its itinerary.
 - Once a plan is saved, each hall that offered has a saved result, which is the one in that plan.
+- A hall is shown its saved result, and the performer the saved plan's dates, shows, kilometers,
+  nights, statement and reasons.
 - A saved offer can only be read for the hall that made it, or by the planning job after closing.
   The plan, which holds the accepted offers, can only be read for the performer. This trusts sign-in
   and the store, and doesn't follow an offer once it's been read.
@@ -103,6 +105,5 @@ fail, the tour would stay in `planning`, with an error in the log.
 - That a plan is always found, and is a good one. The search isn't sure to find the best. It matches
   an exhaustive search on 300 small tours, which has distances and prices of its own.
 - The reasons that halls are given, against that search on generated tours.
-- That the replies show the plan faithfully.
 - That a hall's replies give away nothing else of another's offer, beyond what its own result implies.
 - That a tour is still planned after a crash or a disk fault, and at the largest size.

@@ -61,18 +61,18 @@ pub fn terms(viewer: Viewer, of: Tour) -> Terms? {
 }
 
 pub fn own_offer(state: State, viewer: Viewer, tour_id: Str) -> Offer? {
-  claim if result is not none {
-    state.offers.row((tour_id, viewer.reader.owner))?.owner == viewer.reader.owner
-  }
+  spec stored_row = state.offers.row((tour_id, viewer.reader.owner))
+  claim (result is not none) == (stored_row?.owner == viewer.reader.owner)
+  claim if result is some(offer) { stored_row == Private(viewer.reader.owner, offer) }
 
   stored = try state.offers.get((tour_id, viewer.id()))
   stored.read(viewer.reader)
 }
 
 pub fn own_outcome(state: State, viewer: Viewer, tour_id: Str) -> Outcome? {
-  claim if result is not none {
-    state.outcomes.row((tour_id, viewer.reader.owner))?.owner == viewer.reader.owner
-  }
+  spec stored_row = state.outcomes.row((tour_id, viewer.reader.owner))
+  claim (result is not none) == (stored_row?.owner == viewer.reader.owner)
+  claim if result is some(outcome) { stored_row == Private(viewer.reader.owner, outcome) }
 
   stored = try state.outcomes.get((tour_id, viewer.id()))
   stored.read(viewer.reader)
@@ -80,7 +80,9 @@ pub fn own_outcome(state: State, viewer: Viewer, tour_id: Str) -> Outcome? {
 
 // A plan holds the accepted offers, so this returns none for anyone but the performer.
 pub fn plan(state: State, viewer: Viewer, tour_id: Str) -> Plan? {
-  claim if result is not none { state.plans.row(tour_id)?.owner == viewer.reader.owner }
+  spec stored_row = state.plans.row(tour_id)
+  claim (result is not none) == (stored_row?.owner == viewer.reader.owner)
+  claim if result is some(found) { stored_row == Private(viewer.reader.owner, found) }
 
   stored = try state.plans.get(tour_id)
   stored.read(viewer.reader)

@@ -54,11 +54,40 @@ fn show_itinerary(caller: SignedIn<Text>, request: Request, id: Str) -> Itinerar
 }
 
 pub fn itinerary_for(state: State, viewer: Viewer, id: Str) -> ItineraryView {
+  claim if succeeds {
+    access.plan(state, viewer, id) is some(plan) and identical(result, itinerary_view(plan))
+  }
+
   check_is_planned(access.own_tour(state, viewer, id))
   itinerary_view(access.plan(state, viewer, id) else panic("a planned tour has a plan"))
 }
 
+spec fn shows_day(view: DayView, day: Day) -> Bool {
+  view.date == day.date
+    and view.km == day.km + day.km_after_show
+    and view.night == day.night
+    and (view.activity is :show) == (day.show is not none)
+    and if day.show is some(bid) {
+      view.hall == bid.hall and view.location == bid.offer.location
+    }
+}
+
 fn itinerary_view(plan: Plan) -> ItineraryView {
+  claim result.statement == plan.statement
+  claim result.days.size == plan.days.size
+  claim every i, day in plan.days { shows_day(result.days[i], day) }
+
+  // The unsuccessful halls are just those that were declined, each with its own reason.
+  claim every hall, outcome in plan.outcomes {
+    if outcome is :declined(obstacle) {
+      any listed in result.unsuccessful { listed.hall == hall and listed.reason == obstacle.reason }
+    }
+  }
+
+  claim every listed in result.unsuccessful {
+    plan.outcomes.get(listed.hall) is some(:declined(obstacle)) and listed.reason == obstacle.reason
+  }
+
   days = List<DayView>.filled_by(plan.days.size, i => day_view(plan.days[i], plan.days[i..]))
   unsuccessful = plan.outcomes.filter_map((hall, outcome) => match outcome {
     :declined(obstacle) => some(Unsuccessful { hall, reason: obstacle.reason })
@@ -106,6 +135,23 @@ fn show_result(caller: SignedIn<Text>, request: Request, id: Str) -> ResultView 
 }
 
 pub fn result_for(state: State, viewer: Viewer, id: Str) -> ResultView {
+  // A hall is shown its saved outcome, and the fee is the one that it offered.
+  claim if succeeds {
+    match (result, access.own_outcome(state, viewer, id)) {
+      (:booked(shown), some(:booked(date))) =>
+        shown.date == date and access.own_offer(state, viewer, id)?.fee == shown.fee
+      (:declined(shown), some(:declined(obstacle))) =>
+        shown.reason == obstacle.reason and shown.explanation == obstacle.explanation
+      _ => false
+    }
+  }
+
+  // Once the tour is planned, an invited hall that made an offer isn't refused.
+  claim succeeds
+    == (state.tours.row(id)?.status == :planned
+      and state.invitations.has((id, viewer.id()))
+      and access.own_offer(state, viewer, id) is not none)
+
   check_is_planned(access.invited_tour(state, viewer, id))
   offer = access.own_offer(state, viewer, id) else fail error.not_found("you made no offer")
   match access.own_outcome(state, viewer, id) else panic("every offer gets an outcome") {
