@@ -8,6 +8,9 @@ import server/scenarios {
   Reply, TestClient, anonymous, as_user, becomes_true, day, kill, start, wait,
 }
 import server/two_worlds
+import ./offer { Bid, Offer }
+import ./planner
+import ./terms { Season, Terms }
 
 fn with_server(scenario: fn()) { scenarios.run(main, scenario) }
 
@@ -511,6 +514,104 @@ test "a tour can be canceled until it closes, which frees its season" with scena
     again = announce(tess)
     close_and_plan(tess, again)
     expect tess.delete(again).status() == 409
+  })
+}
+
+// ## From the requests to the results
+// The proofs start at the saved rows. This covers what comes before and between them: that what's
+// sent is what's saved, under the right name, and that each job's plan goes to its own tour.
+
+type Performer = tess | bo
+type Hall = ash | birch | cedar
+type Pitch = near | far | fussy | mean
+
+type Action =
+  | offer(Performer, Hall, Pitch)
+  | withdraw(Performer, Hall)
+  | reinvite(Performer, Hall)
+  | crash
+
+type Actions = List<Action> where it.size <= 12
+
+// No two halls offer the same fee, so the order of the offers doesn't decide anything.
+fn pitch_body(hall: Hall, pitch: Pitch) -> Text {
+  (north, extra) = (F64(Int(hall)) * 0.1, Int(hall) * 31)
+  match pitch {
+    :near => offer_body(north + 0.2, ["2027-04-03"], 300 + extra)
+    :far => other_offer(north + 2.0, "2027-04-0{5 + Int(hall)}", 700 + extra, 0)
+    :fussy => offer_body(north + 0.3, ["2027-04-0{8 - Int(hall)}"], 400 + extra, 40)
+    :mean => offer_body(north - 0.6, ["2027-04-10"], 5 + extra)
+  }
+}
+
+data Announced is json.Json { season: Season, terms: Terms }
+
+fn expect_planned_from(
+  offers: Map<Hall, Offer>,
+  performer: TestClient,
+  halls: [TestClient],
+  tour: Str,
+) {
+  Announced { season, terms } = json.decode<Announced>(spring)
+  plan = planner.plan(season, terms, offers.map((hall, offer) => Bid { hall: hall.name, offer }))
+  expect performer.get("{tour}/itinerary").json_at("statement") == json.encode(plan.statement)
+
+  for hall in Hall.all {
+    reply = halls[Int(hall)].get("{tour}/result")
+    match plan.outcomes.get(hall.name) {
+      none => expect reply.status() == 404
+      some(:declined(obstacle)) => expect reply.text_at("explanation") == obstacle.explanation
+      some(:booked(date)) =>
+        expect reply.body == `{"outcome":"booked","date":"` + "{date}\",\"fee\":{offers[hall].fee}}"
+    }
+  }
+}
+
+test "two tours that close at once are each planned from their own last offers" (actions: Actions)
+    with scenarios {
+  set_time_limit(120s)
+  with_server(() => {
+    performers = Performer.all.map(performer => sign_up(performer.name))
+    halls = Hall.all.map(hall => sign_up(hall.name))
+    tours = performers.map(performer => announce(performer))
+    for at, performer in performers {
+      for hall in Hall.all {
+        expect invite(performer, tours[at], hall.name.upper_ascii()).status() == 201
+      }
+    }
+
+    var offers = List.filled(2, Map<Hall, Offer>())
+    for action in actions {
+      match action {
+        :offer(to, hall, pitch) => {
+          body = pitch_body(hall, pitch)
+          expect halls[Int(hall)].put("{tours[Int(to)]}/offer", body).status() == 200
+          offers[Int(to)][hall] = json.decode<Offer>(body)
+        }
+        :withdraw(from, hall) => {
+          had_offer = offers[Int(from)].swap_remove(hall) is not none
+          expect halls[Int(hall)].delete("{tours[Int(from)]}/offer").status()
+            == if had_offer { 204 } else { 404 }
+        }
+        :reinvite(by, hall) => {
+          (performer, tour) = (performers[Int(by)], tours[Int(by)])
+          expect performer.delete("{tour}/halls/{hall.name}").status() == 204
+          expect invite(performer, tour, hall.name).status() == 201
+          _ = offers[Int(by)].swap_remove(hall)
+        }
+        :crash => {
+          kill()
+          start([])
+        }
+      }
+    }
+
+    expect tasks.map_index(2, at => performers[at].post("{tours[at]}/close", "").status())
+      == [202, 202]
+    for at, performer in performers {
+      wait_until_planned(performer, tours[at])
+      expect_planned_from(offers[at], performer, halls, tours[at])
+    }
   })
 }
 
