@@ -81,6 +81,7 @@ pub fn plan(season: Season, terms: Terms, bids: [Bid]) -> Plan {
     == result.days.sum(day => earnings.pennies_paid(day))
       - result.days.sum(day => earnings.pennies_spent(day, terms))
   claim result.statement.earnings >= 0
+  claim result.statement == earnings.statement(result.days, terms)
 
   problem = Problem(season, terms, bids)
   route = search.best_route(problem)
