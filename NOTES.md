@@ -6,7 +6,8 @@
 - **Where do road distances come from?** The spec names no map. A drive is the straight line times
   the performer's `road_factor`, so a firth or a mountain can make the real one longer.
 - **Are offers sealed from the performer too?** Taken as yes. The performer sees the offers that
-  were accepted, once the tour is planned, and never the others.
+  were accepted, once the tour is planned, and never the others. They do see each losing hall's name
+  and reason.
 - **Can two performers book one hall for the same date?** Each tour is planned alone, so a hall has
   to offer them different dates.
 - **Is a day at home money?** Taken as no. Its value steers the route, but isn't a cost in the
@@ -16,10 +17,12 @@
 1. A hall is only booked on a date that it offered, and only once.
 2. No other performance is nearer to a booked hall than that hall allowed.
 3. The performer never drives farther in a day, or performs on more days in a row, than they said.
+   That counts every kilometer from home and back, and holds from one tour to the next.
 4. Earnings are the fees minus the itemized costs, to the penny.
 5. A hall never sees another hall's offer.
 6. Once a tour has closed, nobody can change an offer or a result.
 7. The performer is never sent on a tour that loses money.
+8. Once a tour is planned, each hall that offered has a result, which agrees with the itinerary.
 
 ## Other rules
 - A tour's dates, deadline and terms can't be edited. Until closing, the performer may cancel it or
@@ -33,8 +36,8 @@
   either drive home that night, within that day's limit, or sleep in the village. A hall's bed is
   for that night alone.
 - A day counts as at home only if it has no show and no driving.
-- Each drive is rounded up to a whole kilometer. A distance condition is a straight line, and a hall
-  at exactly that distance meets it.
+- A straight line is rounded down to a meter, and each drive up to a whole kilometer. A distance
+  condition is a straight line, and a hall at exactly that distance meets it.
 - A hall that exactly covers its costs is booked. Between equal offers the choice is arbitrary, but
   the same offers always give the same tour.
 - An unsuccessful hall is compared with the final route, with no other show moved. If several things

@@ -74,36 +74,60 @@ NOTES.md has the choices that were made where the spec is silent.
 
 ## How far it can be trusted
 
-**Proved**
+**Proved, from the saved offers to the results**
+- The planner is given the tour's own season and terms, and all of its offers and no others, each
+  under the name on its hall's invitation.
+- The planner gives each of those halls an answer, which agrees with its itinerary.
 - Earnings are exactly the itemized fees minus the itemized costs, and those totals are the
   itinerary's fees, kilometers and paid nights at the performer's rates.
-- The planner is given the tour's own season and terms, and every one of its offers under the name
-  of the hall's invitation, and no others.
-- The planner gives each hall that made an offer an answer, which agrees with its itinerary.
 - Once a plan is saved, each hall that offered has a saved result, which is the one in that plan.
-- A hall is shown its saved result, and the performer the saved plan's dates, shows, kilometers,
-  nights, statement and reasons.
-- A saved offer can only be read for the hall that made it, or by the planning job after closing.
-  The plan, which holds the accepted offers, can only be read for the performer. This trusts sign-in
-  and the store, and doesn't follow an offer once it's been read.
-- No reply to a GET depends on another hall's saved offer or result, except that the performer can
-  tell who has offered. Nor does one depend on the plan, for anyone but the performer.
+- A hall is shown its saved result. The performer is shown the saved plan's dates, shows,
+  kilometers, nights, statement and reasons.
+
+**Proved of every change to the stored data**
 - Only an invited hall writes its offer, though it's deleted if the invitation is. No offer changes
   after closing, a closed tour never reopens, and a saved plan or result never changes.
-- A whole day lies between any two tours of one performer.
+- A tour is only added if a whole day lies between it and each of its performer's others, and its
+  season never changes. That day is what keeps the limits from one tour to the next.
+
+**Proved of what can be read**
+- A saved offer can only be opened for the hall that made it, or by the planning job after closing.
+  The plan, which holds the accepted offers, can only be opened for the performer, or by the rule
+  that compares it with the results.
+- No reply to a GET, not even a refusal, depends on another hall's saved offer or result, except
+  that the performer can tell who has offered. Nor does one depend on the plan, for anyone but the
+  performer.
 
 **Checked on every plan,** and it's proved that the planner returns none that fails. If one did
 fail, the tour would stay in `planning`, with an error in the log.
 - A hall is booked at most once, on one of its dates, with no other show nearer than it allowed.
 - No day has more driving, and no run has more shows, than the performer's limits.
-- The days' kilometers are the whole journey, from home to each hall and back, and a free bed was
-  offered.
+- The days' kilometers are the whole journey, from home to each hall and back, and a bed is only
+  free if its hall offered one.
 - The earnings aren't negative.
 
+**Checked at each change:** the limits of 500 halls and 1,000 tours, and that no two halls of a tour
+have the same name.
+
+**Where the proofs stop**
+- They trust sign-in, the store, the job queue that hands a plan on to be saved, and JSON.
+- They're about calls that finish, and say nothing of a panic or of how long a reply takes.
+- They take the straight line between two places as given.
+- Those about replies are on the functions that the GET handlers call. A new GET fails the proof
+  until it's listed in src/privacy.stet, but nothing proves that its handler calls only that.
+- They don't say what a result implies. A hall that's told "distance" knows that another show is
+  near, and the performer is told each loser's reason. The search tries losing offers too, so they
+  can affect which route it finds.
+
 **Only tested**
-- The distances between places, to the meter, against another formula.
-- That a plan is always found, and is a good one. The search isn't sure to find the best. It matches
-  an exhaustive search on 300 small tours, which has distances and prices of its own.
-- The reasons that halls are given, against that search on generated tours.
-- That a hall's replies give away nothing else of another's offer, beyond what its own result implies.
+- That an offer is saved as it was sent, and an invitation has its account's name.
+- The straight line between two places, to the meter, and distance conditions a centimeter either
+  side of their edge.
+- That a plan is always found, and is a good one. The search isn't sure to find the best. On 300
+  small tours it matches an exhaustive model, which has distances and prices of its own.
+- The reasons that halls are given, against that model on generated tours.
+- The date and name on each item of the statement, and the rest of the itinerary: whether a day is
+  called travel or rest, where it leads, `days_at_home` and `total_km`.
+- That an offer is kept from others by the replies to writes, and through planning. That's tried for
+  a booked hall, for one that loses on dates, distance or cost, and for the performer.
 - That a tour is still planned after a crash or a disk fault, and at the largest size.
