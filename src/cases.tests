@@ -1,11 +1,11 @@
-// Small generated tours, in which halls often compete for days and audiences.
+// Generated tours, in which halls often compete for days and audiences.
 import random
 import time
 import ./offer { Bid, Offer }
 import ./place { Place }
 import ./problem { Problem }
-import ./samples { april, season, usual_terms }
-import ./terms { Money, Price, Terms }
+import ./samples { april, offer_at, season, usual_terms }
+import ./terms { Money, Price, Season, Terms }
 
 fn price(edit rng: random.Rng, choices: [Price]) -> Price { choices[rng.below(choices.size)] }
 
@@ -40,4 +40,35 @@ pub fn small_problem(seed: Int, max_halls: Int = 7, max_days: Int = 14) -> Probl
   }
 
   Problem(season(1, day_count), terms, bids)
+}
+
+// A long season, in which trying one booking may undo most of a route. The halls stand in a line,
+// and their fees may be so low that each only pays once the one before it is booked.
+pub fn awkward_problem(seed: Int) -> Problem {
+  var rng = random.new(seed)
+  last_day = april(1).plus_days(150 + rng.below(216)) else panic("there's no such day")
+  dates = april(1).through(last_day)
+  terms = Terms {
+    ..usual_terms,
+    max_daily_km: if rng.chance(0.7) { 5_000 } else { 50 },
+    max_consecutive_shows: dates.size,
+    lodging_per_night: 0,
+    home_day_value: 0.01,
+  }
+
+  fee = price(edit rng, [3.50, 300])
+  (hall_count, spare_dates) = (60 + rng.below(60), rng.below(3))
+  var offers = List<Offer>.filled_by(hall_count, hall => {
+    Offer { ..offer_at(5 * (hall + 1), [1], fee), dates: copy dates[hall..=hall + spare_dates] }
+  })
+
+  // These pay nothing, and leave room for no other show, by their distance condition or their drive.
+  for _ in 0..rng.below(3) {
+    offers.push(Offer { ..offer_at(0, [1], 0), dates, min_distance_km: 20_000 })
+  }
+
+  if rng.chance(0.5) { offers.push(Offer { ..offer_at(-3_500, [1], 0), dates }) }
+
+  bids = List<Bid>.filled_by(offers.size, i => Bid { hall: "hall {i}", offer: offers[i] })
+  Problem(Season { first_day: april(1), last_day }, terms, bids)
 }

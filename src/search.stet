@@ -10,14 +10,14 @@ import ./terms { Money }
 // largest tours take a few seconds.
 const rounds_for_any_tour = 200
 const rounds_per_pair_of_halls = 25
-const work_allowed = 400_000_000
+const usual_work_allowed = 400_000_000
 const work_per_day_tried = 6  // Comparing two halls counts as 1.
 
 const max_days_torn_out = 8
 
 // The result is settled: no hall could be added without a loss, or dropped for a gain. The reasons
 // that unsuccessful halls are given rely on that.
-pub fn best_route(problem: Problem) -> Route {
+pub fn best_route(problem: Problem, work_allowed: Int = usual_work_allowed) -> Route {
   var halls = List<Size>.filled_by(problem.bids.size, hall => hall)
   halls.sort_by(hall => -problem.bids[hall].offer.fee)
   var best = settle(problem, Route.empty(problem), halls)
@@ -28,7 +28,7 @@ pub fn best_route(problem: Problem) -> Route {
   // A round may make the route worse, to get away from one that no small change improves. How much
   // worse starts at a quarter of an average fee, and falls to nothing.
   first_slack = problem.bids.sum(bid => Money(bid.offer.fee)).div(4 * halls.size, :down)
-  rounds = round_count(problem)
+  rounds = round_count(problem, work_allowed)
   var current = best, rng = random.new(1)
   for round in 0..rounds {
     torn = tear_out(problem, current, edit rng) else continue
@@ -48,7 +48,7 @@ pub fn best_route(problem: Problem) -> Route {
 }
 
 // A round looks at every offered day, and compares every hall with those that are booked.
-fn round_count(problem: Problem) -> Int {
+fn round_count(problem: Problem, work_allowed: Int) -> Int {
   hall_count = problem.bids.size
   work_per_round = work_per_day_tried * problem.offered_days.sum(days => days.size)
     + hall_count * min(hall_count, problem.dates.size)

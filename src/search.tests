@@ -1,4 +1,5 @@
-import ./cases { small_problem }
+import tasks
+import ./cases { awkward_problem, small_problem }
 import ./model { Model }
 import ./offer { Bid }
 import ./samples { offer_at, season, usual_terms }
@@ -31,4 +32,14 @@ test "it gives up the highest fee for two halls that it would shut out" {
   ]
 
   expect best_route(Problem(season(1, 12), usual_terms, bids)).bookings.map(it => it.hall) == [1, 2]
+}
+
+// A test's CPU time is a count of calls and loop passes, so it's the same on every machine, and
+// doesn't rely on the search's own count. A hundredth of the usual work keeps this quick.
+test "no offers make the search do much more work than it's allowed" (seed: Int) {
+  set_time_limit(120s)
+  for problem in [awkward_problem(seed), small_problem(seed, max_halls: 60, max_days: 30)] {
+    limits = tasks.Limits { cpu: :total(1s) }
+    expect tasks.isolated(limits, () => best_route(problem, usual_work_allowed / 100).gain) succeeds
+  }
 }
