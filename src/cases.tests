@@ -62,7 +62,8 @@ pub fn awkward_problem(seed: Int) -> Problem {
     Offer { ..offer_at(5 * (hall + 1), [1], fee), dates: copy dates[hall..=hall + spare_dates] }
   })
 
-  // These pay nothing, and leave room for no other show, by their distance condition or their drive.
+  // These pay nothing, and leave room for no other show, by their distance condition or their
+  // drive.
   for _ in 0..rng.below(3) {
     offers.push(Offer { ..offer_at(0, [1], 0), dates, min_distance_km: 20_000 })
   }

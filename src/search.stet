@@ -6,12 +6,14 @@ import ./problem { Problem }
 import ./route { Booking, Route }
 import ./terms { Money }
 
-// The effort is counted and not timed, so that the same offers always give the same tour. The
-// largest tours take a few seconds.
+// Work is counted and not timed, so that the same offers always give the same tour. It's counted as
+// it's done, since one round may cost hundreds of times as much as another. The usual allowance
+// lasts a few seconds.
 const rounds_for_any_tour = 200
 const rounds_per_pair_of_halls = 25
-const usual_work_allowed = 400_000_000
-const work_per_day_tried = 6  // Comparing two halls counts as 1.
+const usual_work_allowed = 1_500_000_000
+const work_per_day_tried = 25  // Comparing two halls counts as 1.
+const work_per_stop_priced = 50
 
 const max_days_torn_out = 8
 
@@ -20,7 +22,8 @@ const max_days_torn_out = 8
 pub fn best_route(problem: Problem, work_allowed: Int = usual_work_allowed) -> Route {
   var halls = List<Size>.filled_by(problem.bids.size, hall => hall)
   halls.sort_by(hall => -problem.bids[hall].offer.fee)
-  var best = settle(problem, Route.empty(problem), halls)
+  var work = 0
+  var best = settle(problem, Route.empty(problem), halls, edit work)
 
   choices = reachable_bookings(problem)
   if choices.is_empty() { return best }
@@ -28,33 +31,33 @@ pub fn best_route(problem: Problem, work_allowed: Int = usual_work_allowed) -> R
   // A round may make the route worse, to get away from one that no small change improves. How much
   // worse starts at a quarter of an average fee, and falls to nothing.
   first_slack = problem.bids.sum(bid => Money(bid.offer.fee)).div(4 * halls.size, :down)
-  rounds = round_count(problem, work_allowed)
-  var current = best, rng = random.new(1)
-  for round in 0..rounds {
-    torn = tear_out(problem, current, edit rng) else continue
-    shaken = force(problem, torn, choices[rng.below(choices.size)]) else continue
-    rng.shuffle(edit halls)
-    candidate = settle(problem, shaken, halls)
 
-    if (candidate.gain, candidate.bookings.size) > (best.gain, best.bookings.size) {
-      best = candidate
+  // A round is charged at least its share of the allowance, so that a small tour ends early.
+  most_rounds = rounds_for_any_tour + rounds_per_pair_of_halls * halls.size * halls.size
+  work_per_round = work_allowed.ceil_div(most_rounds)
+
+  var current = best, rng = random.new(1)
+  while work < work_allowed {
+    work_before = work
+    if shake(problem, current, choices, edit rng, edit work) is some(shaken) {
+      rng.shuffle(edit halls)
+      candidate = settle(problem, shaken, halls, edit work)
+      if (candidate.gain, candidate.bookings.size) > (best.gain, best.bookings.size) {
+        best = candidate
+      }
+
+      slack = (first_slack * (work_allowed - work_before)).div(work_allowed, :down)
+      if candidate.gain >= current.gain - slack { current = candidate }
     }
 
-    slack = (first_slack * (rounds - round)).div(rounds, :down)
-    if candidate.gain >= current.gain - slack { current = candidate }
+    work = max(work, work_before + work_per_round)
   }
 
   best
 }
 
-// A round looks at every offered day, and compares every hall with those that are booked.
-fn round_count(problem: Problem, work_allowed: Int) -> Int {
-  hall_count = problem.bids.size
-  work_per_round = work_per_day_tried * problem.offered_days.sum(days => days.size)
-    + hall_count * min(hall_count, problem.dates.size)
-  wanted = rounds_for_any_tour + rounds_per_pair_of_halls * hall_count * hall_count
-  min(wanted, work_allowed / work_per_round)
-}
+// Each change to a route prices all of its stops again.
+fn work_to_price(route: Route) -> Int { work_per_stop_priced * (route.bookings.size + 1) }
 
 // The bookings that could be driven as the tour's only show.
 fn reachable_bookings(problem: Problem) -> List<Booking> {
@@ -70,16 +73,25 @@ fn reachable_bookings(problem: Problem) -> List<Booking> {
   bookings
 }
 
-// Frees a few days in a row.
-fn tear_out(problem: Problem, route: Route, edit rng: Rng) -> Route? {
+// Frees a few days in a row, and then forces one of the choices in.
+fn shake(
+  problem: Problem,
+  route: Route,
+  choices: [Booking],
+  edit rng: Rng,
+  edit work: Int,
+) -> Route? {
   first = rng.below(problem.dates.size)
   end = first + rng.below(max_days_torn_out + 1)
-  route.keeping(problem, booking => booking.day < first or booking.day >= end)
+  work += work_to_price(route)
+  torn = try route.keeping(problem, booking => booking.day < first or booking.day >= end)
+  force(problem, torn, choices[rng.below(choices.size)], edit work)
 }
 
 // Makes a booking whether or not it pays, and removes whatever is in its way. That's how a group of
 // far halls gets its first booking, when none of them is worth the drive alone.
-fn force(problem: Problem, start: Route, wanted: Booking) -> Route? {
+fn force(problem: Problem, start: Route, wanted: Booking, edit work: Int) -> Route? {
+  work += work_to_price(start)
   var route = try start.keeping(problem, booking => {
     booking.hall != wanted.hall and not problem.are_rivals(booking.hall, wanted.hall)
   })
@@ -87,40 +99,50 @@ fn force(problem: Problem, start: Route, wanted: Booking) -> Route? {
   while route.gain_with(problem, wanted) is none {
     nearest = route.bookings.min_by(booking => (booking.day - wanted.day).abs())
       else panic("an empty route has room for a reachable booking")
+    work += work_to_price(route)
     route = try route.keeping(problem, booking => booking != nearest)
   }
 
+  work += work_to_price(route)
   route.adding(problem, wanted)
 }
 
 // Adds and drops halls until neither helps. Each step raises the gain, or keeps it and books one
 // more hall, so this ends.
-fn settle(problem: Problem, take start: Route, halls: [Size]) -> Route {
+fn settle(problem: Problem, take start: Route, halls: [Size], edit work: Int) -> Route {
   var route = start
   loop {
-    has_added = add_halls_that_pay(problem, edit route, halls)
-    has_dropped = drop_halls_that_cost(problem, edit route)
+    has_added = add_halls_that_pay(problem, edit route, halls, edit work)
+    has_dropped = drop_halls_that_cost(problem, edit route, edit work)
     if not has_added and not has_dropped { return route }
   }
 }
 
 // A hall that exactly covers its costs is booked.
-fn add_halls_that_pay(problem: Problem, edit route: Route, halls: [Size]) -> Bool {
+fn add_halls_that_pay(problem: Problem, edit route: Route, halls: [Size], edit work: Int) -> Bool {
   count_before = route.bookings.size
   for hall in halls {
+    work += 1 + route.bookings.size
     if route.day_of(hall) is not none or route.has_rival(problem, hall) { continue }
+
+    work += work_per_day_tried * problem.offered_days[hall].size
     opening = route.best_opening(problem, hall) else continue
-    if opening.gain >= route.gain { route = route.adding(problem, opening.booking) }
+    if opening.gain < route.gain { continue }
+
+    work += work_to_price(route)
+    route = route.adding(problem, opening.booking)
   }
 
   route.bookings.size > count_before
 }
 
-fn drop_halls_that_cost(problem: Problem, edit route: Route) -> Bool {
+fn drop_halls_that_cost(problem: Problem, edit route: Route, edit work: Int) -> Bool {
   count_before = route.bookings.size
+  work += work_to_price(route)
   for at in reverse 0..count_before {
     if route.gain_without(problem, at) is some(gain) and gain > route.gain {
       dropped = route.bookings[at]
+      work += work_to_price(route)
       route = route.keeping(problem, booking => booking != dropped)
         else panic("the route has a gain without this booking")
     }
