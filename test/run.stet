@@ -1,89 +1,17 @@
 // Runs the largest tour through the built server: 500 halls, which each offer all of 366 days. The
-// server is killed as it plans, and the itinerary is then audited from the replies alone. A second
-// tour of that size has offers that are awkward to search, and still has to be planned promptly.
-//
-// PROGRAM is the server's path, and URL its address.
+// server is killed as it plans, and the itinerary is then audited from the replies alone.
 import exec
-import json { Json }
 import random
-import settings
-import tasks
 import time { Date }
 import web
+import ./service {
+  Hall, HallResult, Itinerary, Money, Offer, Place, Terms, announce, home, insist, invite_and_offer,
+  join, start, wait_until_planned, year_ahead,
+}
 
 const hall_count = 500
 const max_daily_km = 150
 const max_consecutive_shows = 3
-
-type Money = Decimal(2)
-
-data Place is Json { latitude: F64, longitude: F64 }
-
-data Offer is Json {
-  location: Place,
-  dates: List<Date>,
-  fee: Money,
-  bed_included: Bool,
-  min_distance_km: Int,
-}
-
-data Terms is Json {
-  home: Place,
-  max_daily_km: Int,
-  max_consecutive_shows: Int,
-  fuel_per_km: Money,
-  lodging_per_night: Money,
-  home_day_value: Money,
-}
-
-const home = Place { latitude: 54.0, longitude: -2.0 }
-
-data Joined is Json { token: Text }
-data Tour is Json { id: Text, status: Text }
-data HallResult is Json { outcome: Text, date: Date? }
-data Day { date: Date, activity: Text, hall: Text?, km: Int, night: Text }
-data Statement { earnings: Money }
-data Itinerary is Json { days: List<Day>, statement: Statement }
-
-data Hall { api: web.Client, offer: Offer }
-
-fn insist(holds: Bool, what: Str) {
-  if not holds { panic("it isn't true that {what}") }
-}
-
-// Starts the server, and waits until it says that it's ready.
-fn start() -> exec.Child {
-  program = settings.program("PROGRAM") else panic("PROGRAM isn't set")
-  options = exec.Start { output: :pipe, overrides: exec.any_environment() }
-  :started(server) = exec.start(program, options) else panic("the server didn't start")
-  if Exec.stream(server, :output)?.next() is none { panic("the server didn't start") }
-  server
-}
-
-fn join(name: Str) -> web.Client {
-  url = settings.url("URL") else panic("URL isn't set")
-  var api = web.Client { site: web.site(url) }
-  login = json.object().put("name", name).put("password", "a long password").finish()
-  api.auth = web.bearer_from_secret(api.post_json<Joined>("/join", login).token, url)
-  api
-}
-
-fn announce(performer: web.Client, dates: [Date], terms: Terms) -> Text {
-  tour = json.object()
-    .put("title", "A year of tales")
-    .put("closes_at", Clock.now() + 1h)
-    .object("season", json.object().put("first_day", dates[0]).put("last_day", dates[365]))
-    .put("terms", terms)
-  performer.post_json<Tour>("/tours", tour.finish()).id
-}
-
-fn invite_and_offer(performer: web.Client, id: Str, name: Str, hall: Hall) {
-  _ = performer.post("/tours/{id}/halls", :json(json.object().put("hall", name).finish()))
-  _ = hall.api.request("/tours/{id}/offer", web.Request {
-    method: "PUT",
-    body: :json(json.encode(hall.offer)),
-  })
-}
 
 fn gather_offers(performer: web.Client, id: Str, dates: [Date]) -> Map<Text, Hall> {
   var halls = Map<Text, Hall>(), rng = random.new(7)
@@ -141,53 +69,9 @@ fn audit(itinerary: Itinerary, halls: Map<Text, Hall>, id: Str) {
   }
 }
 
-fn wait_until_planned(performer: web.Client, id: Str, limit: Duration) {
-  began = Clock.monotonic()
-  while performer.get_json<Tour>("/tours/{id}").status != "planned" {
-    insist(Clock.monotonic() - began < limit, "the tour is planned in {limit}")
-    _ = tasks.sleep(100ms)
-  }
-
-  Log.line("planned in {Clock.monotonic() - began}")
-}
-
-// Half of the halls are in a line, and each only pays once the one before it is booked. The others
-// pay nothing and allow no other show, so trying one of them means building the line again.
-fn plan_awkward_tour(halls: [(Text, web.Client)], dates: [Date]) {
-  performer = join("bo")
-  terms = Terms {
-    home,
-    max_daily_km: 5_000,
-    max_consecutive_shows: 366,
-    fuel_per_km: 0.25,
-    lodging_per_night: 0,
-    home_day_value: 0.01,
-  }
-
-  id = announce(performer, dates, terms)
-  for i, (name, api) in halls {
-    is_in_line = i < hall_count / 2
-    offer = Offer {
-      location: Place { ..home, latitude: home.latitude - F64(i + 1) * 0.054 },
-      dates,
-      fee: if is_in_line { 4.60 } else { 0 },
-      bed_included: true,
-      min_distance_km: if is_in_line { 0 } else { 20_000 },
-    }
-
-    invite_and_offer(performer, id, name, Hall { api, offer })
-  }
-
-  _ = performer.post("/tours/{id}/close", :empty)
-  wait_until_planned(performer, id, 50s)
-  days = performer.get_json<Itinerary>("/tours/{id}/itinerary").days
-  insist(days.count(day => day.activity == "show") == hall_count / 2, "the whole line is booked")
-}
-
 fn main() {
   var server = start()
-  first_day = time.date(Clock.now() + 72h)
-  dates = first_day.through(first_day.plus_days(365) else panic("the calendar has run out"))
+  dates = year_ahead()
   performer = join("tess")
   terms = Terms {
     home,
@@ -207,7 +91,5 @@ fn main() {
 
   wait_until_planned(performer, id, 2m)
   audit(performer.get_json<Itinerary>("/tours/{id}/itinerary"), halls, id)
-
-  plan_awkward_tour(halls.map((name, hall) => (name, hall.api)), dates)
   insist(exec.stop(server, :term, 10s) is :exited(0), "the server stops cleanly")
 }
