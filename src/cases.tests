@@ -73,3 +73,23 @@ pub fn awkward_problem(seed: Int) -> Problem {
   bids = List<Bid>.filled_by(offers.size, i => Bid { hall: "hall {i}", offer: offers[i] })
   Problem(Season { first_day: april(1), last_day }, terms, bids)
 }
+
+// Three months, and halls that are scattered over a country. There are too many routes to try.
+pub fn spring_problem(seed: Int, hall_count: Int) -> Problem {
+  var rng = random.new(seed)
+  last_day = april(1).plus_days(90) else panic("there's no such day")
+  days = april(1).through(last_day)
+  bids = List<Bid>.filled_by(hall_count, hall => {
+    offer = Offer {
+      location: Place { latitude: rng.float() * 7.0 - 2.0, longitude: rng.float() * 4.0 - 2.0 },
+      dates: List<time.Date>.filled_by(1 + rng.below(12), _ => days[rng.below(days.size)]),
+      fee: Money.units(15_000 + rng.below(30_000)),
+      bed_included: rng.chance(0.5),
+      min_distance_km: rng.below(30),
+    }
+
+    Bid { hall: "hall {hall}", offer }
+  })
+
+  Problem(Season { first_day: april(1), last_day }, usual_terms, bids)
+}

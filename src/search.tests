@@ -1,5 +1,5 @@
 import tasks
-import ./cases { awkward_problem, small_problem }
+import ./cases { awkward_problem, small_problem, spring_problem }
 import ./model { Model }
 import ./offer { Bid }
 import ./samples { offer_at, season, usual_terms }
@@ -42,4 +42,11 @@ test "no offers make the search do much more work than it's allowed" (seed: Int)
     limits = tasks.Limits { cpu: :total(1s) }
     expect tasks.isolated(limits, () => best_route(problem, usual_work_allowed / 100).gain) succeeds
   }
+}
+
+test "a huge fee from a hall that's out of reach doesn't cost the performer" {
+  set_time_limit(120s)
+  problem = spring_problem(12, hall_count: 22)
+  bids = problem.bids + [Bid { hall: "overseas", offer: offer_at(15_000, [1], 1_000_000) }]
+  expect best_route(Problem(problem.season, problem.terms, bids)).gain >= best_route(problem).gain
 }
