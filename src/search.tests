@@ -1,8 +1,8 @@
 import tasks
 import ./cases { awkward_problem, small_problem, spring_problem }
 import ./model { Model }
-import ./offer { Bid }
-import ./samples { offer_at, season, usual_terms }
+import ./offer { Bid, Offer }
+import ./samples { april, east, offer_at, season, usual_terms }
 
 // The search doesn't promise the best route, so these seeds are fixed.
 test "it finds the best route of 300 small tours" {
@@ -24,7 +24,7 @@ test "it finds far halls that only pay together" {
 }
 
 test "it gives up the highest fee for two halls that it would shut out" {
-  fussy = offer.Offer { ..offer_at(50, [2], 400), min_distance_km: 40 }
+  fussy = Offer { ..offer_at(50, [2], 400), min_distance_km: 40 }
   bids = [
     Bid { hall: "fussy", offer: fussy },
     Bid { hall: "west", offer: offer_at(20, [4], 300) },
@@ -49,4 +49,29 @@ test "a huge fee from a hall that's out of reach doesn't cost the performer" {
   problem = spring_problem(12, hall_count: 22)
   bids = problem.bids + [Bid { hall: "overseas", offer: offer_at(15_000, [1], 1_000_000) }]
   expect best_route(Problem(problem.season, problem.terms, bids)).gain >= best_route(problem).gain
+}
+
+type HallCount = Int where 1 <= it <= 30
+
+// The hall is either too far for the season, or too far to reach by its only date.
+test "an offer that's out of reach makes no difference to the route" (
+  seed: Int,
+  hall_count: HallCount,
+  offer: Offer,
+  is_overseas: Bool,
+  position: Size,
+) {
+  set_time_limit(120s)
+  problem = spring_problem(seed, hall_count)
+  (km, days) = if is_overseas { (15_000, [1, 15, 30]) } else { (900, [1, 2, 3]) }
+  far = Offer { ..offer, location: east(km), dates: days.map(day => april(day)) }
+
+  var bids = copy problem.bids
+  bids.insert(position % (hall_count + 1), Bid { hall: "far", offer: far })
+  expect shows(Problem(problem.season, problem.terms, bids)) == shows(problem)
+}
+
+fn shows(problem: Problem) -> List<(Text, Int)> {
+  route = best_route(problem, usual_work_allowed / 1_000)
+  route.bookings.map(booking => (problem.bids[booking.hall].hall, booking.day))
 }
