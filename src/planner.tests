@@ -80,6 +80,15 @@ test "a hall may be out of reach on every date" {
   expect outcomes([offer_at(1_001, [5], 9_000)]) == [:declined(:too_far)]
 }
 
+// Two drives of 100 km each, by their rounding, make one of 201.
+test "a hall that's only within reach by way of another is booked" {
+  terms = Terms { ..usual_terms, max_daily_km: 100 }
+  near = Offer { ..offer_at(0, [1], 500), location: travel(terms.home, 90, 100_000.7) }
+  far = Offer { ..offer_at(0, [2], 500), location: travel(terms.home, 90, 200_001.4) }
+  expect plan_for([far], terms).outcomes.values() == [:declined(:no_free_date)]
+  expect plan_for([near, far], terms).outcomes.values() == [booked(1), booked(2)]
+}
+
 test "a fee has to cover the fuel and the day away" {
   expect outcomes([offer_at(50, [3], 65)]) == [booked(3)]
   expect outcomes([offer_at(50, [3], 64.99)]) == [:declined(:fee_too_low)]

@@ -20,17 +20,21 @@ const max_days_torn_out = 8
 // The result is settled: no hall could be added without a loss, or dropped for a gain. The reasons
 // that unsuccessful halls are given rely on that.
 pub fn best_route(problem: Problem, work_allowed: Int = usual_work_allowed) -> Route {
-  var halls = List<Size>.filled_by(problem.bids.size, hall => hall)
+  choices = reachable_bookings(problem)
+  if choices.is_empty() { return Route.empty(problem) }
+
+  // A hall that can't be reached takes no part, or it could sway the search with a fee that it
+  // would never have to pay.
+  var halls = choices.map(booking => booking.hall)
+  halls.dedup()
   halls.sort_by(hall => -problem.bids[hall].offer.fee)
+
   var work = 0
   var best = settle(problem, Route.empty(problem), halls, edit work)
 
-  choices = reachable_bookings(problem)
-  if choices.is_empty() { return best }
-
   // A round may make the route worse, to get away from one that no small change improves. How much
   // worse starts at a quarter of an average fee, and falls to nothing.
-  first_slack = problem.bids.sum(bid => Money(bid.offer.fee)).div(4 * halls.size, :down)
+  first_slack = halls.sum(hall => Money(problem.bids[hall].offer.fee)).div(4 * halls.size, :down)
 
   // A round is charged at least its share of the allowance, so that a small tour ends early.
   most_rounds = rounds_for_any_tour + rounds_per_pair_of_halls * halls.size * halls.size
@@ -53,13 +57,14 @@ pub fn best_route(problem: Problem, work_allowed: Int = usual_work_allowed) -> R
     work = max(work, work_before + work_per_round)
   }
 
-  best
+  // Rounding can put a hall within reach by way of another, though it isn't from home.
+  settle(problem, best, List<Size>.filled_by(problem.bids.size, hall => hall), edit work)
 }
 
 // Each change to a route prices all of its stops again.
 fn work_to_price(route: Route) -> Int { work_per_stop_priced * (route.bookings.size + 1) }
 
-// The bookings that could be driven as the tour's only show.
+// The bookings that could be driven as the tour's only show, in order of their halls.
 fn reachable_bookings(problem: Problem) -> List<Booking> {
   empty = Route.empty(problem)
   var bookings = List<Booking>()
