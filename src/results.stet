@@ -58,6 +58,12 @@ pub fn itinerary_for(state: State, viewer: Viewer, id: Str) -> ItineraryView {
     access.plan(state, viewer, id) is some(plan) and identical(result, itinerary_view(plan))
   }
 
+  // Once the tour is planned, its performer isn't refused.
+  claim succeeds
+    == (state.tours.row(id) is some(tour)
+      and tour.status == :planned
+      and tour.performer_id == viewer.id())
+
   check_is_planned(access.own_tour(state, viewer, id))
   itinerary_view(access.plan(state, viewer, id) else panic("a planned tour has a plan"))
 }
