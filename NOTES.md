@@ -2,14 +2,21 @@
 
 ## Open questions about the spec
 - **How long does a hall's distance condition last?** The spec gives no period, so it covers the
-  whole tour, however many weeks lie between two performances. It doesn't reach other tours.
+  whole tour, however many weeks lie between two performances. It doesn't reach other tours, so the
+  same performer's next tour may play the same village two days later.
 - **Where do road distances come from?** The spec names no map. A drive is the straight line times
   the performer's `road_factor`, so a firth or a mountain can make the real one longer.
 - **Are offers sealed from the performer too?** Taken as yes. The performer sees the offers that
   were accepted, once the tour is planned, and never the others. They do see each losing hall's name
   and reason.
-- **Can two performers book one hall for the same date?** Each tour is planned alone, so a hall has
-  to offer them different dates.
+- **Can two performers book one hall for the same date?** Each tour is planned alone, so yes, and
+  nobody is warned. A hall has to offer them different dates. The alternative is to refuse a date
+  that it has offered elsewhere.
+- **Who may join, and how long is a tour kept?** Taken as anyone, and for ever. So a stranger can
+  fill the server's memory with empty tours, and a hall's list with invitations that it can't
+  decline. The alternatives are to approve performers, or to delete tours after their season.
+- **May a performer try again when a tour books nobody?** Taken as no. A closed tour holds its
+  season even if it's empty, or was closed by mistake. The alternative is to let it be canceled.
 - **Is a day at home money?** Taken as no. Its value steers the route, but isn't a cost in the
   earnings.
 
@@ -28,7 +35,8 @@
 - A tour's dates, deadline and terms can't be edited. Until closing, the performer may cancel it or
   withdraw an invitation, which deletes the offers concerned. After that, nothing is deleted, and
   nor is an account ever.
-- One performer's tours need a whole day between them, since each is planned alone.
+- One performer's tours need a whole day between them, since each is planned alone. If their homes
+  differ, the drive between them isn't counted.
 - A hall is invited by its account's name, which can't be an e-mail address. Nothing verifies names.
 - A hall makes one offer for each tour, for one performance, and may replace or withdraw it until
   closing. The performer can see who has offered.

@@ -68,6 +68,8 @@ call $ash GET $tour/result    # {"outcome":"booked","date":"2035-04-02","fee":35
 - Amounts have two decimal places, and are all in one currency.
 - A season has up to 366 days and 500 halls, and a performer up to 1,000 tours. The largest take a
   few seconds to plan. Offers close by midnight UTC at the start of the season.
+- Anyone who can reach the service may join, and closed tours stay in memory. One account can take
+  up 50 MB with empty tours, so limit who can reach it.
 - The two lists of tours take `?limit=` and `?from=`, which is the `next` of the page before.
 
 NOTES.md has the choices that were made where the spec is silent.
@@ -82,13 +84,14 @@ NOTES.md has the choices that were made where the spec is silent.
   itinerary's fees, kilometers and paid nights at the performer's rates.
 - Once a plan is saved, each hall that offered has a saved result, which is the one in that plan.
 - A hall is shown its saved result. The performer is shown the saved plan's dates, shows,
-  kilometers, nights, statement and reasons.
+  kilometers, nights, statement and reasons. Neither is refused once the tour is planned.
 
 **Proved of every change to the stored data**
 - Only an invited hall writes its offer, though it's deleted if the invitation is. No offer changes
   after closing, a closed tour never reopens, and a saved plan or result never changes.
 - A tour is only added if a whole day lies between it and each of its performer's others, and its
-  season never changes. That day is what keeps the limits from one tour to the next.
+  season never changes. That day is what keeps the limits from one tour to the next, if both have
+  the same home.
 
 **Proved of what can be read**
 - A saved offer can only be opened for the hall that made it, or by the planning job after closing.
@@ -113,18 +116,24 @@ have the same name.
 - They trust sign-in, the store, the job queue that hands a plan on to be saved, and JSON.
 - They're about calls that finish, and say nothing of a panic or of how long a reply takes.
 - They take the straight line between two places as given.
+- A plan's promises are about one tour. Another tour may book the same hall on the same date, or a
+  show nearer than the hall allowed.
 - Those about replies are on the functions that the GET handlers call. A new GET fails the proof
   until it's listed in src/privacy.stet, but nothing proves that its handler calls only that.
 - They don't say what a result implies. A hall that's told "distance" knows that another show is
-  near, and the performer is told each loser's reason. The search tries losing offers too, so they
-  can affect which route it finds.
+  near, and the performer is told each loser's reason. The search tries any losing offer that's
+  within reach, so those can affect which route it finds.
 
 **Only tested**
 - That an offer is saved as it was sent, and an invitation has its account's name.
 - The straight line between two places, to the meter, and distance conditions a centimeter either
   side of their edge.
 - That a plan is always found, and is a good one. The search isn't sure to find the best. On 300
-  small tours it matches an exhaustive model, which has distances and prices of its own.
+  small tours it matches an exhaustive model, which has distances and prices of its own. With 20
+  halls or more, it may miss the best by several percent.
+- That a hall's bed is used where that saves money, and no night is paid for needlessly.
+- That awkward offers don't make the search overrun, and that an offer that's out of reach makes no
+  difference to the route.
 - The reasons that halls are given, against that model on generated tours.
 - The date and name on each item of the statement, and the rest of the itinerary: whether a day is
   called travel or rest, where it leads, `days_at_home` and `total_km`.
