@@ -1,5 +1,6 @@
 // The stored data, and the rules that every change to it follows.
 import error
+import time { Date }
 import server/private_rows { Private }
 import server/saved_state { Tx }
 import server/store
@@ -54,11 +55,17 @@ pub InvitationIndexes is store.Indexes<HallKey, Invitation> {
   }
 }
 
+pub data OfferIndexes { hall: store.Index<Text> }
+
+pub OfferIndexes is store.Indexes<HallKey, Private<Offer>> {
+  fn add_keys(edit self, key: HallKey, _offer: Private<Offer>) { @hall.add(key.1) }
+}
+
 pub type State {
   pub tours: store.Table<Text, Tour, store.InMemory, TourIndexes> = store.Table(),
   pub invitations: store.Table<HallKey, Invitation, store.InMemory, InvitationIndexes> =
     store.Table(),
-  pub offers: store.Table<HallKey, Private<Offer>> = store.Table(),
+  pub offers: store.Table<HallKey, Private<Offer>, store.InMemory, OfferIndexes> = store.Table(),
   pub plans: store.Table<Text, Private<Plan>> = store.Table(),
   pub outcomes: store.Table<HallKey, Private<Outcome>> = store.Table(),
 }
@@ -84,10 +91,54 @@ pub fn are_apart(a: Season, b: Season) -> Bool {
     or b.last_day.day_number() + 1 < a.first_day.day_number()
 }
 
-// This reads anyone's plan, so main.stet only lets the rules call it.
+// ## Private rows
+// These read anyone's rows, so main.stet only lets the rules call them.
+
+fn opened<T>(stored: Private<T>) -> read T {
+  stored.read(private_rows.read_as(stored.owner)) else panic("its owner can read a row")
+}
+
 fn outcome_in(stored: Private<Plan>, hall_name: Str) -> Outcome? {
-  plan = try stored.read(private_rows.read_as(stored.owner))
-  plan.outcomes.get(hall_name)
+  opened(stored).outcomes.get(hall_name)
+}
+
+// An offer holds all of its dates until it has an outcome, and then only the one that was booked.
+pub spec fn holds(state: State, key: HallKey, date: Date) -> Bool {
+  state.offers.row(key) is some(stored)
+    and opened(stored).dates.has(date)
+    and if state.outcomes.row(key) is some(outcome) { opened(outcome) == :booked(date) }
+}
+
+fn dates_held(state: State, key: HallKey) -> List<Date> {
+  claim every date: Date { result.has(date) == holds(state, key, date) }
+
+  stored = state.offers.get(key) else return []
+  outcome = state.outcomes.get(key) else return opened(stored).dates
+  if opened(outcome) is :booked(date) and opened(stored).dates.has(date) { [date] } else { [] }
+}
+
+pub spec fn is_held_elsewhere(state: State, key: HallKey, date: Date) -> Bool {
+  any tour_id: Text { tour_id != key.0 and holds(state, (tour_id, key.1), date) }
+}
+
+fn shares_no_date(state: State, key: HallKey) -> Bool {
+  claim result == every date: Date {
+    not (holds(state, key, date) and is_held_elsewhere(state, key, date))
+  }
+
+  dates = Set.of(dates_held(state, key))
+  keys = state.offers.all_with_key(it => it.hall, key.1).keys()
+  for done, other in keys {
+    invariant every i in 0..done {
+      every date: Date {
+        keys[i] == key or not (holds(state, key, date) and holds(state, keys[i], date))
+      }
+    }
+
+    if other != key and dates_held(state, other).any(date => dates.has(date)) { return false }
+  }
+
+  true
 }
 
 pub State is saved_state.Stored {
@@ -246,6 +297,35 @@ pub State is saved_state.Stored {
     kept_answers_every_offer =
       tx.keeps_rule("once there's a plan, each hall that offered has a result", answers_every_offer)
     proved require kept_answers_every_offer
+
+    // ## A hall's dates
+
+    // Only an offer that changes is tested, since older ones may share a date.
+    has_free_dates = offers.all_changes(before.offers, (key, _, _) => shares_no_date(after, key))
+
+    kept_has_free_dates =
+      tx.keeps_rule("a hall offers no date that it holds for another tour", has_free_dates)
+    proved require kept_has_free_dates
+
+    // So a date is only ever held twice if it already was, whatever the change does to any table.
+    if not tx.skips_proof {
+      proved require every key: HallKey, date: Date {
+        if holds(after, key, date) and is_held_elsewhere(after, key, date) {
+          holds(before, key, date)
+        }
+      }
+    }
+
+    // The planner is proved to keep to this, but a proof can't follow a plan through the job queue.
+    is_booked_as_held = outcomes.all_changes(before.outcomes, (key, _, outcome) => {
+      if outcome is some(stored) and opened(stored) is :booked(date) {
+        dates_held(before, key).has(date)
+      } else {
+        true
+      }
+    })
+
+    tx.guard_rule("a hall is only booked on a date that it held", is_booked_as_held)
 
     // ## Quotas
     // A request may break these, and then gets 409 with the message.

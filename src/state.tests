@@ -217,6 +217,66 @@ test "once there's a plan, each hall that offered has a result" {
   expect rule_against(_ => {}, with_birch) == rule
 }
 
+// Bo has a tour at the same time as Tess, and has invited Ash and Birch.
+fn with_second_tour(take state: State) -> State {
+  state.tours.put("second", tour_by("bo"))
+  for hall in ["ash", "birch"] {
+    state.invitations.put(("second", hall), Invitation { hall_name: hall })
+  }
+
+  state
+}
+
+fn offer_to_bo(edit state: State, hall: Str, days: [Int]) {
+  state.offers.put(("second", hall), Private(hall, offer_at(50, days, 300)))
+}
+
+test "a hall offers no date that it holds for another tour" {
+  rule = "a hall offers no date that it holds for another tour"
+
+  // Ash offers Tess the 12th and the 14th. The plan books it for the 12th.
+  var open = with_second_tour(sample_state())
+  open.offers.put(("spring", "ash"), Private("ash", offer_at(50, [12, 14], 300)))
+  var planning = copy open
+  set_status(edit planning, :planning)
+  var booked = copy planning
+  save_results(edit booked)
+  var declined = copy booked
+  save_outcome(edit declined, "ash", :declined(:fee_too_low))
+
+  cases: List<(State, List<Int>)> = [
+    (open, [12, 14]),
+    (planning, [12, 14]),
+    (booked, [12]),
+    (declined, []),
+  ]
+  for (before, held) in cases {
+    for day in 11..=15 {
+      expect broken_rule("ash", state => offer_to_bo(edit state, "ash", [20, day]), before)
+        == if held.has(day) { rule } else { "" }
+      expect is_allowed("birch", state => offer_to_bo(edit state, "birch", [20, day]), before)
+    }
+  }
+}
+
+test "older offers that share a date can be planned or withdrawn, but not made again" {
+  var open = with_second_tour(sample_state())
+  offer_to_bo(edit open, "ash", [12])
+  expect is_allowed("ash", state => state.offers.remove(("second", "ash")), open)
+  expect is_allowed("ash", state => offer_to_bo(edit state, "ash", [13]), open)
+  expect not is_allowed("ash", state => offer_to_bo(edit state, "ash", [12, 13]), open)
+
+  var planning = copy open
+  set_status(edit planning, :planning)
+  expect rule_against(_ => {}, planning) == ""
+}
+
+test "a hall is only booked on a date that it held" {
+  var before = closed_state()
+  before.offers.put(("spring", "ash"), Private("ash", offer_at(50, [13], 300)))
+  expect rule_against(_ => {}, before) == "a hall is only booked on a date that it held"
+}
+
 test "no two halls of a tour have the same name" {
   invitations = sample_state().invitations
   expect invitations.has_conflict(("spring", "birch"), Invitation { hall_name: "ash" })
