@@ -9,10 +9,13 @@ None.
 3. The performer never drives farther in a day, or performs on more days in a row, than they said.
    That counts every kilometer from home and back, and holds from one tour to the next.
 4. Earnings are the fees minus the itemized costs, to the penny.
-5. A hall never sees another hall's offer.
+5. A hall never sees another hall's offer, even through a refusal, and no performer learns what a
+   hall has offered to someone else.
 6. Once a tour has closed, nobody can change an offer or a result.
 7. The performer is never sent on a tour that loses money.
 8. Once a tour is planned, each hall that offered has a result, which agrees with the itinerary.
+9. No hall is booked twice for one date, however the requests come, apart from offers that were
+   saved before dates were held.
 
 ## Other rules
 - If `PERFORMERS` names anyone, only those accounts may announce tours. The others get 403 before

@@ -65,6 +65,13 @@ call $ash GET $tour/result    # {"outcome":"booked","date":"2035-04-02","fee":35
 - `home_day_value` is what a whole day at home is worth to the performer. It steers the route, and
   isn't taken off the earnings.
 - A drive is the straight line times `terms.road_factor`, which is 1.30 unless you give it.
+- An offer holds all of its dates until its tour is planned, and then only the one that was booked,
+  if any. One that's replaced, withdrawn or deleted holds nothing. If a hall offers a date that it
+  holds for another tour, it gets 409 `date_held`, after any other refusal. The message names the
+  earliest such date, and the hall's earlier offer stands.
+- Offers and bookings that were saved before dates were held still stand, even if they share a date.
+  So those can still book a hall twice, unless it withdraws or moves one of them before closing.
+  They hold their dates like any others, so neither can be sent again with the shared date.
 - Amounts have two decimal places, and are all in one currency.
 - A season has up to 366 days and 500 halls, and a performer up to 1,000 tours. The largest take a
   few seconds to plan. Offers close by midnight UTC at the start of the season.
@@ -92,6 +99,7 @@ NOTES.md has the choices that were made where the spec is silent.
 - A tour is only added if a whole day lies between it and each of its performer's others, and its
   season never changes. That day is what keeps the limits from one tour to the next, if both have
   the same home.
+- No change leaves a hall holding one date for two tours, unless it already did.
 
 **Proved of what can be read**
 - A saved offer can only be opened for the hall that made it, or by the planning job after closing.
@@ -100,6 +108,8 @@ NOTES.md has the choices that were made where the spec is silent.
 - No reply to a GET, not even a refusal, depends on another hall's saved offer or result, except
   that the performer can tell who has offered. Nor does one depend on the plan, for anyone but the
   performer.
+- The search for a held date finds the earliest of an offer's dates that its hall holds for another
+  tour, and finds none if there's none. So it depends on no other hall's offer.
 
 **Checked on every plan,** and it's proved that the planner returns none that fails. If one did
 fail, the tour would stay in `planning`, with an error in the log.
@@ -109,15 +119,16 @@ fail, the tour would stay in `planning`, with an error in the log.
   free if its hall offered one.
 - The earnings aren't negative.
 
-**Checked at each change:** the limits of 500 halls and 1,000 tours, and that no two halls of a tour
-have the same name.
+**Checked at each change:** the limits of 500 halls and 1,000 tours, that no two halls of a tour
+have the same name, and that a hall is only booked on a date that it held. With the proof about held
+dates, that's what keeps a hall from being booked twice.
 
 **Where the proofs stop**
 - They trust sign-in, the store, the job queue that hands a plan on to be saved, and JSON.
 - They're about calls that finish, and say nothing of a panic or of how long a reply takes.
 - They take the straight line between two places as given.
-- A plan's promises are about one tour. Another tour may book the same hall on the same date, or a
-  show nearer than the hall allowed.
+- A distance condition is about one tour. Another tour may have a show nearer than the hall allowed.
+- They know a hall by its account, so one with two accounts can still be booked twice.
 - Those about replies are on the functions that the GET handlers call. A new GET fails the proof
   until it's listed in src/privacy.stet, but nothing proves that its handler calls only that.
 - They don't say what a result implies. A hall that's told "distance" knows that another show is
@@ -126,6 +137,8 @@ have the same name.
 
 **Only tested**
 - That an offer is saved as it was sent, and an invitation has its account's name.
+- That `date_held` is sent for just the date that was found, after the other refusals, and that
+  neither the log nor a performer learns of it.
 - The straight line between two places, to the meter, and distance conditions a centimeter either
   side of their edge.
 - That a plan is always found, and is a good one. The search isn't sure to find the best. On 300

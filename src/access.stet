@@ -1,12 +1,13 @@
 // Who may see and do what. Handlers look inside private rows only through these functions, and
 // don't test the caller themselves.
 import error
+import time { Date }
 import server/http
 import server/private_rows { Private, Reader }
 import server/saved_state { Tx }
 import ./offer { Bid, Offer }
 import ./planner { Outcome, Plan }
-import ./state { HallKey, State, Tour }
+import ./state { HallKey, holds, State, Tour }
 import ./terms { Season, Terms }
 
 // Who is asking. The field is private, so that handlers can't read a row themselves.
@@ -76,6 +77,19 @@ pub fn own_outcome(state: State, viewer: Viewer, tour_id: Str) -> Outcome? {
 
   stored = try state.outcomes.get((tour_id, viewer.id()))
   stored.read(viewer.reader)
+}
+
+// The dates that the viewer's offer to this tour still holds.
+pub fn own_held_dates(state: State, viewer: Viewer, tour_id: Str) -> List<Date> {
+  claim every date: Date {
+    result.has(date) == holds(state, (tour_id, viewer.reader.owner), date)
+  }
+
+  if not state.offers.has((tour_id, viewer.id())) { return [] }
+  offer = own_offer(state, viewer, tour_id) else panic("an offer belongs to its hall")
+  if not state.outcomes.has((tour_id, viewer.id())) { return offer.dates }
+  outcome = own_outcome(state, viewer, tour_id) else panic("an outcome belongs to its hall")
+  offer.dates.filter(date => outcome == :booked(date))
 }
 
 // A plan holds the accepted offers, so this returns none for anyone but the performer.

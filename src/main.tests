@@ -653,6 +653,45 @@ test "a date that's booked is never free while its tour closes" with scenarios {
   })
 }
 
+test "a performer can't tell what a hall has offered to someone else" with scenarios {
+  two_worlds.run(with_server, worlds => {
+    ashby = sign_up("ashby")
+    (tess, omar) = (touring_april(sign_up("tess")), touring_april(sign_up("omar")))
+    expect omar.offer_from(ashby, [8]).status() == 200
+    _ = worlds.secretly(owner: ashby, outsiders: [omar.performer], () => {
+      made = tess.offer_from(ashby, [6, 7])
+      expect_held(omar.offer_from(ashby, [7]), "2035-04-07")
+      made
+    })
+
+    expect omar.close() == ["ashby 2035-04-08", "278.00"]
+    for path in ["{omar.tour}/halls/ashby", omar.tour] {
+      expect omar.performer.delete(path).status() == 409
+    }
+  })
+}
+
+test "a refusal for a held date tells a hall nothing of another's offer" with scenarios {
+  two_worlds.run(with_server, worlds => {
+    ashby = sign_up("ashby")
+    (tess, omar) = (touring_april(sign_up("tess")), touring_april(sign_up("omar")))
+    birch = invited_hall(tess.performer, tess.tour, "birch")
+    expect tess.offer_from(ashby, [6]).status() == 200
+    _ = worlds.secretly(owner: birch, outsiders: [ashby], () => tess.offer_from(birch, [3, 6]))
+    expect_held(omar.offer_from(ashby, [3, 6]), "2035-04-06")
+  })
+}
+
+test "a held date isn't logged" with scenarios {
+  with_two_tours((ashby, tess, omar) => {
+    since = scenarios.checkpoint()
+    expect tess.offer_from(ashby, [6]).status() == 200
+    expect_held(omar.offer_from(ashby, [6]), "2035-04-06")
+    wait(1m)
+    expect since.places_reached("2035-04-06").is_empty()
+  })
+}
+
 // ## From the requests to the results
 // The proofs start at the saved rows. This covers what comes before and between them: that what's
 // sent is what's saved, under the right name, and that each job's plan goes to its own tour.
@@ -669,7 +708,7 @@ type Action =
 
 type Actions = List<Action> where it.size <= 12
 
-// No two halls offer the same fee, so the order of the offers doesn't decide anything.
+// Each has one date. No two halls offer the same fee, so the order of the offers decides nothing.
 fn pitch_body(hall: Hall, pitch: Pitch) -> Text {
   (north, extra) = (F64(Int(hall)) * 0.1, Int(hall) * 31)
   match pitch {
@@ -721,8 +760,14 @@ test "two tours that close at once are each planned from their own last offers" 
       match action {
         :offer(to, hall, pitch) => {
           body = pitch_body(hall, pitch)
-          expect halls[Int(hall)].put("{tours[Int(to)]}/offer", body).status() == 200
-          offers[Int(to)][hall] = json.decode<Offer>(body)
+          offer = json.decode<Offer>(body)
+          reply = halls[Int(hall)].put("{tours[Int(to)]}/offer", body)
+          if offers[1 - Int(to)].get(hall) is some(other) and other.dates.has(offer.dates[0]) {
+            expect_held(reply, "{offer.dates[0]}")
+          } else {
+            expect reply.status() == 200
+            offers[Int(to)][hall] = offer
+          }
         }
         :withdraw(from, hall) => {
           had_offer = offers[Int(from)].swap_remove(hall) is not none
