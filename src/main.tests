@@ -692,6 +692,49 @@ test "a held date isn't logged" with scenarios {
   })
 }
 
+// ## Trying a season again
+
+test "a tour that booked nobody gives up its season, and keeps its results" with scenarios {
+  with_two_tours((ashby, first, _) => {
+    tess = first.performer
+    expect first.offer_from(ashby, [6], fee: 10).status() == 200
+    expect first.close() == ["0.00"]
+    expect ashby.get("{first.tour}/result").text_at("reason") == "cost"
+    itinerary = first.get("itinerary").body
+
+    second = touring_april(tess)
+    expect_refused(tess.post("/tours", april_2035), 409, "seasons_overlap")
+    expect second.offer_from(ashby, [6]).status() == 200
+    expect second.close() == ["ashby 2035-04-06", "278.00"]
+
+    expect ashby.get("{first.tour}/result").text_at("reason") == "cost"
+    expect first.get("itinerary").body == itinerary
+    expect_refused(tess.post("/tours", april_2035), 409, "seasons_overlap")
+  })
+}
+
+test "of two tries at an empty tour's season at once, one is refused" with scenarios {
+  with_server(() => {
+    tess = sign_up("tess")
+    close_and_plan(tess, announce(tess))
+    statuses =
+      simulate(only: [], () => tasks.map_index(2, _ => tess.post("/tours", spring).status()))
+    expect statuses.sorted() == [201, 409]
+  })
+}
+
+test "a season that has a booking is never free while its tour closes" with scenarios {
+  with_two_tours((ashby, tess, _) => {
+    expect tess.offer_from(ashby, [6]).status() == 200
+    statuses = simulate(only: [], () => tasks.map_index(3, i => {
+      if i == 0 { return tess.performer.post("{tess.tour}/close", "").status() }
+      tess.performer.post("/tours", april_2035).status()
+    }))
+
+    expect statuses == [202, 409, 409]
+  })
+}
+
 // ## From the requests to the results
 // The proofs start at the saved rows. This covers what comes before and between them: that what's
 // sent is what's saved, under the right name, and that each job's plan goes to its own tour.
