@@ -102,6 +102,28 @@ fn outcome_in(stored: Private<Plan>, hall_name: Str) -> Outcome? {
   opened(stored).outcomes.get(hall_name)
 }
 
+pub spec fn booked_nobody(state: State, tour_id: Str) -> Bool {
+  state.tours.row(tour_id)?.status == :planned
+    and state.plans.row(tour_id) is some(stored)
+    and every day in opened(stored).days { day.show is none }
+}
+
+fn holds_season(state: State, tour_id: Str, tour: Tour) -> Bool {
+  tour.status is not :planned
+    or state.plans.read(tour_id, plan => opened(plan).days.any(day => day.show is not none))
+      != false
+}
+
+spec fn are_too_close(state: State, tour_id: Str, other_id: Str) -> Bool {
+  tour_id != other_id
+    and state.tours.row(tour_id) is some(tour)
+    and state.tours.row(other_id) is some(other)
+    and tour.performer_id == other.performer_id
+    and not are_apart(tour.season, other.season)
+    and not booked_nobody(state, tour_id)
+    and not booked_nobody(state, other_id)
+}
+
 // An offer holds all of its dates until it has an outcome, and then only the one that was booked.
 pub spec fn holds(state: State, key: HallKey, date: Date) -> Bool {
   state.offers.row(key) is some(stored)
@@ -193,13 +215,18 @@ pub State is saved_state.Stored {
     proved require kept_is_in_order
 
     // Each tour is planned alone and ends at home. So a day between them is what keeps the
-    // performer's limits from one to the next. A season can't change, so only new ones are tested.
+    // performer's limits from one to the next. One that booked nobody never leaves home, and so
+    // needs none. A season or a plan can't change, so only new tours are tested.
     has_day_between = tours.all_changes(before.tours, (id, old_tour, new_tour) => {
       match (old_tour, new_tour) {
         (none, some(tour)) => tours
           .all_with_key(it => it.performer, tour.performer_id)
           .to_list()
-          .all(((other_id, other)) => other_id == id or are_apart(tour.season, other.season))
+          .all(((other_id, other)) => {
+            other_id == id
+              or are_apart(tour.season, other.season)
+              or not holds_season(after, other_id, other)
+          })
         _ => true
       }
     })
@@ -207,6 +234,13 @@ pub State is saved_state.Stored {
     kept_has_day_between =
       tx.keeps_rule("a whole day lies between a performer's tours", has_day_between)
     proved require kept_has_day_between
+
+    // So no change to any table brings two tours too close.
+    if not tx.skips_proof {
+      proved require every tour_id: Text, other_id: Text {
+        if are_too_close(after, tour_id, other_id) { are_too_close(before, tour_id, other_id) }
+      }
+    }
 
     // ## Invitations and offers
 

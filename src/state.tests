@@ -94,6 +94,37 @@ test "a whole day lies between a performer's tours" {
   expect not is_allowed("bo", state => for day in [7, 8] { add_tour(edit state, "bo", day, day) })
 }
 
+// Tess's tour from the 10th to the 20th has been planned, and Ash's fee was too low.
+fn empty_tour_state() -> State {
+  var state = closed_state()
+  save_plan(edit state, fee: 1)
+  state
+}
+
+test "only a planned tour that booked nobody gives up its season" {
+  var booked = closed_state()
+  save_results(edit booked)
+  var unfinished = empty_tour_state()
+  set_status(edit unfinished, :planning)
+
+  for (first, last) in [(6, 9), (10, 20), (21, 21)] {
+    expect is_allowed(
+      "tess",
+      state => add_tour(edit state, "tess", first, last),
+      empty_tour_state(),
+    )
+    expect not is_allowed("tess", state => add_tour(edit state, "tess", first, last), booked)
+    expect not is_allowed("tess", state => add_tour(edit state, "tess", first, last), unfinished)
+  }
+}
+
+test "a tour that booked nobody counts toward the 1,000" {
+  var full = empty_tour_state()
+  for i in 1..1_000 { add_tour(edit full, "tess", 20 + 2 * i, 20 + 2 * i) }
+  expect broken_rule("tess", state => add_tour(edit state, "tess", 10, 20), full)
+    == "You have too many tours."
+}
+
 test "a performer has at most 1,000 tours" {
   var almost_full = State {}
   for i in 1..1_000 { add_tour(edit almost_full, "bo", 10 + 2 * i, 10 + 2 * i) }
@@ -137,9 +168,9 @@ fn set_status(edit state: State, status: Status) {
   state.tours.put("spring", Tour { ..tour_by("tess"), status })
 }
 
-// The plan books Ash for the 12th.
-fn save_plan(edit state: State, owner: Str = "tess") {
-  bids = [Bid { hall: "ash", offer: offer_at(50, [12], 300) }]
+// At its usual fee, the plan books Ash for the 12th.
+fn save_plan(edit state: State, owner: Str = "tess", fee: terms.Price = 300) {
+  bids = [Bid { hall: "ash", offer: offer_at(50, [12], fee) }]
   state.plans.put("spring", Private(owner, planner.plan(season(10, 20), usual_terms, bids)))
   set_status(edit state, :planned)
 }

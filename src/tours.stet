@@ -7,7 +7,7 @@ import server/verbs { Verbs }
 import ./access { Viewer }
 import ./closing
 import ./paging { Paging }
-import ./state { are_apart, database, State, Status, Title, Tour }
+import ./state { are_apart, booked_nobody, database, State, Status, Title, Tour }
 import ./terms { Season, Terms }
 
 pub fn add_routes(edit router: http.Router<Text>) {
@@ -75,7 +75,7 @@ fn check_is_free(state: State, performer_id: Str, season: Season) {
   // It refuses just the seasons that it has to.
   claim succeeds == every id: Text {
     if state.tours.row(id) is some(tour) and tour.performer_id == performer_id {
-      are_apart(season, tour.season)
+      are_apart(season, tour.season) or booked_nobody(state, id)
     }
   }
 
