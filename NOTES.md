@@ -16,6 +16,7 @@ None.
 8. Once a tour is planned, each hall that offered has a result, which agrees with the itinerary.
 9. No hall is booked twice for one date, however the requests come, apart from offers that were
    saved before dates were held.
+10. A whole day lies between any two of a performer's tours, unless one is planned and booked nobody.
 
 ## Other rules
 - If `PERFORMERS` names anyone, only those accounts may announce tours. The others get 403 before
@@ -23,8 +24,7 @@ None.
 - A tour's dates, deadline and terms can't be edited. Until closing, the performer may cancel it or
   withdraw an invitation, which deletes the offers concerned. A closed tour is kept for ever, and
   so is an account.
-- One performer's tours need a whole day between them, since each is planned alone. Moving home
-  between tours isn't counted as driving.
+- Moving home between tours isn't counted as driving.
 - A hall is invited by its account's name, which can't be an e-mail address. Nothing verifies names.
   A hall can't decline an invitation, and simply ignores one that it doesn't want.
 - A hall makes one offer for each tour, for one performance, and may replace or withdraw it until

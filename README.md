@@ -72,6 +72,9 @@ call $ash GET $tour/result    # {"outcome":"booked","date":"2035-04-02","fee":35
 - Offers and bookings that were saved before dates were held still stand, even if they share a date.
   So those can still book a hall twice, unless it withdraws or moves one of them before closing.
   They hold their dates like any others, so neither can be sent again with the shared date.
+- A performer's tours need a whole day between them, or the new one gets 409 `seasons_overlap`. A
+  planned tour that booked nobody no longer holds its season. It's kept with its itinerary and
+  results, and counts toward the 1,000.
 - Amounts have two decimal places, and are all in one currency.
 - A season has up to 366 days and 500 halls, and a performer up to 1,000 tours. The largest take a
   few seconds to plan. Offers close by midnight UTC at the start of the season.
@@ -96,9 +99,10 @@ NOTES.md has the choices that were made where the spec is silent.
 **Proved of every change to the stored data**
 - Only an invited hall writes its offer, though it's deleted if the invitation is. No offer changes
   after closing, a closed tour never reopens, and a saved plan or result never changes.
-- A tour is only added if a whole day lies between it and each of its performer's others, and its
-  season never changes. That day is what keeps the limits from one tour to the next, if both have
-  the same home.
+- A tour is only added if a whole day lies between it and each of its performer's others, apart from
+  those that are planned and booked nobody, and no later change brings two too close. That day is
+  what keeps the limits from one tour to the next, if both have the same home. The check of a new
+  season refuses no other.
 - No change leaves a hall holding one date for two tours, unless it already did.
 
 **Proved of what can be read**

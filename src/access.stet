@@ -7,7 +7,7 @@ import server/private_rows { Private, Reader }
 import server/saved_state { Tx }
 import ./offer { Bid, Offer }
 import ./planner { Outcome, Plan }
-import ./state { HallKey, holds, State, Tour }
+import ./state { booked_nobody, HallKey, holds, State, Tour }
 import ./terms { Season, Terms }
 
 // Who is asking. The field is private, so that handlers can't read a row themselves.
@@ -100,6 +100,19 @@ pub fn plan(state: State, viewer: Viewer, tour_id: Str) -> Plan? {
 
   stored = try state.plans.get(tour_id)
   stored.read(viewer.reader)
+}
+
+// Whether the viewer's tour is planned and has no show. Unlike `plan`, this copies nothing large.
+pub fn is_own_empty_tour(state: State, viewer: Viewer, tour_id: Str) -> Bool {
+  claim result == booked_nobody(state, tour_id)
+
+  if state.tours.get(tour_id)?.status != :planned { return false }
+  is_empty = state.plans.read(tour_id, stored => {
+    found = stored.read(viewer.reader) else panic("a plan belongs to its performer")
+    found.days.all(day => day.show is none)
+  })
+
+  is_empty else panic("a planned tour has a plan")
 }
 
 pub data Opened { season: Season, terms: Terms, bids: List<Bid> }

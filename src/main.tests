@@ -97,7 +97,9 @@ test "a performer can't have two tours at once, even by asking twice at once" wi
 test "a performer's next tour may begin after one whole day, and no sooner" with scenarios {
   with_server(() => {
     tess = sign_up("tess")
-    close_and_plan(tess, announce(tess))
+    tour = announce(tess)
+    _ = offering_hall(tess, tour, "ash", usual_offer(300))
+    close_and_plan(tess, tour)
     later = spring.replace("04-10", "04-20")
     earlier = spring.replace("04-01", "03-20")
     for (body, status) in [

@@ -53,7 +53,7 @@ fn announce(caller: SignedIn<Text>, request: Request, new: NewTour) -> Response 
       code: "bad_closing",
     )
 
-    check_is_free(state, tx.user_id, new.season)
+    check_is_free(state, access.writer_for(tx), new.season)
     performer = error.found(tx.members.get(tx.user_id))
     id = tx.new_id()
     tour = Tour {
@@ -71,16 +71,17 @@ fn announce(caller: SignedIn<Text>, request: Request, new: NewTour) -> Response 
 }
 
 // Each tour is planned alone, so two that touched could together break the performer's limits.
-fn check_is_free(state: State, performer_id: Str, season: Season) {
+fn check_is_free(state: State, performer: Viewer, season: Season) {
   // It refuses just the seasons that it has to.
   claim succeeds == every id: Text {
-    if state.tours.row(id) is some(tour) and tour.performer_id == performer_id {
+    if state.tours.row(id) is some(tour) and tour.performer_id == performer.id() {
       are_apart(season, tour.season) or booked_nobody(state, id)
     }
   }
 
-  for row in state.tours.all_with_key(it => it.performer, performer_id) {
-    if row.value().season.touches(season) {
+  for row in state.tours.all_with_key(it => it.performer, performer.id()) {
+    is_too_close = row.value().season.touches(season)
+    if is_too_close and not access.is_own_empty_tour(state, performer, row.key()) {
       fail error.conflict("leave a whole day between your tours", code: "seasons_overlap")
     }
   }
