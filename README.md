@@ -12,7 +12,8 @@ hall gets its date, or learns whether dates, distance or cost stood in the way.
     tmp/main
 
 It listens on 127.0.0.1:8080 and keeps its data in data/. Set `HOST`, `PORT` and `DATA` to change
-those, and `HOSTS` to the names that it answers to. Then, in another shell:
+those, `HOSTS` to the names that it answers to, and `PERFORMERS` to those who may announce tours
+(see below). Then, in another shell:
 
 ```sh
 call() { curl -s -X "$2" "127.0.0.1:8080$3" -H "Authorization: Bearer $1" ${4:+--json "$4"}; echo; }
@@ -44,13 +45,28 @@ call $tess GET $tour/itinerary
 call $ash GET $tour/result    # {"outcome":"booked","date":"2035-04-02","fee":350.00}
 ```
 
+## Approving performers
+
+    PERFORMERS="tess, Omar Said" tmp/main
+
+Only those accounts may then announce tours, and any other gets 403 `not_approved`. Names are
+separated by commas, spaces around them are ignored, and they match as at login, whatever their
+case. If the setting is missing or names nobody, anyone may announce.
+
+It's read at each start, and only governs announcing. Anyone may still join, be invited and offer,
+and a performer who's taken off the list can still run the tours that they have.
+
+- Have a performer join before you list them. Nothing verifies names, so whoever joins under a
+  listed name is approved.
+- A name that has a comma can't be listed.
+
 ## Routes
 
 | Route | Who | What it does |
 |-|-|-|
 | `POST /join`, `POST /login` | anyone | Takes `name` and `password`, and returns a `token` |
 | `POST /logout` | signed in | Ends the session |
-| `POST /tours`, `GET /tours` | signed in | Announces a tour, or lists your own |
+| `POST /tours`, `GET /tours` | signed in | Announces a tour if you're approved, or lists your own |
 | `GET /invitations` | signed in | Lists the tours that you're invited to |
 | `GET /tours/:id` | performer, hall | Its `status` is `open`, `planning` or `planned`. Only the performer sees `terms` |
 | `DELETE /tours/:id` | performer | Cancels an open tour |
@@ -78,8 +94,8 @@ call $ash GET $tour/result    # {"outcome":"booked","date":"2035-04-02","fee":35
 - Amounts have two decimal places, and are all in one currency.
 - A season has up to 366 days and 500 halls, and a performer up to 1,000 tours. The largest take a
   few seconds to plan. Offers close by midnight UTC at the start of the season.
-- Anyone who can reach the service may join, and closed tours stay in memory. One account can take
-  up 50 MB with empty tours, so limit who can reach it.
+- Anyone who can reach the service may join, and closed tours stay in memory. One performer can take
+  up 55 MB with empty tours, so set `PERFORMERS` if strangers can reach it.
 - The two lists of tours take `?limit=` and `?from=`, which is the `next` of the page before.
 
 NOTES.md has the choices that were made where the spec is silent.
@@ -143,6 +159,7 @@ dates, that's what keeps a hall from being booked twice.
 - That an offer is saved as it was sent, and an invitation has its account's name.
 - That `date_held` is sent for just the date that was found, after the other refusals, and that
   neither the log nor a performer learns of it.
+- That only the accounts in `PERFORMERS` can announce tours.
 - The straight line between two places, to the meter, and distance conditions a centimeter either
   side of their edge.
 - That a plan is always found, and is a good one. The search isn't sure to find the best. On 300

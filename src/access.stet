@@ -28,6 +28,17 @@ pub fn writer_for(tx: Tx) -> Viewer {
 
 pub fn Viewer.id(self) -> Str { @reader.owner }
 
+// The names of the accounts that may announce tours. If there are none, anyone may.
+pub data Performers { names: List<Text> }
+
+// Each name is looked up as it is at login, and afresh, since its account may be new.
+pub fn check_may_announce(tx: Tx, performers: Performers) {
+  is_listed = performers.names.any(name => tx.members.by_name(name)?.id == tx.user_id)
+  if not performers.names.is_empty() and not is_listed {
+    fail error.forbidden("only approved performers can announce tours", code: "not_approved")
+  }
+}
+
 // The performer and the invited halls may see a tour. Anyone else gets 404, as if it didn't exist.
 pub fn tour(state: State, viewer: Viewer, tour_id: Str) -> Tour {
   found = error.found(state.tours.get(tour_id))

@@ -737,6 +737,64 @@ test "a season that has a booking is never free while its tour closes" with scen
   })
 }
 
+// ## Approved performers
+
+fn with_performers(names: Str, scene: fn()) {
+  scenarios.run(main, settings: ["PERFORMERS={names}"], scene)
+}
+
+test "only approved performers announce tours, and anyone can do the rest" with scenarios {
+  with_performers("Tess, omar", () => {
+    tess = sign_up("tess")
+    april = Touring { performer: tess, tour: announce(tess, april_2035) }
+    expect sign_up("omar").post("/tours", april_2035).status() == 201
+
+    joined = anonymous().post("/join", "name=eve&password=eve+password", :form)
+    expect joined.status() == 201
+    eve = as_user("eve").with_login(joined)
+    expect_refused(eve.post("/tours", april_2035), 403, "not_approved")
+    expect eve.get("/tours").int_at("tours.size") == 0
+    expect invite(tess, april.tour, "eve").status() == 201
+    expect april.offer_from(eve, [6]).status() == 200
+
+    start(["PERFORMERS=omar"])
+    expect_refused(tess.post("/tours", april_2035.replace("-04-", "-05-")), 403, "not_approved")
+    expect april.close() == ["eve 2035-04-06", "278.00"]
+  })
+}
+
+test "a list of performers that names nobody lets anyone announce" with scenarios {
+  with_performers(each("", " ", ",", " , ,"), () => {
+    expect sign_up("eve").post("/tours", spring).status() == 201
+  })
+}
+
+test "a listed name matches just the account that it would log in to" with scenarios {
+  (listed, joined, status) = each(
+    ("  TESS  ,", "Tess", 201),
+    ("omar,SIÂN RHYS", "Siân Rhys", 201),
+    ("tess", "tessa", 403),
+    ("tessa", "tess", 403),
+    ("tess omar", "omar", 403),
+    ("strauss", "strauß", 403),
+  )
+
+  with_performers(listed, () => {
+    login = json.object().put("name", joined).put("password", "a long password").finish()
+    account = as_user("account").with_login(anonymous().post("/join", login))
+    expect account.post("/tours", spring).status() == status
+  })
+}
+
+test "a stranger's tour is refused once it can be read, whatever its deadline" with scenarios {
+  with_performers("tess", () => {
+    expect anonymous().post("/tours", spring).status() == 401
+    eve = sign_up("eve")
+    expect eve.post("/tours", spring.replace("0.25", "-0.25")).status() == 400
+    expect_refused(eve.post("/tours", spring.replace("03-15", "02-15")), 403, "not_approved")
+  })
+}
+
 // ## From the requests to the results
 // The proofs start at the saved rows. This covers what comes before and between them: that what's
 // sent is what's saved, under the right name, and that each job's plan goes to its own tour.

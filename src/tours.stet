@@ -1,10 +1,11 @@
 // The routes for announcing tours, looking them up, closing them and canceling them.
 import error
 import json { Json }
+import settings
 import server/http { Created, Reply, Request, Response, SignedIn }
 import server/private_rows { Private }
 import server/verbs { Verbs }
-import ./access { Viewer }
+import ./access { Performers, Viewer }
 import ./closing
 import ./paging { Paging }
 import ./state { are_apart, booked_nobody, database, State, Status, Title, Tour }
@@ -46,6 +47,7 @@ data NewTour is Json { title: Title, season: Season, closes_at: Moment, terms: T
 
 fn announce(caller: SignedIn<Text>, request: Request, new: NewTour) -> Response {
   database.write(request, caller, (state, tx) => {
+    access.check_may_announce(tx, settings.Given<Performers>.get())
     error.check(tx.now < new.closes_at, "closes_at has already passed", code: "bad_closing")
     error.check(
       new.closes_at <= new.season.first_day.start_of_day(),
