@@ -773,6 +773,7 @@ test "a listed name matches just the account that it would log in to" with scena
   (listed, joined, status) = each(
     ("  TESS  ,", "Tess", 201),
     ("omar,SIÂN RHYS", "Siân Rhys", 201),
+    ("Zoe\u{308}", "Zoë", 201),  // The accent is written apart, which login accepts too.
     ("tess", "tessa", 403),
     ("tessa", "tess", 403),
     ("tess omar", "omar", 403),
