@@ -108,10 +108,11 @@ pub spec fn booked_nobody(state: State, tour_id: Str) -> Bool {
     and every day in opened(stored).days { day.show is none }
 }
 
-fn holds_season(state: State, tour_id: Str, tour: Tour) -> Bool {
-  tour.status is not :planned
-    or state.plans.read(tour_id, plan => opened(plan).days.any(day => day.show is not none))
-      != false
+fn holds_season(state: State, tour_id: Str) -> Bool {
+  claim result != booked_nobody(state, tour_id)
+
+  is_empty = state.plans.read(tour_id, plan => opened(plan).days.all(day => day.show is none))
+  state.tours.get(tour_id)?.status != :planned or is_empty != true
 }
 
 spec fn are_too_close(state: State, tour_id: Str, other_id: Str) -> Bool {
@@ -225,7 +226,7 @@ pub State is saved_state.Stored {
           .all(((other_id, other)) => {
             other_id == id
               or are_apart(tour.season, other.season)
-              or not holds_season(after, other_id, other)
+              or not holds_season(after, other_id)
           })
         _ => true
       }
