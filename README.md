@@ -94,6 +94,8 @@ and a performer who's taken off the list can still run the tours that they have.
 - Amounts have two decimal places, and are all in one currency.
 - A season has up to 366 days and 500 halls, and a performer up to 1,000 tours. The largest take a
   few seconds to plan. Offers close by midnight UTC at the start of the season.
+- An offer is compared with all of its hall's others, which takes about 30 ms for every 1,000 that
+  have a whole year of dates.
 - Anyone who can reach the service may join, and closed tours stay in memory. One performer can take
   up 55 MB with empty tours, so set `PERFORMERS` if strangers can reach it.
 - The two lists of tours take `?limit=` and `?from=`, which is the `next` of the page before.
@@ -123,8 +125,8 @@ NOTES.md has the choices that were made where the spec is silent.
 
 **Proved of what can be read**
 - A saved offer can only be opened for the hall that made it, or by the planning job after closing.
-  The plan, which holds the accepted offers, can only be opened for the performer, or by the rule
-  that compares it with the results.
+  The plan, which holds the accepted offers, can only be opened for the performer. The rules that
+  test each change open both too, but only to allow or refuse it.
 - No reply to a GET, not even a refusal, depends on another hall's saved offer or result, except
   that the performer can tell who has offered. Nor does one depend on the plan, for anyone but the
   performer.
