@@ -1,22 +1,31 @@
 # Notes
 
 ## Open questions about the spec
-None.
+- Should a refill be dropped if the season starts before it's done, as when the server is down over
+  that midnight? For now it's still done, as a closing is, so it could book a date that has passed.
+- Is it all right that `no_route` tells a hall that another show depends on its own? If it's later
+  allowed to cancel, it can tell that the tour has changed, though not how. For now it's refused as
+  the ticket says, and the message names no hall, place or date.
 
 ## What must always hold
-1. A hall is only booked on a date that it offered, and only once.
+1. A hall is only booked on a date that it offered or stood by for, and only once.
 2. No other performance is nearer to a booked hall than that hall allowed.
 3. The performer never drives farther in a day, or performs on more days in a row, than they said.
    That counts every kilometer from home and back, and holds from one tour to the next.
 4. Earnings are the fees minus the itemized costs, to the penny.
 5. A hall never sees another hall's offer, even through a refusal, and no performer learns what a
-   hall has offered to someone else.
-6. Once a tour has closed, nobody can change an offer or a result.
-7. The performer is never sent on a tour that loses money.
+   hall has offered to someone else. No hall learns of another's standby or cancellation, and the
+   performer learns a standby date only by its being booked.
+6. Once a tour has closed, nobody can change an offer. A result changes only when a booking is
+   canceled, which is final, or when a refill books a declined hall.
+7. The performer is never sent on a tour that loses money, unless it has had a cancellation.
 8. Once a tour is planned, each hall that offered has a result, which agrees with the itinerary.
 9. No hall is booked twice for one date, however the requests come, apart from offers that were
    saved before dates were held.
-10. A whole day lies between any two of a performer's tours, unless one is planned and booked nobody.
+10. A whole day lies between any two of a performer's tours, unless one is planned and has no booking.
+11. A booking never moves, changes its fee or disappears, unless its hall or the performer cancels it.
+12. A refill never makes a tour worse by the weighing at closing, and leaves no single hall on
+    standby that's still worth adding.
 
 ## Other rules
 - If `PERFORMERS` names anyone, only those accounts may announce tours. The others get 403 before
@@ -42,7 +51,13 @@ None.
   distance meets it.
 - A hall that exactly covers its costs is booked. Between equal offers the choice is arbitrary, but
   the same offers always give the same tour.
-- An unsuccessful hall is compared with the final route, with no other show moved. If several things
-  stood in its way, it's told distance before dates, and dates before cost.
+- An unsuccessful hall is compared with the route at closing, with no other show moved. If several
+  things stood in its way, it's told distance before dates, and dates before cost.
 - The performer may close a tour before its deadline. Nothing is sent to the halls, which have to
   ask for their results.
+- Nobody is sent word of a cancellation or a refill either, and only the performer starts a refill.
+- A refill is weighed as a whole, so it may add halls that only pay together. A tour holds its season
+  while it's being refilled, even if it has no booking.
+- A standby can be read at any time, and holds its dates until it's withdrawn or booked. A body that
+  can't be read gets 400 first, as an offer's does, and `not_declined` comes before a bad date.
+- Cancellations on one date are ordered by name whatever its case.
