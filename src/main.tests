@@ -840,6 +840,7 @@ fn expect_planned_from(
     match plan.outcomes.get(hall.name) {
       none => expect reply.status() == 404
       some(:declined(obstacle)) => expect reply.text_at("explanation") == obstacle.explanation
+      some(:canceled(_)) => panic("nothing is canceled at closing")
       some(:booked(date)) =>
         expect reply.body == `{"outcome":"booked","date":"` + "{date}\",\"fee\":{offers[hall].fee}}"
     }

@@ -1,4 +1,5 @@
 // Turns the opened offers into an itinerary, its earnings and an answer for each hall.
+import json { Json }
 import time { Date }
 import ./earnings { Statement }
 import ./itinerary { Day }
@@ -19,69 +20,98 @@ pub table Obstacle | reason: Reason | explanation: Str {
   fee_too_low      | :cost          | "A date was free, but the fee wouldn't cover the extra travel and time away."
 }
 
-pub type Outcome = booked(Date) | declined(Obstacle)
+pub type Party = hall | performer
+
+pub data Cancellation { date: Date, by: Party }
+pub Cancellation is Json
+
+pub type Outcome = booked(Date) | declined(Obstacle) | canceled(Cancellation)
 
 // `outcomes` has each bid's, by its hall's name.
 pub data Plan { days: List<Day>, statement: Statement, outcomes: Map<Text, Outcome> }
 
-pub fn plan(season: Season, terms: Terms, bids: [Bid]) -> Plan {
-  // The days are those of the season, in order.
-  claim result.days.size == time.days_between(season.first_day, season.last_day) + 1
-  claim every i, day in result.days { time.days_between(season.first_day, day.date) == i }
+// ## What's true of every plan, whether it was made at closing or reworked since
 
-  // A hall is booked on the terms that it offered, and on one of its dates.
-  claim every day in result.days {
-    if day.show is some(bid) { bids.has(bid) and bid.offer.dates.has(day.date) }
-  }
+// The days are those of the season, in order.
+pub spec fn covers_season(days: [Day], season: Season) -> Bool {
+  days.size == time.days_between(season.first_day, season.last_day) + 1
+    and every i, day in days { time.days_between(season.first_day, day.date) == i }
+}
 
-  // It's booked once, and no other show is nearer than it allowed.
-  claim every i, day in result.days {
-    every j, other in result.days {
+// A hall is booked once, on one of its dates, and no other show is nearer than it allowed.
+pub spec fn honors_halls(days: [Day]) -> Bool {
+  every i, day in days {
+    (if day.show is some(bid) { bid.offer.dates.has(day.date) }) and every j, other in days {
       if i != j { itinerary.leaves_room(day, other) }
     }
+  }
+}
+
+// No day has too much driving, and any stretch that's too long to perform through has a break.
+pub spec fn keeps_limits(days: [Day], terms: Terms) -> Bool {
+  (every day in days { day.km + day.km_after_show <= terms.max_daily_km })
+    and every last in terms.max_consecutive_shows..days.size {
+      itinerary.has_break(days, last - terms.max_consecutive_shows, last)
+    }
+}
+
+// Those kilometers are the whole journey, from home and back, and a bed is only free on the night
+// of a show whose hall offered one.
+pub spec fn is_whole_journey(days: [Day], terms: Terms) -> Bool {
+  days.last()?.night == :home and every i, day in days {
+    itinerary.follows_on(days[..i], day, terms)
+      and if day.night is :hall_bed { day.show is some(bid) and bid.offer.bed_included }
+  }
+}
+
+// The earnings are those of the items and of this itinerary.
+pub spec fn adds_up(statement: Statement, days: [Day], terms: Terms) -> Bool {
+  statement.earnings
+      == statement.fees.sum(fee => fee.amount) - statement.costs.sum(cost => cost.amount)
+    and statement.earnings.units
+      == days.sum(day => earnings.pennies_paid(day))
+        - days.sum(day => earnings.pennies_spent(day, terms))
+}
+
+// A hall that's told of a date has that show, and the performer never arrives at one that wasn't.
+pub spec fn agrees(outcomes: Map<Text, Outcome>, days: [Day]) -> Bool {
+  (every name, outcome in outcomes {
+    match outcome {
+      :booked(date) => days.any(day => day.date == date and day.show?.hall == name)
+      _ => days.all(day => day.show?.hall != name)
+    }
+  })
+    and every day in days {
+      if day.show is some(bid) { outcomes.get(bid.hall) == Outcome.booked(day.date) }
+    }
+}
+
+pub spec fn is_sound(made: Plan, season: Season, terms: Terms) -> Bool {
+  covers_season(made.days, season)
+    and honors_halls(made.days)
+    and keeps_limits(made.days, terms)
+    and is_whole_journey(made.days, terms)
+    and adds_up(made.statement, made.days, terms)
+    and agrees(made.outcomes, made.days)
+}
+
+// ## Planning
+
+pub fn plan(season: Season, terms: Terms, bids: [Bid]) -> Plan {
+  claim is_sound(result, season, terms)
+  claim result.statement == earnings.statement(result.days, terms)
+
+  // A hall is booked on the terms that it offered.
+  claim every day in result.days {
+    if day.show is some(bid) { bids.has(bid) }
   }
 
   // Each hall that made an offer gets an answer, and no other does.
   claim every bid in bids { result.outcomes.has(bid.hall) }
   claim every name, _ in result.outcomes { bids.any(bid => bid.hall == name) }
 
-  // What a hall is told agrees with the itinerary.
-  claim every name, outcome in result.outcomes {
-    match outcome {
-      :booked(date) => result.days.any(day => day.date == date and day.show?.hall == name)
-      :declined(_) => result.days.all(day => day.show?.hall != name)
-    }
-  }
-
-  // The performer never arrives at a hall that wasn't told of that date.
-  claim every day in result.days {
-    if day.show is some(bid) { result.outcomes.get(bid.hall) == Outcome.booked(day.date) }
-  }
-
-  // No day has too much driving, and any stretch that's too long to perform through has a break.
-  claim every day in result.days { day.km + day.km_after_show <= terms.max_daily_km }
-  claim every last in terms.max_consecutive_shows..result.days.size {
-    itinerary.has_break(result.days, last - terms.max_consecutive_shows, last)
-  }
-
-  // Those kilometers are the whole journey, from home and back, and a bed is only free on the night
-  // of a show whose hall offered one.
-  claim every i, day in result.days { itinerary.follows_on(result.days[..i], day, terms) }
-  claim result.days.last()?.night == :home
-  claim every day in result.days {
-    if day.night is :hall_bed { day.show is some(bid) and bid.offer.bed_included }
-  }
-
-  // The earnings are those of the items and of this itinerary, and the performer never pays to
-  // tour.
-  claim result.statement.earnings
-    == result.statement.fees.sum(fee => fee.amount)
-      - result.statement.costs.sum(cost => cost.amount)
-  claim result.statement.earnings.units
-    == result.days.sum(day => earnings.pennies_paid(day))
-      - result.days.sum(day => earnings.pennies_spent(day, terms))
+  // The performer never pays to tour.
   claim result.statement.earnings >= 0
-  claim result.statement == earnings.statement(result.days, terms)
 
   problem = Problem(season, terms, bids)
   route = search.best_route(problem)

@@ -11,11 +11,17 @@ pub type Problem {
   pub readonly bids: List<Bid>,
   pub readonly dates: List<Date>,
   pub readonly offered_days: List<List<Int>>,  // For each hall, in order and without repeats.
+  pub readonly standing_days: List<Int>,       // The first halls are already booked, on these days.
   roads: List<List<Km>>,
   rivals: List<List<Bool>>,
 }
 
-pub fn Problem.new(season: Season, terms: Terms, bids: [Bid]) -> Problem {
+pub fn Problem.new(
+  season: Season,
+  terms: Terms,
+  bids: [Bid],
+  standing_days: [Int] = [],
+) -> Problem {
   dates = season.first_day.through(season.last_day)
   offered_days = bids.map(bid => {
     offered = Set.of(bid.offer.dates)
@@ -29,7 +35,7 @@ pub fn Problem.new(season: Season, terms: Terms, bids: [Bid]) -> Problem {
     meters_between(a.offer.location, b.offer.location) < wanted_km * 1_000
   }))
 
-  Problem { season, terms, bids, dates, offered_days, roads, rivals }
+  Problem { season, terms, bids, dates, offered_days, standing_days, roads, rivals }
 }
 
 // Home is the place that comes after the halls.

@@ -9,7 +9,7 @@ import ./access { Viewer }
 import ./earnings { Statement }
 import ./itinerary { Day, Night }
 import ./place { Place }
-import ./planner { Plan, Reason }
+import ./planner { Cancellation, Plan, Reason }
 import ./state { database, State, Tour }
 import ./terms { Money }
 
@@ -97,7 +97,7 @@ fn itinerary_view(plan: Plan) -> ItineraryView {
   days = List<DayView>.filled_by(plan.days.size, i => day_view(plan.days[i], plan.days[i..]))
   unsuccessful = plan.outcomes.filter_map((hall, outcome) => match outcome {
     :declined(obstacle) => some(Unsuccessful { hall, reason: obstacle.reason })
-    :booked(_) => none
+    :booked(_) | :canceled(_) => none
   })
 
   ItineraryView {
@@ -133,7 +133,7 @@ fn activity(day: Day) -> Activity {
 pub data Booked { date: Date, fee: Money }
 pub data Declined { reason: Reason, explanation: Text }
 
-pub type ResultView = booked(Booked) | declined(Declined)
+pub type ResultView = booked(Booked) | declined(Declined) | canceled(Cancellation)
 pub ResultView is Json { tag = :member("outcome") }
 
 fn show_result(caller: SignedIn<Text>, request: Request, id: Str) -> ResultView {
@@ -148,6 +148,7 @@ pub fn result_for(state: State, viewer: Viewer, id: Str) -> ResultView {
         shown.date == date and access.own_offer(state, viewer, id)?.fee == shown.fee
       (:declined(shown), some(:declined(obstacle))) =>
         shown.reason == obstacle.reason and shown.explanation == obstacle.explanation
+      (:canceled(shown), some(:canceled(cancellation))) => shown == cancellation
       _ => false
     }
   }
@@ -164,5 +165,6 @@ pub fn result_for(state: State, viewer: Viewer, id: Str) -> ResultView {
     :booked(date) => :booked(Booked { date, fee: offer.fee })
     :declined(obstacle) =>
       :declined(Declined { reason: obstacle.reason, explanation: obstacle.explanation })
+    :canceled(cancellation) => :canceled(cancellation)
   }
 }

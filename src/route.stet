@@ -28,6 +28,12 @@ pub fn Route.empty(problem: Problem) -> Route {
   Route.of(problem, []) else panic("staying at home takes no driving")
 }
 
+// Just the bookings that already stand, or none if they can't be driven.
+pub fn Route.standing(problem: Problem) -> Route? {
+  days = problem.standing_days
+  Route.of(problem, List.filled_by(days.size, hall => Booking { hall, day: days[hall] }))
+}
+
 // Returns none if the bookings can't be driven.
 fn Route.of(problem: Problem, take bookings: List<Booking>) -> Route? {
   (start, end) = (legs.setting_out(problem), legs.homecoming(problem))

@@ -1,0 +1,88 @@
+// The usual terms are 200 km a day, 2 shows in a row, 0.25 a km, 70 a night and 40 for a day at
+// home.
+import random
+import time { Date }
+import ./cases { small_problem }
+import ./globe { travel }
+import ./model { Model }
+import ./offer { Offer }
+import ./samples { april, offer_at, season, usual_terms }
+import ./terms { Money }
+
+fn plan_for(offers: [Offer], terms: Terms = usual_terms) -> Plan {
+  bids = List<Bid>.filled_by(offers.size, i => Bid { hall: "hall {i}", offer: offers[i] })
+  planner.plan(season(1, 10), terms, bids)
+}
+
+fn without(plan: Plan, hall: Str, season: Season, terms: Terms) -> Plan? {
+  some(:booked(date)) = plan.outcomes.get(hall) else panic("the hall is booked")
+  cancel(plan, season, terms, hall, Cancellation { date, by: :hall })
+}
+
+test "the show that's left stands, even at a loss" {
+  both = plan_for([offer_at(188, [3], 400), offer_at(188, [4], 150)])
+  expect both.statement.earnings == 386
+
+  left = without(both, "hall 0", season(1, 10), usual_terms) else panic("there's a route")
+  expect left.statement.earnings == -14
+  expect left.outcomes.values()
+    == [:canceled(Cancellation { date: april(3), by: :hall }), :booked(april(4))]
+}
+
+// Two drives of 100 km each, by their rounding, make one of 201.
+test "a show can't be canceled if the next is only within reach by way of it" {
+  terms = Terms { ..usual_terms, max_daily_km: 100 }
+  near = Offer { ..offer_at(0, [1], 500), location: travel(terms.home, 90, 100_000.7) }
+  far = Offer { ..offer_at(0, [2], 500), location: travel(terms.home, 90, 200_001.4) }
+  both = plan_for([near, far], terms)
+  expect without(both, "hall 0", season(1, 10), terms) is none
+  expect without(both, "hall 1", season(1, 10), terms)?.statement.total_fees == 500
+}
+
+test "results that disagree with the days are noticed" {
+  made = plan_for([offer_at(50, [3], 300), offer_at(50, [3], 200)])
+  expect is_agreed(made.outcomes, made.days)
+
+  wrong: List<(Text, Outcome)> = [
+    ("hall 0", :booked(april(4))),
+    ("hall 0", :declined(:too_near)),
+    ("hall 1", :booked(april(3))),
+  ]
+
+  for (hall, outcome) in wrong {
+    var outcomes = copy made.outcomes
+    outcomes[hall] = outcome
+    expect not is_agreed(outcomes, made.days)
+  }
+}
+
+// Each show's position in `bids`, and its date.
+fn shows_in(plan: Plan, bids: [Bid]) -> List<(Size, Date)> {
+  plan.statement.fees.map(fee => {
+    (bids.find_where(bid => bid.hall == fee.hall) else panic("a show is one of the bids"), fee.date)
+  })
+}
+
+fn gain_of(plan: Plan, terms: Terms) -> Money {
+  days_away = plan.days.count(day => day != Day { date: day.date })
+  plan.statement.earnings - terms.home_day_value * days_away
+}
+
+test "after each cancellation, the journey is the best that a plain model finds" (seed: Int) {
+  problem = small_problem(seed, max_halls: 12, max_days: 20)
+  model = Model(problem.season, problem.terms, problem.bids)
+  var plan = planner.plan(problem.season, problem.terms, problem.bids), rng = random.new(seed)
+  var shows = shows_in(plan, problem.bids)
+  while not shows.is_empty() {
+    (hall, _) = shows.remove(rng.below(shows.size))
+    plan = without(plan, problem.bids[hall].hall, problem.season, problem.terms) else {
+      expect model.gain_of(shows) is none
+      return
+    }
+
+    expect shows_in(plan, problem.bids) == shows
+    expect model.gain_of(shows) == gain_of(plan, problem.terms)
+  }
+
+  expect plan.days.all(day => day == Day { date: day.date })
+}
