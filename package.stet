@@ -8,5 +8,7 @@ limits src/main.stet
   may edit ($DATA or data) including $MORE_DATA
   // No route may read several halls' offers.
   only src/closing may use src/access.open_offers
+  // It opens the plan, whoever is asking.
+  only src/bookings may use src/access.plan_without
   // That would let a route out of the proofs in `State.rules`.
   nobody may use saved_state.Tx.skip_proof

@@ -6,7 +6,8 @@ import server/http
 import server/private_rows { Private, Reader }
 import server/saved_state { Tx }
 import ./offer { Bid, Offer }
-import ./planner { Outcome, Plan }
+import ./planner { Cancellation, Outcome, Plan }
+import ./rework
 import ./state { booked_nobody, HallKey, holds, State, Tour }
 import ./terms { Season, Terms }
 
@@ -113,6 +114,17 @@ pub fn plan(state: State, viewer: Viewer, tour_id: Str) -> Plan? {
   stored.read(viewer.reader)
 }
 
+// The date on which a hall is booked. Only that hall and the performer may know it.
+pub fn booked_date(state: State, viewer: Viewer, key: HallKey) -> Date? {
+  outcome = if viewer.id() == key.1 {
+    own_outcome(state, viewer, key.0)
+  } else {
+    (try plan(state, viewer, key.0)).outcomes.get((try state.invitations.get(key)).hall_name)
+  }
+
+  if outcome is some(:booked(date)) { date } else { none }
+}
+
 // Whether the viewer's tour is planned and has no show. Unlike `plan`, this copies nothing large.
 pub fn is_own_empty_tour(state: State, viewer: Viewer, tour_id: Str) -> Bool {
   claim result == booked_nobody(state, tour_id)
@@ -124,6 +136,22 @@ pub fn is_own_empty_tour(state: State, viewer: Viewer, tour_id: Str) -> Bool {
   })
 
   is_empty else panic("a planned tour has a plan")
+}
+
+// A tour's plan, once a hall's booking is canceled. The caller may be that hall, so this stays
+// sealed. It's none if there would be no route.
+pub fn plan_without(
+  state: State,
+  tour_id: Str,
+  hall_name: Str,
+  cancellation: Cancellation,
+) -> Private<Plan>? {
+  planned = state.tours.get(tour_id) else panic("a tour that has closed is kept")
+  performer = Viewer { reader: private_rows.read_as(planned.performer_id) }
+  saved = plan(state, performer, tour_id) else panic("a planned tour has a plan")
+  performer_terms = terms(performer, planned) else panic("the terms belong to the performer")
+  made = try rework.cancel(saved, planned.season, performer_terms, hall_name, cancellation)
+  Private(planned.performer_id, made)
 }
 
 pub data Opened { season: Season, terms: Terms, bids: List<Bid> }

@@ -12,6 +12,7 @@ import server/private_rows
 import server/saved_state
 import ./access
 import ./accounts
+import ./bookings
 import ./closing
 import ./invitations
 import ./offers
@@ -25,6 +26,7 @@ claim never uses private_rows.read_as except [
   access.viewer_for,
   access.writer_for,
   access.open_offers,
+  access.plan_without,
   state.State.rules,
 ]
 
@@ -37,6 +39,7 @@ fn add_routes(edit router: http.Router<Text>) {
   invitations.add_routes(edit router)
   offers.add_routes(edit router)
   results.add_routes(edit router)
+  bookings.add_routes(edit router)
   closing.add_jobs(edit router)
   router.health("/healthz", () => true)
 }

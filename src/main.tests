@@ -234,6 +234,8 @@ test "another hall can't tell that Ash has made an offer" with scenarios {
       outsiders: [birch, anonymous()],
       () => ash.put("{tour}/offer", usual_offer(350)),
     )
+
+    expect_refused(birch.delete("{tour}/booking"), 409, "not_planned")
   })
 }
 
@@ -472,17 +474,24 @@ test "the performer and the winner learn nothing of a losing offer but its reaso
 }
 
 test "the performer learns nothing of an offer while the tour is open" with scenarios {
-  two_worlds.run(with_server, worlds => {
-    tess = sign_up("tess")
-    tour = announce(tess)
-    ash = invited_hall(tess, tour, "ash")
-    _ = worlds.secretly_either(
-      owner: ash,
-      outsiders: [tess],
-      () => ash.put("{tour}/offer", usual_offer(300)),
-      () => ash.put("{tour}/offer", other_offer(-0.3, "2027-04-08", 900, 10)),
-    )
-  })
+  two_worlds.run(
+    with_server,
+    worlds => {
+      tess = sign_up("tess")
+      tour = announce(tess)
+      ash = invited_hall(tess, tour, "ash")
+      _ = worlds.secretly_either(
+        owner: ash,
+        outsiders: [tess],
+        () => ash.put("{tour}/offer", usual_offer(300)),
+        () => ash.put("{tour}/offer", other_offer(-0.3, "2027-04-08", 900, 10)),
+      )
+
+      // To make this route work, two_worlds would close the tour, and Tess would see the winner.
+      expect_refused(tess.delete("{tour}/bookings/ash"), 409, "not_planned")
+    },
+    except: ["DELETE /tours/:id/bookings/:name"],
+  )
 }
 
 // ## Second thoughts
@@ -523,9 +532,11 @@ test "a tour can be canceled until it closes, which frees its season" with scena
 
 const april_2035 = spring.replace("2027", "2035")
 
+fn in_april(days: [Int]) -> List<Text> { days.map(number => "2035-04-{number.zero_pad(2)}") }
+
 // An offer from a hall that's 44 km from home by road, for these days of April 2035.
 fn offer_for_days(days: [Int], fee: Int = 300) -> Text {
-  dates = days.map(number => "2035-04-{number.zero_pad(2)}")
+  dates = in_april(days)
   offer_body(0.3, dates.map(date => date[..]), fee).replace("true", "false")
 }
 
@@ -544,9 +555,13 @@ fn Touring.offer_from(self, hall: TestClient, days: [Int], fee: Int = 300) -> Re
 
 fn Touring.get(self, part: Str) -> Reply { @performer.get("{@tour}/{part}") }
 
-// Closes the tour, and returns each show's hall and date, and then the earnings.
 fn Touring.close(self) -> List<Text> {
   close_and_plan(@performer, @tour)
+  @shows()
+}
+
+// Each show's hall and date, and then the earnings.
+fn Touring.shows(self) -> List<Text> {
   made = @get("itinerary")
   shows = List<Text>.filled_by(made.int_at("statement.fees.size"), i => {
     "{made.text_at("statement.fees.{i}.hall")} {made.text_at("statement.fees.{i}.date")}"
@@ -681,6 +696,7 @@ test "a refusal for a held date tells a hall nothing of another's offer" with sc
     expect tess.offer_from(ashby, [6]).status() == 200
     _ = worlds.secretly(owner: birch, outsiders: [ashby], () => tess.offer_from(birch, [3, 6]))
     expect_held(omar.offer_from(ashby, [3, 6]), "2035-04-06")
+    expect_refused(tess.cancel_by(ashby), 409, "not_planned")
   })
 }
 
@@ -734,6 +750,145 @@ test "a season that has a booking is never free while its tour closes" with scen
     }))
 
     expect statuses == [202, 409, 409]
+  })
+}
+
+// ## Canceling a booking
+
+// Tess's tour and Omar's each invite this hall, and it makes Tess an offer.
+fn bidder(
+  tess: Touring,
+  omar: Touring,
+  name: Str,
+  days: [Int],
+  fee: Int,
+  north: F64 = 0.3,
+  min_distance_km: Int = 0,
+) -> TestClient {
+  hall = invited_hall(tess.performer, tess.tour, name)
+  expect invite(omar.performer, omar.tour, name).status() == 201
+  dates = in_april(days)
+  offer = offer_body(north, dates.map(date => date[..]), fee, min_distance_km)
+  expect hall.put("{tess.tour}/offer", offer.replace("true", "false")).status() == 200
+  hall
+}
+
+// Gives the scene Tess's tour and Omar's, with no halls yet.
+fn with_bare_tours(scene: fn(Touring, Touring)) {
+  with_server(() => {
+    (tess, omar) = (sign_up("tess"), sign_up("omar"))
+    scene(
+      Touring { performer: tess, tour: announce(tess, april_2035) },
+      Touring { performer: omar, tour: announce(omar, april_2035) },
+    )
+  })
+}
+
+fn Touring.result_of(self, hall: TestClient) -> Reply { hall.get("{@tour}/result") }
+
+fn Touring.cancel_by(self, hall: TestClient) -> Reply { hall.delete("{@tour}/booking") }
+
+fn Touring.cancel(self, name: Str) -> Reply { @performer.delete("{@tour}/bookings/{name}") }
+
+test "a hall cancels its booking, which reworks the tour and frees its date" with scenarios {
+  with_bare_tours((tess, omar) => {
+    ashby = bidder(tess, omar, "ashby", [3], 300)
+    _ = bidder(tess, omar, "birch", [6], 300)
+    expect tess.close() == ["ashby 2035-04-03", "birch 2035-04-06", "556.00"]
+    expect tess.get("itinerary").json_at("canceled") == "[]"
+    expect_held(omar.offer_from(ashby, [3]), "2035-04-03")
+
+    expect tess.cancel_by(ashby).status() == 204
+    expect tess.result_of(ashby).body == `{"outcome":"canceled","date":"2035-04-03","by":"hall"}`
+    expect tess.shows() == ["birch 2035-04-06", "278.00"]
+    made = tess.get("itinerary")
+    expect made.json_at("canceled") == `[{"hall":"ashby","date":"2035-04-03","by":"hall"}]`
+    expect made.int_at("total_km") == 88 and made.int_at("days_at_home") == 9
+    expect made.json_at("unsuccessful") == "[]"
+
+    expect tess.cancel_by(ashby).status() == 404
+    expect omar.offer_from(ashby, [3]).status() == 200
+  })
+}
+
+test "the show that's left stands, even at a loss" with scenarios {
+  with_bare_tours((tess, omar) => {
+    dale = bidder(tess, omar, "dale", [3], 400, north: 1.3)
+    elm = bidder(tess, omar, "elm", [4], 150, north: 1.3)
+    expect tess.close() == ["dale 2035-04-03", "elm 2035-04-04", "386.00"]
+
+    expect tess.cancel_by(dale).status() == 204
+    expect tess.result_of(elm).body == `{"outcome":"booked","date":"2035-04-04","fee":150.00}`
+    expect tess.shows() == ["elm 2035-04-04", "-14.00"]
+    made = tess.get("itinerary")
+    expect made.int_at("total_km") == 376 and made.int_at("days_at_home") == 8
+    expect made.json_at("statement.costs").count("lodging") == 1
+  })
+}
+
+test "the performer cancels only a booking that stands, and the last frees the season"
+    with scenarios {
+  with_bare_tours((tess, omar) => {
+    ashby = bidder(tess, omar, "ashby", [6], 300)
+    _ = bidder(tess, omar, "birch", [3], 300)
+    cedar = bidder(tess, omar, "cedar", [3], 250)
+    dale = invited_hall(tess.performer, tess.tour, "dale")
+    _ = tess.close()
+    for name in ["cedar", "dale", "omar", "tess", "nobody"] {
+      expect tess.cancel(name).status() == 404
+    }
+
+    for hall in [cedar, dale] { expect tess.cancel_by(hall).status() == 404 }
+
+    expect tess.cancel("ASHBY").status() == 204
+    expect tess.result_of(ashby).text_at("by") == "performer"
+    expect tess.cancel("ashby").status() == 404
+    expect_refused(tess.performer.post("/tours", april_2035), 409, "seasons_overlap")
+
+    expect tess.cancel("birch").status() == 204
+    made = tess.get("itinerary")
+    expect [0, 1].map(i => made.text_at("canceled.{i}.hall")) == ["birch", "ashby"]
+    expect tess.result_of(cedar).text_at("reason") == "dates"
+    expect tess.performer.post("/tours", april_2035).status() == 201
+  })
+}
+
+// The halls are 100,000.7 and 200,001.4 meters from home, so two drives of 100 km make one of 201.
+test "a cancellation that would leave no route changes nothing" with scenarios {
+  with_server(() => {
+    performer = sign_up("tess")
+    body = april_2035.replace(`"max_daily_km":200`, `"max_daily_km":100,"road_factor":1`)
+    tess = Touring { performer, tour: announce(performer, body) }
+    near = offering_hall(performer, tess.tour, "near", offer_body(0.89932666, ["2035-04-01"], 500))
+    _ = offering_hall(performer, tess.tour, "far", offer_body(1.79865332, ["2035-04-02"], 500))
+    expect tess.close()[..2] == ["near 2035-04-01", "far 2035-04-02"]
+
+    itinerary = tess.get("itinerary").body
+    for reply in [tess.cancel_by(near), tess.cancel("near")] {
+      expect_refused(reply, 409, "no_route")
+    }
+
+    expect tess.get("itinerary").body == itinerary
+    expect tess.result_of(near).text_at("outcome") == "booked"
+  })
+}
+
+test "a hall can't tell that another's booking was canceled" with scenarios {
+  by_hall = each(true, false)
+  two_worlds.run(with_server, worlds => {
+    ashby = sign_up("ashby")
+    tess = touring_april(sign_up("tess"))
+    expect tess.offer_from(ashby, [3]).status() == 200
+    birch = offering_hall(tess.performer, tess.tour, "birch", offer_for_days([6]))
+    cedar = offering_hall(tess.performer, tess.tour, "cedar", offer_for_days([3], 250))
+    _ = tess.close()
+    _ = worlds.secretly(owner: ashby, outsiders: [birch, cedar], () => {
+      if by_hall { tess.cancel_by(ashby) } else { tess.cancel("ashby") }
+    })
+
+    for hall in [birch, cedar] {
+      expect_refused(hall.delete("{tess.tour}/offer"), 409, "closed")
+    }
   })
 }
 
@@ -926,6 +1081,13 @@ fn set_up_customer(name: Str) -> Customer {
     expect guest.put("{planned}/offer", offer_body(0.5, ["2027-05-03"], 300)).status() == 200
     close_and_plan(host, planned)
   }
+
+  // And one whose booking has been canceled.
+  june = announce(performer, spring.replace("Spring", name).replace("2027-04", "2027-06"))
+  expect invite(performer, june, "{name}-hall").status() == 201
+  expect hall.put("{june}/offer", offer_body(0.5, ["2027-06-03"], 300)).status() == 200
+  close_and_plan(performer, june)
+  expect performer.delete("{june}/bookings/{name}-hall").status() == 204
 
   Customer {
     people: [performer, hall],

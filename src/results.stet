@@ -3,25 +3,20 @@
 import error
 import json { Json }
 import time { Date }
+import unicode
 import server/http { Request, SignedIn }
 import server/verbs { Verbs }
 import ./access { Viewer }
 import ./earnings { Statement }
 import ./itinerary { Day, Night }
 import ./place { Place }
-import ./planner { Cancellation, Plan, Reason }
-import ./state { database, State, Tour }
+import ./planner { Cancellation, Party, Plan, Reason }
+import ./state { database, State }
 import ./terms { Money }
 
 pub fn add_routes(edit router: http.Router<Text>) {
   router.read("GET /tours/:id/itinerary", show_itinerary)
   router.read("GET /tours/:id/result", show_result)
-}
-
-fn check_is_planned(tour: Tour) {
-  if tour.status is not :planned {
-    fail error.conflict("this tour hasn't been planned yet", code: "not_planned")
-  }
 }
 
 // ## For the performer
@@ -38,6 +33,7 @@ pub data DayView {
 }
 
 pub data Unsuccessful { hall: Text, reason: Reason }
+pub data Canceled { hall: Text, date: Date, by: Party }
 
 pub data ItineraryView {
   days: List<DayView>,
@@ -45,6 +41,7 @@ pub data ItineraryView {
   total_km: Int,
   statement: Statement,
   unsuccessful: List<Unsuccessful>,
+  canceled: List<Canceled>,
 }
 
 pub ItineraryView is Json
@@ -64,7 +61,7 @@ pub fn itinerary_for(state: State, viewer: Viewer, id: Str) -> ItineraryView {
       and tour.status == :planned
       and tour.performer_id == viewer.id())
 
-  check_is_planned(access.own_tour(state, viewer, id))
+  access.own_tour(state, viewer, id).check_is_planned()
   itinerary_view(access.plan(state, viewer, id) else panic("a planned tour has a plan"))
 }
 
@@ -94,10 +91,28 @@ fn itinerary_view(plan: Plan) -> ItineraryView {
     plan.outcomes.get(listed.hall) is some(:declined(obstacle)) and listed.reason == obstacle.reason
   }
 
+  // Likewise for those that were canceled.
+  claim every hall, outcome in plan.outcomes {
+    if outcome is :canceled(it) {
+      result.canceled.has(Canceled { hall, date: it.date, by: it.by })
+    }
+  }
+
+  claim every listed in result.canceled {
+    plan.outcomes.get(listed.hall) is some(:canceled(it))
+      and listed.date == it.date
+      and listed.by == it.by
+  }
+
   days = List<DayView>.filled_by(plan.days.size, i => day_view(plan.days[i], plan.days[i..]))
   unsuccessful = plan.outcomes.filter_map((hall, outcome) => match outcome {
     :declined(obstacle) => some(Unsuccessful { hall, reason: obstacle.reason })
     :booked(_) | :canceled(_) => none
+  })
+
+  canceled = plan.outcomes.filter_map((hall, outcome) => match outcome {
+    :canceled(it) => some(Canceled { hall, date: it.date, by: it.by })
+    :booked(_) | :declined(_) => none
   })
 
   ItineraryView {
@@ -106,6 +121,7 @@ fn itinerary_view(plan: Plan) -> ItineraryView {
     total_km: days.sum(day => day.km),
     statement: plan.statement,
     unsuccessful,
+    canceled: canceled.sorted_by(it => (it.date, unicode.name_key(it.hall))),
   }
 }
 
@@ -159,7 +175,7 @@ pub fn result_for(state: State, viewer: Viewer, id: Str) -> ResultView {
       and state.invitations.has((id, viewer.id()))
       and access.own_offer(state, viewer, id) is not none)
 
-  check_is_planned(access.invited_tour(state, viewer, id))
+  access.invited_tour(state, viewer, id).check_is_planned()
   offer = access.own_offer(state, viewer, id) else fail error.not_found("you made no offer")
   match access.own_outcome(state, viewer, id) else panic("every offer gets an outcome") {
     :booked(date) => :booked(Booked { date, fee: offer.fee })

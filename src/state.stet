@@ -31,6 +31,24 @@ pub fn Tour.check_is_open(self, now: Moment) {
   }
 }
 
+// A planned tour can be changed until midnight UTC at the start of its season.
+pub fn Tour.may_change(self, now: Moment) -> Bool {
+  @status is :planned and now < @season.first_day.start_of_day()
+}
+
+pub fn Tour.check_is_planned(self) {
+  if @status is not :planned {
+    fail error.conflict("this tour hasn't been planned yet", code: "not_planned")
+  }
+}
+
+pub fn Tour.check_may_change(self, now: Moment) {
+  @check_is_planned()
+  if not @may_change(now) {
+    fail error.conflict("the season has started", code: "season_started")
+  }
+}
+
 pub data TourIndexes { performer: store.Index<Text>, closes: store.Due }
 
 pub TourIndexes is store.Indexes<Text, Tour> {
@@ -100,6 +118,16 @@ fn opened<T>(stored: Private<T>) -> read T {
 
 fn outcome_in(stored: Private<Plan>, hall_name: Str) -> Outcome? {
   opened(stored).outcomes.get(hall_name)
+}
+
+// Whether each show that was in a plan is still there, or else was canceled on that date.
+fn keeps_shows(was: Plan, plan: Plan) -> Bool {
+  was.days.size == plan.days.size and List.filled_by(was.days.size, i => i).all(i => {
+    bid = was.days[i].show else return true
+    plan.days[i].show == bid
+      or (plan.outcomes.get(bid.hall) is some(:canceled(canceled))
+        and canceled.date == was.days[i].date)
+  })
 }
 
 pub spec fn booked_nobody(state: State, tour_id: Str) -> Bool {
@@ -216,8 +244,9 @@ pub State is saved_state.Stored {
     proved require kept_is_in_order
 
     // Each tour is planned alone and ends at home. So a day between them is what keeps the
-    // performer's limits from one to the next. One that booked nobody never leaves home, and so
-    // needs none. A season or a plan can't change, so only new tours are tested.
+    // performer's limits from one to the next. One that has no booking never leaves home, and so
+    // needs none. A season can't change, and a cancellation adds no show, so only new tours are
+    // tested.
     has_day_between = tours.all_changes(before.tours, (id, old_tour, new_tour) => {
       match (old_tour, new_tour) {
         (none, some(tour)) => tours
@@ -291,30 +320,38 @@ pub State is saved_state.Stored {
 
     // ## Results
 
-    is_plan_final = plans.all_changes(before.plans, (tour_id, old_plan, new_plan) => {
-      old_plan is none
-        and before.tours.get(tour_id) is some(tour)
-        and tour.status is :planning
+    is_plan_in_order = plans.all_changes(before.plans, (tour_id, old_plan, new_plan) => {
+      before.tours.get(tour_id) is some(tour)
         and new_plan?.owner == tour.performer_id
+        and if old_plan is none { tour.status is :planning } else { tour.may_change(tx.now) }
     })
 
-    kept_is_plan_final =
-      tx.keeps_rule("a plan is saved once, after closing, for its performer", is_plan_final)
-    proved require kept_is_plan_final
+    kept_is_plan_in_order = tx.keeps_rule(
+      "a plan is its performer's, and is only saved at closing or reworked in time",
+      is_plan_in_order,
+    )
+    proved require kept_is_plan_in_order
 
-    is_outcome_final = outcomes.all_changes(before.outcomes, (key, old_outcome, new_outcome) => {
-      old_outcome is none
-        and before.tours.get(key.0)?.status == :planning
-        and new_outcome?.owner == key.1
+    is_outcome_in_order = outcomes.all_changes(before.outcomes, (key, old_outcome, new_outcome) => {
+      tour = before.tours.get(key.0) else return false
+      stored = new_outcome else return false
+      if stored.owner != key.1 { return false }
+      match (opened(old_outcome else return tour.status is :planning), opened(stored)) {
+        (:booked(date), :canceled(canceled)) => tour.may_change(tx.now)
+          and canceled.date == date
+          and tx.user_id == if canceled.by is :hall { key.1 } else { tour.performer_id }
+        _ => false
+      }
     })
 
-    kept_is_outcome_final =
-      tx.keeps_rule("an outcome is saved once, with the plan, for its hall", is_outcome_final)
-    proved require kept_is_outcome_final
+    kept_is_outcome_in_order = tx.keeps_rule(
+      "an outcome is its hall's, and only changes if that hall or the performer cancels",
+      is_outcome_in_order,
+    )
+    proved require kept_is_outcome_in_order
 
     is_outcome_as_planned = outcomes.all_changes(before.outcomes, (key, _, outcome) => {
       offers.has(key)
-        and not before.plans.has(key.0)
         and invitations.get(key) is some(invitation)
         and plans.read(key.0, plan => outcome_in(plan, invitation.hall_name)) is some(some(planned))
         and outcome == Private(key.1, planned)
@@ -324,14 +361,32 @@ pub State is saved_state.Stored {
       tx.keeps_rule("a hall's outcome is the one that the plan has for it", is_outcome_as_planned)
     proved require kept_is_outcome_as_planned
 
-    answers_every_offer = plans.all_changes(before.plans, (tour_id, _, _) => {
+    answers_every_offer = plans.all_changes(before.plans, (tour_id, old_plan, _) => {
       tours.get(tour_id)?.status == :planned
-        and offers.keys_in(:under(tour_id)).all(key => outcomes.has(key))
+        and (old_plan is not none or offers.keys_in(:under(tour_id)).all(key => outcomes.has(key)))
     })
 
     kept_answers_every_offer =
       tx.keeps_rule("once there's a plan, each hall that offered has a result", answers_every_offer)
     proved require kept_answers_every_offer
+
+    // With the rules on outcomes, these two keep a booking as it is unless it's canceled.
+    is_plan_told = plans.all_changes(before.plans, (tour_id, _, plan) => {
+      outcomes.all().under(tour_id).to_list().all(((key, outcome)) => {
+        invitations.get(key) is some(invitation)
+          and plan is some(stored)
+          and outcome_in(stored, invitation.hall_name) == opened(outcome)
+      })
+    })
+
+    tx.guard_rule("a plan only changes along with its halls' outcomes", is_plan_told)
+
+    keeps_bookings = plans.all_changes(before.plans, (_, old_plan, new_plan) => {
+      was = old_plan else return true
+      new_plan is some(plan) and keeps_shows(opened(was), opened(plan))
+    })
+
+    tx.guard_rule("a show keeps its day and its terms until it's canceled", keeps_bookings)
 
     // ## A hall's dates
 

@@ -1,6 +1,8 @@
 // These tests break each rule in `State.rules` on purpose. The routes never do, so nothing else
 // would notice if a rule were weakened or removed.
 import ./offer { Bid }
+import ./planner { Cancellation, Party }
+import ./rework
 import ./samples { april, offer_at, season, usual_terms }
 
 fn tour_by(performer_id: Str) -> Tour {
@@ -207,9 +209,12 @@ test "a tour closes at its deadline or its performer's word, for good" {
   expect not is_allowed("ash", state => make_offer(edit state, "ash", 400), closed_state())
 }
 
-test "results are saved once, after closing, for those that they belong to" {
-  plan_rule = "a plan is saved once, after closing, for its performer"
-  outcome_rule = "an outcome is saved once, with the plan, for its hall"
+const plan_rule = "a plan is its performer's, and is only saved at closing or reworked in time"
+
+const outcome_rule =
+  "an outcome is its hall's, and only changes if that hall or the performer cancels"
+
+test "results are saved after closing, for those that they belong to" {
   expect is_allowed("", state => save_results(edit state), closed_state())
   expect rule_against(state => save_plan(edit state, "ash")) == plan_rule
   expect rule_against(state => set_status(edit state, :open), sample_state()) == plan_rule
@@ -222,6 +227,68 @@ test "results are saved once, after closing, for those that they belong to" {
   expect broken_rule("tess", state => state.plans.remove("spring"), planned) == plan_rule
   expect broken_rule("ash", state => save_outcome(edit state, "ash", :booked(april(13))), planned)
     == outcome_rule
+}
+
+fn planned_state() -> State {
+  var state = closed_state()
+  save_results(edit state)
+  state
+}
+
+fn change_plan(edit state: State, change: fn(edit Plan)) {
+  var plan = copy opened(state.plans.get("spring") else panic("the tour is planned"))
+  change(edit plan)
+  state.plans.put("spring", Private("tess", plan))
+}
+
+fn cancel_ash(edit state: State, by: Party, day: Int = 12) {
+  cancellation = Cancellation { date: april(day), by }
+  change_plan(edit state, plan => {
+    plan = rework.cancel(plan, season(10, 20), usual_terms, "ash", cancellation)
+      else panic("staying at home takes no driving")
+  })
+
+  save_outcome(edit state, "ash", :canceled(cancellation))
+}
+
+test "only its hall or the performer cancels a booking, in their own name and for good" {
+  for user_id in ["ash", "tess", "birch", ""] {
+    for (by, allowed) in [(Party.hall, "ash"), (:performer, "tess")] {
+      expect broken_rule(user_id, state => cancel_ash(edit state, by), planned_state())
+        == if user_id == allowed { "" } else { outcome_rule }
+    }
+  }
+
+  expect broken_rule("ash", state => cancel_ash(edit state, :hall, 13), planned_state())
+    == outcome_rule
+  expect broken_rule("ash", state => cancel_ash(edit state, :hall), empty_tour_state()) != ""
+
+  var canceled = planned_state()
+  cancel_ash(edit canceled, :hall)
+  expect broken_rule("tess", state => cancel_ash(edit state, :performer), canceled) == outcome_rule
+  expect broken_rule("tess", state => save_results(edit state), canceled) == outcome_rule
+}
+
+test "nothing is canceled once the season has started" {
+  start = april(10).start_of_day()
+  expect is_allowed("ash", state => cancel_ash(edit state, :hall), planned_state(), start - 1ms)
+  expect broken_rule("ash", state => cancel_ash(edit state, :hall), planned_state(), start)
+    == plan_rule
+}
+
+test "a show keeps its day and its terms until its hall is told that it's canceled" {
+  rule = "a show keeps its day and its terms until it's canceled"
+  expect broken_rule("tess", state => save_plan(edit state, fee: 301), planned_state()) == rule
+  expect broken_rule(
+    "tess",
+    state => change_plan(edit state, plan => plan.days.swap(2, 3)),
+    planned_state(),
+  ) == rule
+
+  expect broken_rule("tess", state => {
+    cancel_ash(edit state, :performer)
+    save_outcome(edit state)
+  }, planned_state()) == "a plan only changes along with its halls' outcomes"
 }
 
 test "a hall's outcome is the one that the plan has for it" {
@@ -275,11 +342,15 @@ test "a hall offers no date that it holds for another tour" {
   var declined = copy booked
   save_outcome(edit declined, "ash", :declined(:fee_too_low))
 
+  var canceled = copy booked
+  cancel_ash(edit canceled, :hall)
+
   cases: List<(State, List<Int>)> = [
     (open, [12, 14]),
     (planning, [12, 14]),
     (booked, [12]),
     (declined, []),
+    (canceled, []),
   ]
   for (before, held) in cases {
     for day in 11..=15 {
