@@ -5,7 +5,7 @@ import time { Date }
 import server/http
 import server/private_rows { Private, Reader }
 import server/saved_state { Tx }
-import ./offer { Bid, Offer }
+import ./offer { Bid, Offer, Standby }
 import ./planner { Cancellation, Outcome, Plan }
 import ./rework
 import ./state { booked_nobody, HallKey, holds, State, Tour }
@@ -91,7 +91,16 @@ pub fn own_outcome(state: State, viewer: Viewer, tour_id: Str) -> Outcome? {
   stored.read(viewer.reader)
 }
 
-// The dates that the viewer's offer to this tour still holds.
+pub fn own_standby(state: State, viewer: Viewer, tour_id: Str) -> Standby? {
+  spec stored_row = state.standbys.row((tour_id, viewer.reader.owner))
+  claim (result is not none) == (stored_row?.owner == viewer.reader.owner)
+  claim if result is some(standby) { stored_row == Private(viewer.reader.owner, standby) }
+
+  stored = try state.standbys.get((tour_id, viewer.id()))
+  stored.read(viewer.reader)
+}
+
+// The dates that the viewer holds for this tour.
 pub fn own_held_dates(state: State, viewer: Viewer, tour_id: Str) -> List<Date> {
   claim every date: Date {
     result.has(date) == holds(state, (tour_id, viewer.reader.owner), date)
@@ -101,7 +110,10 @@ pub fn own_held_dates(state: State, viewer: Viewer, tour_id: Str) -> List<Date> 
   offer = own_offer(state, viewer, tour_id) else panic("an offer belongs to its hall")
   if not state.outcomes.has((tour_id, viewer.id())) { return offer.dates }
   outcome = own_outcome(state, viewer, tour_id) else panic("an outcome belongs to its hall")
-  offer.dates.filter(date => outcome == :booked(date))
+  if outcome is :booked(date) { return [date] }
+  if outcome is :canceled(_) or not state.standbys.has((tour_id, viewer.id())) { return [] }
+  standby = own_standby(state, viewer, tour_id) else panic("a standby belongs to its hall")
+  standby.dates
 }
 
 // A plan holds the accepted offers, so this returns none for anyone but the performer.

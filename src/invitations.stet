@@ -16,8 +16,7 @@ pub fn add_routes(edit router: http.Router<Text>) {
 }
 
 data NewInvitation is Json { hall: Text }
-pub data HallView { hall: Text, has_offered: Bool }
-pub HallView is Json
+data Invited is Json { hall: Text, has_offered: Bool }
 
 fn invite(caller: SignedIn<Text>, request: Request, id: Str, new: NewInvitation) -> Response {
   database.write(request, caller, (state, tx) => {
@@ -30,7 +29,7 @@ fn invite(caller: SignedIn<Text>, request: Request, id: Str, new: NewInvitation)
     }
 
     state.invitations.insert((id, hall.id), Invitation { hall_name: hall.name })
-    Created(HallView { hall: hall.name, has_offered: false }).respond()
+    Created(Invited { hall: hall.name, has_offered: false }).respond()
   })
 }
 
@@ -45,6 +44,7 @@ fn uninvite(caller: SignedIn<Text>, request: Request, id: Str, name: Str) -> Res
   })
 }
 
+pub data HallView { hall: Text, has_offered: Bool, on_standby: Bool }
 pub data HallList { halls: List<HallView> }
 pub HallList is Json
 
@@ -55,7 +55,11 @@ fn list_halls(caller: SignedIn<Text>, request: Request, id: Str) -> HallList {
 pub fn halls_for(state: State, viewer: Viewer, id: Str) -> HallList {
   _ = access.own_tour(state, viewer, id)
   halls = state.invitations.all().under(id).to_list().map(((key, invitation)) => {
-    HallView { hall: invitation.hall_name, has_offered: state.offers.has(key) }
+    HallView {
+      hall: invitation.hall_name,
+      has_offered: state.offers.has(key),
+      on_standby: state.standbys.has(key),
+    }
   })
 
   HallList { halls }

@@ -18,6 +18,7 @@ import ./invitations
 import ./offers
 import ./privacy
 import ./results
+import ./standby
 import ./state { database }
 import ./tours
 
@@ -40,6 +41,7 @@ fn add_routes(edit router: http.Router<Text>) {
   offers.add_routes(edit router)
   results.add_routes(edit router)
   bookings.add_routes(edit router)
+  standby.add_routes(edit router)
   closing.add_jobs(edit router)
   router.health("/healthz", () => true)
 }

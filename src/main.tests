@@ -192,7 +192,8 @@ test "a hall makes, changes and withdraws an offer that only it can read" with s
     expect birch.get("{tour}/offer").status() == 404
     expect tess.get("{tour}/offer").status() == 403
     expect tess.get("{tour}/halls").json_at("halls")
-      == `[{"hall":"ash","has_offered":true},{"hall":"birch","has_offered":false}]`
+      == `[{"hall":"ash","has_offered":true,"on_standby":false},`
+        + `{"hall":"birch","has_offered":false,"on_standby":false}]`
 
     expect ash.delete("{tour}/offer").status() == 204
     expect ash.get("{tour}/offer").status() == 404
@@ -223,6 +224,14 @@ test "an offer is from an invited hall, for dates in the season, before closing"
   })
 }
 
+// two_worlds can't make these requests up, but does compare the replies.
+fn try_standby(outsider: TestClient, tour: Str) {
+  month = copy outsider.get(tour).text_at("season.first_day")[..7]
+  dates: List<Text> = ["{month}-03", "{month}-06"]
+  _ = outsider.put("{tour}/standby", json.object().put("dates", dates).finish())
+  _ = outsider.delete("{tour}/standby")
+}
+
 test "another hall can't tell that Ash has made an offer" with scenarios {
   two_worlds.run(with_server, worlds => {
     tess = sign_up("tess")
@@ -236,6 +245,7 @@ test "another hall can't tell that Ash has made an offer" with scenarios {
     )
 
     expect_refused(birch.delete("{tour}/booking"), 409, "not_planned")
+    try_standby(birch, tour)
   })
 }
 
@@ -408,6 +418,7 @@ fn expect_sealed_from_birch(birch_offer: Str, told: Str, first: Str, second: Str
     close_and_plan(tess, tour)
     expect ash.get("{tour}/result").text_at("outcome") == "booked"
     expect birch.get("{tour}/result").contains(told)
+    try_standby(birch, tour)
     expect birch.delete("{tour}/offer").status() == 409
   })
 }
@@ -469,6 +480,7 @@ test "the performer and the winner learn nothing of a losing offer but its reaso
     for (client, statuses) in [(tess, [403, 409, 409]), (ash, [409, 403, 403])] {
       expect ["{tour}/offer", "{tour}/halls/birch", tour].map(path => client.delete(path).status())
         == statuses
+      try_standby(client, tour)
     }
   })
 }
@@ -489,6 +501,7 @@ test "the performer learns nothing of an offer while the tour is open" with scen
 
       // To make this route work, two_worlds would close the tour, and Tess would see the winner.
       expect_refused(tess.delete("{tour}/bookings/ash"), 409, "not_planned")
+      try_standby(tess, tour)
     },
     except: ["DELETE /tours/:id/bookings/:name"],
   )
@@ -682,6 +695,7 @@ test "a performer can't tell what a hall has offered to someone else" with scena
     })
 
     expect omar.close() == ["ashby 2035-04-08", "278.00"]
+    try_standby(omar.performer, omar.tour)
     for path in ["{omar.tour}/halls/ashby", omar.tour] {
       expect omar.performer.delete(path).status() == 409
     }
@@ -697,6 +711,7 @@ test "a refusal for a held date tells a hall nothing of another's offer" with sc
     _ = worlds.secretly(owner: birch, outsiders: [ashby], () => tess.offer_from(birch, [3, 6]))
     expect_held(omar.offer_from(ashby, [3, 6]), "2035-04-06")
     expect_refused(tess.cancel_by(ashby), 409, "not_planned")
+    try_standby(ashby, tess.tour)
   })
 }
 
@@ -793,7 +808,7 @@ fn Touring.cancel(self, name: Str) -> Reply { @performer.delete("{@tour}/booking
 test "a hall cancels its booking, which reworks the tour and frees its date" with scenarios {
   with_bare_tours((tess, omar) => {
     ashby = bidder(tess, omar, "ashby", [3], 300)
-    _ = bidder(tess, omar, "birch", [6], 300)
+    birch = bidder(tess, omar, "birch", [6], 300)
     expect tess.close() == ["ashby 2035-04-03", "birch 2035-04-06", "556.00"]
     expect tess.get("itinerary").json_at("canceled") == "[]"
     expect_held(omar.offer_from(ashby, [3]), "2035-04-03")
@@ -807,6 +822,10 @@ test "a hall cancels its booking, which reworks the tour and frees its date" wit
     expect made.json_at("unsuccessful") == "[]"
 
     expect tess.cancel_by(ashby).status() == 404
+    for hall in [ashby, birch] {
+      expect_refused(tess.stand_by(hall, [8]), 409, "not_declined")
+    }
+
     expect omar.offer_from(ashby, [3]).status() == 200
   })
 }
@@ -888,7 +907,73 @@ test "a hall can't tell that another's booking was canceled" with scenarios {
 
     for hall in [birch, cedar] {
       expect_refused(hall.delete("{tess.tour}/offer"), 409, "closed")
+      try_standby(hall, tess.tour)
     }
+  })
+}
+
+// ## Standby
+
+fn Touring.stand_by(self, hall: TestClient, days: [Int]) -> Reply {
+  hall.put("{@tour}/standby", json.object().put("dates", in_april(days)).finish())
+}
+
+fn Touring.standby_of(self, hall: TestClient) -> Reply { hall.get("{@tour}/standby") }
+
+fn Touring.withdraw_standby(self, hall: TestClient) -> Reply { hall.delete("{@tour}/standby") }
+
+fn Touring.on_standby(self) -> List<Text> {
+  list = @get("halls")
+  List
+    .filled_by(list.int_at("halls.size"), i => i)
+    .filter(i => list.json_at("halls.{i}.on_standby") == "true")
+    .map(i => list.text_at("halls.{i}.hall"))
+}
+
+// Ashby is booked for the 3rd, and Birch is declined for it. Returns those two.
+fn close_with_birch_declined(tess: Touring, omar: Touring) -> (TestClient, TestClient) {
+  halls = (bidder(tess, omar, "ashby", [3], 300), bidder(tess, omar, "birch", [3], 250))
+  expect tess.close() == ["ashby 2035-04-03", "278.00"]
+  expect tess.result_of(halls.1).text_at("reason") == "dates"
+  halls
+}
+
+test "a declined hall makes, changes and withdraws a standby, which holds its dates"
+    with scenarios {
+  with_bare_tours((tess, omar) => {
+    silent = invited_hall(tess.performer, tess.tour, "silent")
+    (ashby, birch) = close_with_birch_declined(tess, omar)
+    expect_refused(tess.stand_by(silent, [11]), 409, "not_declined")
+    expect tess.stand_by(birch, []).status() == 400
+    expect tess.standby_of(birch).status() == 404
+
+    made = tess.stand_by(birch, [7, 5])
+    expect made.status() == 200 and made.body == `{"dates":["2035-04-07","2035-04-05"]}`
+    expect tess.standby_of(birch).body == made.body
+    expect tess.standby_of(ashby).status() == 404
+    expect_refused(tess.get("standby"), 403, "not_a_hall")
+    expect_held(omar.offer_from(birch, [7, 5]), "2035-04-05")
+
+    expect tess.stand_by(birch, [5]).status() == 200
+    expect omar.offer_from(birch, [7]).status() == 200
+    expect_held(tess.stand_by(birch, [7]), "2035-04-07")
+    expect tess.standby_of(birch).body == `{"dates":["2035-04-05"]}`
+
+    expect [birch, birch, ashby].map(hall => tess.withdraw_standby(hall).status())
+      == [204, 404, 404]
+    expect tess.standby_of(birch).status() == 404 and tess.on_standby() == []
+    expect omar.offer_from(birch, [5]).status() == 200
+  })
+}
+
+test "of a standby and an offer for one date at the same moment, one is refused" with scenarios {
+  with_bare_tours((tess, omar) => {
+    (_, birch) = close_with_birch_declined(tess, omar)
+    statuses = simulate(only: [], () => tasks.map_index(2, i => {
+      if i == 0 { tess.stand_by(birch, [6]).status() } else { omar.offer_from(birch, [6]).status() }
+    }))
+
+    expect statuses.sorted() == [200, 409]
   })
 }
 
@@ -1082,12 +1167,18 @@ fn set_up_customer(name: Str) -> Customer {
     close_and_plan(host, planned)
   }
 
-  // And one whose booking has been canceled.
+  // And one whose booking has been canceled, and one that has a hall on standby.
   june = announce(performer, spring.replace("Spring", name).replace("2027-04", "2027-06"))
   expect invite(performer, june, "{name}-hall").status() == 201
   expect hall.put("{june}/offer", offer_body(0.5, ["2027-06-03"], 300)).status() == 200
   close_and_plan(performer, june)
   expect performer.delete("{june}/bookings/{name}-hall").status() == 204
+
+  july = announce(hall, spring.replace("Spring", name).replace("2027-04", "2027-07"))
+  expect invite(hall, july, name).status() == 201
+  expect performer.put("{july}/offer", offer_body(0.5, ["2027-07-03"], 1)).status() == 200
+  close_and_plan(hall, july)
+  expect performer.put("{july}/standby", `{"dates":["2027-07-05"]}`).status() == 200
 
   Customer {
     people: [performer, hall],

@@ -17,5 +17,9 @@ pub data Offer {
 
 pub Offer is Json
 
+// The dates that a declined hall could still take, on the other terms of its offer.
+pub data Standby { dates: Dates }
+pub Standby is Json
+
 // An offer that's been opened at closing, with the name of the hall that made it.
 pub data Bid { hall: Text, offer: Offer }

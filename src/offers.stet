@@ -9,6 +9,7 @@ import server/verbs { Verbs }
 import ./access { Viewer }
 import ./offer { Offer }
 import ./state { database, holds, is_held_elsewhere, State }
+import ./terms { Season }
 
 pub fn add_routes(edit router: http.Router<Text>) {
   // allow(mass-assignment): an Offer has only what the hall says, and its key says whose it is.
@@ -22,13 +23,24 @@ fn make(caller: SignedIn<Text>, request: Request, id: Str, offer: Offer) -> Resp
     hall = access.writer_for(tx)
     tour = access.invited_tour(state, hall, id)
     tour.check_is_open(tx.now)
-    is_in_season = offer.dates.all(date => tour.season.has(date))
-    error.check(is_in_season, "every date has to be in the tour's season", code: "out_of_season")
-    if earliest_held(state, hall, id, offer.dates) is some(date) { return date_held(date) }
+    if check_dates(state, hall, id, tour.season, offer.dates) is some(refusal) { return refusal }
 
     state.offers.put((id, tx.user_id), Private(tx.user_id, offer))
     http.json_of(200, offer)
   })
+}
+
+// Fails if a date is out of season, and returns a refusal if one is held.
+pub fn check_dates(
+  state: State,
+  hall: Viewer,
+  id: Str,
+  season: Season,
+  dates: [Date],
+) -> Response? {
+  is_in_season = dates.all(date => season.has(date))
+  error.check(is_in_season, "every date has to be in the tour's season", code: "out_of_season")
+  date_held(try earliest_held(state, hall, id, dates))
 }
 
 // This is a reply and not an error, since errors are logged and the date is part of a sealed offer.
@@ -39,7 +51,7 @@ fn date_held(date: Date) -> Response {
 
 // The earliest of these dates that the hall holds for any tour but this one.
 fn earliest_held(state: State, hall: Viewer, tour_id: Str, dates: [Date]) -> Date? {
-  // Only the hall's own offers and outcomes decide this, so it gives away nobody else's.
+  // Only the hall's own rows decide this, so it gives away nobody else's.
   claim if result is some(found) {
     dates.has(found) and is_held_elsewhere(state, (tour_id, hall.id()), found)
   }

@@ -5,11 +5,12 @@ import server/http
 import server/private_rows { Private }
 import ./access { Viewer }
 import ./invitations
-import ./offer { Offer }
+import ./offer { Offer, Standby }
 import ./offers
 import ./paging { Paging }
 import ./planner { Outcome, Plan }
 import ./results
+import ./standby
 import ./state { HallKey, State }
 import ./tours
 
@@ -22,10 +23,12 @@ pub type Get =
   | offer(id: Text)
   | itinerary(id: Text)
   | result(id: Text)
+  | standby(id: Text)
 
 pub spec fn covers(route: Str) -> Bool {
   route is "GET /tours" | "GET /invitations" | "GET /tours/:id" | "GET /tours/:id/halls"
-    | "GET /tours/:id/offer" | "GET /tours/:id/itinerary" | "GET /tours/:id/result" | "GET /healthz"
+    | "GET /tours/:id/offer" | "GET /tours/:id/itinerary" | "GET /tours/:id/result"
+    | "GET /tours/:id/standby" | "GET /healthz"
 }
 
 fn reply_to(state: State, viewer: Viewer, get: Get) -> http.Response {
@@ -37,6 +40,7 @@ fn reply_to(state: State, viewer: Viewer, get: Get) -> http.Response {
     :offer(id) => http.json_of(200, offers.offer_for(state, viewer, id))
     :itinerary(id) => http.json_of(200, results.itinerary_for(state, viewer, id))
     :result(id) => http.json_of(200, results.result_for(state, viewer, id))
+    :standby(id) => http.json_of(200, standby.standby_for(state, viewer, id))
   }
 }
 
@@ -63,6 +67,26 @@ pub fn offer_is_sealed(
 
   before = seen_by(state, viewer, get)
   if other_offer is some(row) { state.offers.put(key, row) } else { state.offers.remove(key) }
+  after = seen_by(state, viewer, get)
+  proof_only(identical(before, after))
+}
+
+// The same goes for a standby.
+pub fn standby_is_sealed(
+  edit state: State,
+  viewer: Viewer,
+  get: Get,
+  key: HallKey,
+  other: Private<Standby>?,
+) -> ProofOnly<Bool> fails nothing {
+  claim result
+
+  if viewer.id() == key.1 { return proof_only(true) }
+  is_performer = state.tours.get(key.0)?.performer_id == viewer.id()
+  if is_performer and state.standbys.has(key) != (other is not none) { return proof_only(true) }
+
+  before = seen_by(state, viewer, get)
+  if other is some(row) { state.standbys.put(key, row) } else { state.standbys.remove(key) }
   after = seen_by(state, viewer, get)
   proof_only(identical(before, after))
 }

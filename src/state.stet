@@ -4,7 +4,7 @@ import time { Date }
 import server/private_rows { Private }
 import server/saved_state { Tx }
 import server/store
-import ./offer { Offer }
+import ./offer { Offer, Standby }
 import ./planner { Outcome, Plan }
 import ./terms { Season, Terms }
 
@@ -86,6 +86,7 @@ pub type State {
   pub offers: store.Table<HallKey, Private<Offer>, store.InMemory, OfferIndexes> = store.Table(),
   pub plans: store.Table<Text, Private<Plan>> = store.Table(),
   pub outcomes: store.Table<HallKey, Private<Outcome>> = store.Table(),
+  pub standbys: store.Table<HallKey, Private<Standby>> = store.Table(),
 }
 
 pub State is store.Tables
@@ -153,11 +154,16 @@ spec fn are_too_close(state: State, tour_id: Str, other_id: Str) -> Bool {
     and not booked_nobody(state, other_id)
 }
 
-// An offer holds all of its dates until it has an outcome, and then only the one that was booked.
+// A hall holds all of its offer's dates until it has an outcome. Then it only holds the one that's
+// booked, or those that it stands by for.
 pub spec fn holds(state: State, key: HallKey, date: Date) -> Bool {
-  state.offers.row(key) is some(stored)
-    and opened(stored).dates.has(date)
-    and if state.outcomes.row(key) is some(outcome) { opened(outcome) == :booked(date) }
+  state.offers.row(key) is some(stored) and match state.outcomes.row(key) {
+    none => opened(stored).dates.has(date)
+    some(outcome) => opened(outcome) == :booked(date)
+      or (opened(outcome) is :declined(_)
+        and state.standbys.row(key) is some(standby)
+        and opened(standby).dates.has(date))
+  }
 }
 
 fn dates_held(state: State, key: HallKey) -> List<Date> {
@@ -165,7 +171,11 @@ fn dates_held(state: State, key: HallKey) -> List<Date> {
 
   stored = state.offers.get(key) else return []
   outcome = state.outcomes.get(key) else return opened(stored).dates
-  if opened(outcome) is :booked(date) and opened(stored).dates.has(date) { [date] } else { [] }
+  match opened(outcome) {
+    :booked(date) => [date]
+    :declined(_) => opened(state.standbys.get(key) else return []).dates
+    :canceled(_) => []
+  }
 }
 
 pub spec fn is_held_elsewhere(state: State, key: HallKey, date: Date) -> Bool {
@@ -198,7 +208,7 @@ pub State is saved_state.Stored {
 
   fn rules(before: State, after: State, edit tx: Tx) {
     // A new table won't compile until it's listed here.
-    State { tours, invitations, offers, plans, outcomes } = after
+    State { tours, invitations, offers, plans, outcomes, standbys } = after
 
     // ## Tours
 
@@ -388,23 +398,35 @@ pub State is saved_state.Stored {
 
     tx.guard_rule("a show keeps its day and its terms until it's canceled", keeps_bookings)
 
+    // ## Standby
+
+    is_own_standby = standbys.all_changes(before.standbys, (key, _, new_standby) => {
+      tour = before.tours.get(key.0) else return false
+      match new_standby {
+        some(standby) => key.1 == tx.user_id
+          and standby.owner == key.1
+          and tour.may_change(tx.now)
+          and outcomes.get(key) is some(outcome)
+          and opened(outcome) is :declined(_)
+        none => key.1 == tx.user_id and tour.status is :planned
+      }
+    })
+
+    kept_is_own_standby =
+      tx.keeps_rule("only a declined hall changes its standby, and in time", is_own_standby)
+    proved require kept_is_own_standby
+
     // ## A hall's dates
 
-    // Only an offer that changes is tested, since older ones may share a date.
+    // Only an offer or a standby that changes is tested, since older offers may share a date.
     has_free_dates = offers.all_changes(before.offers, (key, _, _) => shares_no_date(after, key))
+      and standbys.all_changes(before.standbys, (key, _, standby) => {
+        standby is none or shares_no_date(after, key)
+      })
 
     kept_has_free_dates =
       tx.keeps_rule("a hall offers no date that it holds for another tour", has_free_dates)
     proved require kept_has_free_dates
-
-    // So a date is only ever held twice if it already was, whatever the change does to any table.
-    if not tx.skips_proof {
-      proved require every key: HallKey, date: Date {
-        if holds(after, key, date) and is_held_elsewhere(after, key, date) {
-          holds(before, key, date)
-        }
-      }
-    }
 
     // The planner is proved to keep to this, but a proof can't follow a plan through the job queue.
     is_booked_as_held = outcomes.all_changes(before.outcomes, (key, _, outcome) => {
@@ -416,6 +438,15 @@ pub State is saved_state.Stored {
     })
 
     tx.guard_rule("a hall is only booked on a date that it held", is_booked_as_held)
+
+    // So a date is only ever held twice if it already was, whatever the change does to any table.
+    if not tx.skips_proof {
+      proved require every key: HallKey, date: Date {
+        if is_booked_as_held and holds(after, key, date) and is_held_elsewhere(after, key, date) {
+          holds(before, key, date)
+        }
+      }
+    }
 
     // ## Quotas
     // A request may break these, and then gets 409 with the message.

@@ -345,12 +345,16 @@ test "a hall offers no date that it holds for another tour" {
   var canceled = copy booked
   cancel_ash(edit canceled, :hall)
 
+  var on_standby = copy declined
+  stand_by(edit on_standby, [13, 15])
+
   cases: List<(State, List<Int>)> = [
     (open, [12, 14]),
     (planning, [12, 14]),
     (booked, [12]),
     (declined, []),
     (canceled, []),
+    (on_standby, [13, 15]),
   ]
   for (before, held) in cases {
     for day in 11..=15 {
@@ -359,6 +363,43 @@ test "a hall offers no date that it holds for another tour" {
       expect is_allowed("birch", state => offer_to_bo(edit state, "birch", [20, day]), before)
     }
   }
+}
+
+fn stand_by(edit state: State, days: [Int] = [13], owner: Str = "ash") {
+  standby = Standby { dates: days.map(day => april(day)) }
+  state.standbys.put(("spring", "ash"), Private(owner, standby))
+}
+
+fn withdraw_standby(edit state: State) { state.standbys.remove(("spring", "ash")) }
+
+fn declined_state() -> State {
+  var state = empty_tour_state()
+  save_outcome(edit state, "ash", :declined(:fee_too_low))
+  state
+}
+
+test "only a declined hall changes its standby, and in time" {
+  start = april(10).start_of_day()
+  expect is_allowed("ash", state => stand_by(edit state), declined_state(), start - 1ms)
+  expect not is_allowed("ash", state => stand_by(edit state), declined_state(), start)
+  expect not is_allowed("tess", state => stand_by(edit state), declined_state())
+  expect not is_allowed("ash", state => stand_by(edit state, owner: "tess"), declined_state())
+  for before in [sample_state(), closed_state(), planned_state()] {
+    expect not is_allowed("ash", state => stand_by(edit state), before)
+  }
+
+  var on_standby = declined_state()
+  stand_by(edit on_standby)
+  expect is_allowed("ash", state => withdraw_standby(edit state), on_standby, start)
+  expect not is_allowed("tess", state => withdraw_standby(edit state), on_standby)
+}
+
+test "a hall stands by for no date that it holds for another tour" {
+  var before = with_second_tour(declined_state())
+  offer_to_bo(edit before, "ash", [14])
+  expect is_allowed("ash", state => stand_by(edit state, [12, 13]), before)
+  expect broken_rule("ash", state => stand_by(edit state, [13, 14]), before)
+    == "a hall offers no date that it holds for another tour"
 }
 
 test "older offers that share a date can be planned or withdrawn, but not made again" {
