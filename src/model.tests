@@ -104,9 +104,10 @@ fn Model.best_gain(self, days: [Choices]) -> Money? {
     .max()
 }
 
-// The gain of the best tour that the offers allow.
-pub fn Model.best_possible(self) -> Money? {
+// The gain of the best tour that the offers allow, if it has to keep the shows that stand.
+pub fn Model.best_possible(self, standing: [(Size, Date)] = []) -> Money? {
   @best_gain(@dates.map(date => {
+    if standing.first_where(show => show.1 == date) is some(show) { return [show.0] }
     var choices: Choices = [none]
     for hall, bid in @bids {
       if bid.offer.dates.has(date) { choices.push(hall) }

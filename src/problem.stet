@@ -41,6 +41,9 @@ pub fn Problem.new(
 // Home is the place that comes after the halls.
 pub fn Problem.home(self) -> Size { @bids.size }
 
+// Whether the hall's booking already stands, so that it can't be moved or dropped.
+pub fn Problem.is_standing(self, hall: Size) -> Bool { hall < @standing_days.size }
+
 pub fn Problem.km(self, from: Size, to: Size) -> Km { @roads[from][to] }
 
 // Whether either hall's distance condition rules out booking both.

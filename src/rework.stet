@@ -7,7 +7,8 @@ import ./offer { Bid }
 import ./planner { Cancellation, Outcome, Plan }
 import ./problem { Problem }
 import ./route { Route }
-import ./terms { Season, Terms }
+import ./search
+import ./terms { Money, Season, Terms }
 
 // The plan without this hall's show, or none if rounding leaves no journey within the limits.
 pub fn cancel(
@@ -37,7 +38,7 @@ pub fn cancel(
   }
 
   shows = plan.days.map(day => if day.show?.hall == hall { none } else { day.show })
-  problem = around(shows, season, terms)
+  problem = around(shows, season, terms, [])
   days = legs.lay_out(problem, (try Route.standing(problem)).visits(problem))
   if days.map(day => day.show) != shows { panic("a cancellation changes no other show") }
 
@@ -46,15 +47,65 @@ pub fn cancel(
   checked_plan(days, outcomes, season, terms, problem.bids)
 }
 
-// The problem in which these shows stand. `shows` has an entry for each day of the season.
-fn around(shows: [Bid?], season: Season, terms: Terms) -> Problem {
+// The plan with the halls on standby that are worth adding. Their bids have their standby dates.
+pub fn refill(plan: Plan, season: Season, terms: Terms, standbys: [Bid]) -> Plan {
+  claim planner.is_sound(result, season, terms)
+  claim result.statement == earnings.statement(result.days, terms)
+
+  // Each show stays on its day and its terms, and any new one is on a standby's.
+  claim result.days.size == plan.days.size
+  claim every i, day in result.days { is_refilled(plan.days[i], day, standbys) }
+
+  // A hall's answer only changes to a booking.
+  claim every name: Text {
+    result.outcomes.get(name) == plan.outcomes.get(name)
+      or result.outcomes.get(name) is some(:booked(_))
+  }
+
+  // The performer is no worse off, and only pays to tour after a cancellation.
+  claim gain(result, terms) >= gain(plan, terms)
+  claim result.statement.earnings >= 0 or plan.outcomes.any((_, it) => it is :canceled(_))
+
+  problem = around(plan.days.map(day => day.show), season, terms, standbys)
+  days = legs.lay_out(problem, search.best_route(problem).visits(problem))
+  if days.size != plan.days.size { panic("a plan covers its season") }
+
+  var outcomes = copy plan.outcomes
+  for i, day in days {
+    if not is_refilled(plan.days[i], day, standbys) { panic("a refill only adds standbys") }
+    if day.show is some(bid) { outcomes[bid.hall] = :booked(day.date) }
+  }
+
+  made = checked_plan(days, outcomes, season, terms, problem.bids)
+  may_lose = plan.outcomes.any((_, it) => it is :canceled(_))
+  if gain(made, terms) < gain(plan, terms) or (made.statement.earnings < 0 and not may_lose) {
+    panic("the search found a worse tour")
+  }
+
+  made
+}
+
+fn is_refilled(was: Day, day: Day, standbys: [Bid]) -> Bool {
+  day.show == was.show or (was.show is none and day.show is some(bid) and standbys.has(bid))
+}
+
+// The earnings, less the value of the days away from home. It's worked out from the days, and so
+// doesn't rely on the search's prices.
+fn gain(plan: Plan, terms: Terms) -> Money {
+  days_away = plan.days.count(day => day.show is not none or day.km > 0 or day.night is not :home)
+  plan.statement.earnings - terms.home_day_value * days_away
+}
+
+// The problem in which these shows stand, and the others may be added. `shows` has an entry for
+// each day of the season.
+fn around(shows: [Bid?], season: Season, terms: Terms, others: [Bid]) -> Problem {
   var bids = List<Bid>(), days = List<Int>()
   for day, show in shows {
     bids.push(show else continue)
     days.push(day)
   }
 
-  Problem(season, terms, bids, days)
+  Problem(season, terms, bids + others, days)
 }
 
 fn checked_plan(

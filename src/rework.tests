@@ -7,7 +7,6 @@ import ./globe { travel }
 import ./model { Model }
 import ./offer { Offer }
 import ./samples { april, offer_at, season, usual_terms }
-import ./terms { Money }
 
 fn plan_for(offers: [Offer], terms: Terms = usual_terms) -> Plan {
   bids = List<Bid>.filled_by(offers.size, i => Bid { hall: "hall {i}", offer: offers[i] })
@@ -85,4 +84,85 @@ test "after each cancellation, the journey is the best that a plain model finds"
   }
 
   expect plan.days.all(day => day == Day { date: day.date })
+}
+
+test "a refill adds far halls that only pay together, and keeps a show that doesn't pay" {
+  both = plan_for([offer_at(-188, [1], 400), offer_at(-188, [2], 150)])
+  left = without(both, "hall 0", season(1, 10), usual_terms) else panic("there's a route")
+  far = [6, 7].map(day => Bid { hall: "far {day}", offer: offer_at(390, [day], 400) })
+  expect refill(left, season(1, 10), usual_terms, far[..1]) == left
+  expect refill(left, season(1, 10), usual_terms, far).statement.fees.map(fee => fee.hall)
+    == ["hall 1", "far 6", "far 7"]
+}
+
+test "a refill adds a hall that exactly covers its costs" {
+  for (fee, count) in [(terms.Price(65), 1), (64.99, 0)] {
+    bids = [Bid { hall: "late", offer: offer_at(50, [3], fee) }]
+    expect refill(plan_for([]), season(1, 10), usual_terms, bids).statement.fees.size == count
+  }
+}
+
+// A planned tour in which some bookings have been canceled, and most declined halls stand by.
+data Gap { plan: Plan, problem: Problem, standbys: List<Bid> }
+
+fn gap_in(problem: Problem, seed: Int) -> Gap {
+  var plan = planner.plan(problem.season, problem.terms, problem.bids), rng = random.new(seed)
+  var standbys = List<Bid>()
+  for bid in problem.bids {
+    if plan.outcomes[bid.hall] is :booked(_) {
+      if rng.chance(0.5) { continue }
+      plan = without(plan, bid.hall, problem.season, problem.terms) else continue
+    } else if rng.chance(0.8) {
+      dates = List.filled_by(1 + rng.below(4), _ => problem.dates[rng.below(problem.dates.size)])
+      standbys.push(Bid { ..bid, offer: Offer { ..bid.offer, dates } })
+    }
+  }
+
+  Gap { plan, problem, standbys }
+}
+
+fn Gap.bids(self) -> List<Bid> { @plan.days.filter_map(day => day.show) + @standbys }
+
+fn Gap.model(self) -> Model { Model(@problem.season, @problem.terms, @bids()) }
+
+fn Gap.refilled(self) -> Plan { refill(@plan, @problem.season, @problem.terms, @standbys) }
+
+test "a refill keeps every show, loses nothing and leaves no hall worth adding" (seed: Int) {
+  gap = gap_in(small_problem(seed, max_halls: 12, max_days: 20), seed)
+  (made, model, bids) = (gap.refilled(), gap.model(), gap.bids())
+  (before, after) = (shows_in(gap.plan, bids), shows_in(made, bids))
+  expect before.all(show => after.has(show))
+
+  gained = gain_of(made, gap.problem.terms)
+  expect model.gain_of(after) == gained and gained >= gain_of(gap.plan, gap.problem.terms)
+  for hall, bid in bids {
+    if after.first_where(show => show.0 == hall) is some((_, date)) {
+      expect bid.offer.dates.has(date) and made.outcomes[bid.hall] == :booked(date)
+    } else {
+      expect bid.offer.dates
+        .filter_map(date => model.gain_of(after + [(hall, date)]))
+        .all(it => it < gained)
+    }
+  }
+
+  for name, outcome in gap.plan.outcomes {
+    if made.statement.fees.all(fee => fee.hall != name) { expect made.outcomes[name] == outcome }
+  }
+
+  if after == before { expect made == gap.plan }
+}
+
+// The search doesn't promise the best route, so these seeds are fixed.
+test "it finds the best refill of 300 small tours" {
+  set_time_limit(120s)
+  var missed = List<Int>(), refilled = 0
+  for seed in 0..300 {
+    gap = gap_in(small_problem(seed, max_halls: 9), seed)
+    made = gap.refilled()
+    best = gap.model().best_possible(shows_in(gap.plan, gap.bids()))
+    if best != gain_of(made, gap.problem.terms) { missed.push(seed) }
+    if made != gap.plan { refilled += 1 }
+  }
+
+  expect missed == [] and refilled >= 50
 }

@@ -1,6 +1,6 @@
 // Looks for the route with the most gain. It builds one from the highest fees down, and then
 // improves it by tearing out a part and filling the gap in another way, many times over. That finds
-// good routes, but not always the best.
+// good routes, but not always the best. It works around any bookings that already stand.
 import random { Rng }
 import ./problem { Problem }
 import ./route { Booking, Route }
@@ -20,8 +20,9 @@ const max_days_torn_out = 8
 // The result is settled: no hall could be added without a loss, or dropped for a gain. The reasons
 // that unsuccessful halls are given rely on that.
 pub fn best_route(problem: Problem, work_allowed: Int = usual_work_allowed) -> Route {
-  choices = reachable_bookings(problem)
-  if choices.is_empty() { return Route.empty(problem) }
+  standing = Route.standing(problem) else panic("the shows that stand can be driven")
+  choices = reachable_bookings(problem, standing)
+  if choices.is_empty() { return standing }
 
   // A hall that can't be reached takes no part, or it could sway the search with a fee that it
   // would never have to pay.
@@ -30,7 +31,7 @@ pub fn best_route(problem: Problem, work_allowed: Int = usual_work_allowed) -> R
   halls.sort_by(hall => -problem.bids[hall].offer.fee)
 
   var work = 0
-  var best = settle(problem, Route.empty(problem), halls, edit work)
+  var best = settle(problem, standing, halls, edit work)
 
   // A round may make the route worse, to get away from one that no small change improves. How much
   // worse starts at a quarter of an average fee, and falls to nothing.
@@ -64,14 +65,14 @@ pub fn best_route(problem: Problem, work_allowed: Int = usual_work_allowed) -> R
 // Each change to a route prices all of its stops again.
 fn work_to_price(route: Route) -> Int { work_per_stop_priced * (route.bookings.size + 1) }
 
-// The bookings that could be driven as the tour's only show, in order of their halls.
-fn reachable_bookings(problem: Problem) -> List<Booking> {
-  empty = Route.empty(problem)
+// The bookings that could be the only one added to those that stand, in order of their halls.
+fn reachable_bookings(problem: Problem, standing: Route) -> List<Booking> {
   var bookings = List<Booking>()
   for hall, days in problem.offered_days {
+    if problem.is_standing(hall) or standing.has_rival(problem, hall) { continue }
     for day in days {
       booking = Booking { hall, day }
-      if empty.gain_with(problem, booking) is not none { bookings.push(booking) }
+      if standing.gain_with(problem, booking) is not none { bookings.push(booking) }
     }
   }
 
@@ -89,7 +90,10 @@ fn shake(
   first = rng.below(problem.dates.size)
   end = first + rng.below(max_days_torn_out + 1)
   work += work_to_price(route)
-  torn = try route.keeping(problem, booking => booking.day < first or booking.day >= end)
+  torn = try route.keeping(problem, booking => {
+    booking.day < first or booking.day >= end or problem.is_standing(booking.hall)
+  })
+
   force(problem, torn, choices[rng.below(choices.size)], edit work)
 }
 
@@ -102,8 +106,10 @@ fn force(problem: Problem, start: Route, wanted: Booking, edit work: Int) -> Rou
   })
 
   while route.gain_with(problem, wanted) is none {
-    nearest = route.bookings.min_by(booking => (booking.day - wanted.day).abs())
-      else panic("an empty route has room for a reachable booking")
+    nearest = route.bookings
+        .filter(booking => not problem.is_standing(booking.hall))
+        .min_by(booking => (booking.day - wanted.day).abs())
+      else panic("the standing shows leave room for a reachable booking")
     work += work_to_price(route)
     route = try route.keeping(problem, booking => booking != nearest)
   }
@@ -145,6 +151,7 @@ fn drop_halls_that_cost(problem: Problem, edit route: Route, edit work: Int) -> 
   count_before = route.bookings.size
   work += work_to_price(route)
   for at in reverse 0..count_before {
+    if problem.is_standing(route.bookings[at].hall) { continue }
     if route.gain_without(problem, at) is some(gain) and gain > route.gain {
       dropped = route.bookings[at]
       work += work_to_price(route)
