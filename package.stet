@@ -6,8 +6,8 @@ limits src/main.stet
   may read $BACKUP_SENT
   // `including` lets an operator link a subfolder to another disk, which they name in MORE_DATA.
   may edit ($DATA or data) including $MORE_DATA
-  // No route may read several halls' offers.
-  only src/closing may use src/access.open_offers
+  // No route may read several halls' offers or standbys.
+  only src/closing may use src/access.open_offers, src/access.open_standbys
   // It opens the plan, whoever is asking.
   only src/bookings may use src/access.plan_without
   // That would let a route out of the proofs in `State.rules`.

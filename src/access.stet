@@ -5,7 +5,7 @@ import time { Date }
 import server/http
 import server/private_rows { Private, Reader }
 import server/saved_state { Tx }
-import ./offer { Bid, Offer, Standby }
+import ./offer { Bid, Dates, Offer, Standby }
 import ./planner { Cancellation, Outcome, Plan }
 import ./rework
 import ./state { booked_nobody, HallKey, holds, State, Tour }
@@ -213,4 +213,59 @@ fn open_offer(state: State, key: HallKey) -> Bid {
   invitation = state.invitations.get(key) else panic("only an invited hall makes an offer")
   offer = stored.read(private_rows.read_as(key.1)) else panic("an offer belongs to its hall")
   Bid { hall: invitation.hall_name, offer }
+}
+
+pub data OpenedStandbys { plan: Plan, season: Season, terms: Terms, bids: List<Bid> }
+
+// Whether this is the hall's saved offer, but with the dates that it stands by for.
+spec fn stands_by_as(state: State, key: HallKey, bid: Bid) -> Bool {
+  state.standbys.row(key) == Private(key.1, Standby { dates: bid.offer.dates })
+    and any dates: Dates {
+      is_saved_as(state, key, Bid { ..bid, offer: Offer { ..bid.offer, dates } })
+    }
+}
+
+// The one way to read several halls' standbys, which is kept for the planning job too.
+pub fn open_standbys(state: State, tour_id: Str) -> OpenedStandbys {
+  claim state.tours.row(tour_id) is some(tour)
+    and tour.status == :refilling
+    and tour.season == result.season
+    and tour.terms == Private(tour.performer_id, result.terms)
+    and state.plans.row(tour_id) == Private(tour.performer_id, result.plan)
+
+  // The bids are all of this tour's standbys, and nothing else.
+  claim result.bids.size == state.standbys.count_under(tour_id)
+  claim every hall_id: Text {
+    if state.standbys.row((tour_id, hall_id)) is not none {
+      any bid in result.bids { stands_by_as(state, (tour_id, hall_id), bid) }
+    }
+  }
+
+  claim every bid in result.bids {
+    any hall_id: Text { stands_by_as(state, (tour_id, hall_id), bid) }
+  }
+
+  closed = state.tours.get(tour_id) else panic("a tour that has closed is kept")
+  if closed.status is not :refilling { panic("standbys are only opened to refill a tour") }
+
+  keys = state.standbys.keys_in(:under(tour_id))
+  bids = keys.map(key => open_standby(state, key))
+  prove every i in 0..keys.size { stands_by_as(state, (tour_id, keys[i].1), bids[i]) }
+
+  performer = Viewer { reader: private_rows.read_as(closed.performer_id) }
+  OpenedStandbys {
+    plan: plan(state, performer, tour_id) else panic("a tour that's being refilled has a plan"),
+    season: closed.season,
+    terms: terms(performer, closed) else panic("the terms belong to the performer"),
+    bids,
+  }
+}
+
+fn open_standby(state: State, key: HallKey) -> Bid {
+  claim stands_by_as(state, key, result)
+
+  hall = Viewer { reader: private_rows.read_as(key.1) }
+  standby = own_standby(state, hall, key.0) else panic("the key is a standby's")
+  bid = open_offer(state, key)
+  Bid { ..bid, offer: Offer { ..bid.offer, dates: standby.dates } }
 }

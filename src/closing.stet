@@ -1,5 +1,6 @@
-// Closing a tour and planning it. Planning can take seconds, so it's a saved job that works outside
-// any change. The offers are frozen by then, and so a job that's run again gives the same plan.
+// Planning a tour, when it closes or is refilled. That can take seconds, so it's a saved job that
+// works outside any change. The offers, standbys and bookings are frozen meanwhile, and so a job
+// that's run again gives the same plan.
 import cores
 import error
 import tasks
@@ -8,7 +9,8 @@ import server/jobs
 import server/private_rows { Private }
 import server/saved_state { Tx }
 import ./access
-import ./planner { Plan }
+import ./planner { Outcome, Plan }
+import ./rework
 import ./state { database, HallKey, State, Tour }
 
 data Planning {}
@@ -28,7 +30,7 @@ pub fn add_jobs(edit router: http.Router<Text>) {
     limits: tasks.Limits { cpu: :total(2m) },
   }
 
-  router.background(() => Planning {}.run(database, :one_peer, make_plan, save_plan, options))
+  router.background(() => Planning {}.run(database, :one_peer, work_out, save_plan, options))
 }
 
 fn close_at_deadline(edit state: State, edit tx: Tx, tour_id: Str) {
@@ -45,6 +47,19 @@ pub fn close(edit state: State, edit tx: Tx, tour_id: Str) {
 
   state.tours.put(tour_id, Tour { ..tour, status: :planning })
   Planning {}.add(edit tx, tour.performer_id, tour_id)
+}
+
+pub fn start_refill(edit state: State, edit tx: Tx, tour_id: Str) {
+  tour = state.tours.get(tour_id) else panic("a tour that has closed is kept")
+  if tour.status is not :planned { panic("a tour has one job at a time") }
+
+  state.tours.put(tour_id, Tour { ..tour, status: :refilling })
+  Planning {}.add(edit tx, tour.performer_id, tour_id)
+}
+
+fn work_out(job: jobs.Job<Text>) -> Plan {
+  is_refill = database.state().tours.get(job.value)?.status == :refilling
+  if is_refill { make_refill(job) } else { make_plan(job) }
 }
 
 fn make_plan(job: jobs.Job<Text>) -> Plan {
@@ -67,13 +82,42 @@ fn make_plan(job: jobs.Job<Text>) -> Plan {
     else fail error.unavailable("planning was interrupted")
 }
 
+fn make_refill(job: jobs.Job<Text>) -> Plan {
+  // Likewise, this is the refill of just what was opened for this job's tour.
+  claim before rework.refill(plan, season, terms, bids) {
+    any access.open_standbys(_, tour_id) returned opened {
+      tour_id == job.value
+        and identical(plan, opened.plan)
+        and season == opened.season
+        and identical(terms, opened.terms)
+        and identical(bids, opened.bids)
+    }
+  }
+
+  claim if succeeds {
+    any rework.refill(_, _, _, _) returned made { identical(made, result) }
+  }
+
+  opened = access.open_standbys(database.state(), job.value)
+  cores.compute(() => rework.refill(opened.plan, opened.season, opened.terms, opened.bids))
+    else fail error.unavailable("planning was interrupted")
+}
+
 // The performer gets the plan, and each hall gets a row with its own outcome alone.
 fn save_plan(edit state: State, edit _tx: Tx, tour_id: Text, plan: Plan) {
   tour = state.tours.get(tour_id) else panic("a tour that has closed is kept")
-  if tour.status is not :planning { panic("a tour is planned once") }
+  match tour.status {
+    :planning => {
+      save_outcomes(edit state, tour_id, plan)
+      state.plans.insert(tour_id, Private(tour.performer_id, plan))
+    }
+    :refilling => {
+      book_standbys(edit state, tour_id, plan)
+      state.plans.put(tour_id, Private(tour.performer_id, plan))
+    }
+    :open | :planned => panic("a job's plan is saved once")
+  }
 
-  save_outcomes(edit state, tour_id, plan)
-  state.plans.insert(tour_id, Private(tour.performer_id, plan))
   state.tours.put(tour_id, Tour { ..tour, status: :planned })
 }
 
@@ -105,5 +149,14 @@ fn save_outcomes(edit state: State, tour_id: Str, plan: Plan) {
     invitation = state.invitations.get(key) else panic("only an invited hall makes an offer")
     outcome = plan.outcomes.get(invitation.hall_name) else panic("the planner answers every offer")
     state.outcomes.insert(key, Private(key.1, outcome))
+  }
+}
+
+fn book_standbys(edit state: State, tour_id: Str, plan: Plan) {
+  for key in state.standbys.keys_in(:under(tour_id)) {
+    invitation = state.invitations.get(key) else panic("only an invited hall stands by")
+    some(:booked(date)) = plan.outcomes.get(invitation.hall_name) else continue
+    state.outcomes.put(key, Private(key.1, Outcome.booked(date)))
+    state.standbys.remove(key)
   }
 }

@@ -27,6 +27,7 @@ claim never uses private_rows.read_as except [
   access.viewer_for,
   access.writer_for,
   access.open_offers,
+  access.open_standbys,
   access.plan_without,
   state.State.rules,
 ]

@@ -842,6 +842,8 @@ test "the show that's left stands, even at a loss" with scenarios {
     made = tess.get("itinerary")
     expect made.int_at("total_km") == 376 and made.int_at("days_at_home") == 8
     expect made.json_at("statement.costs").count("lodging") == 1
+    _ = tess.refill()
+    expect tess.get("itinerary").body == made.body
   })
 }
 
@@ -974,6 +976,102 @@ test "of a standby and an offer for one date at the same moment, one is refused"
     }))
 
     expect statuses.sorted() == [200, 409]
+  })
+}
+
+// ## Refilling
+
+fn Touring.ask_refill(self) -> Reply { @performer.post("{@tour}/refill", "") }
+
+fn Touring.refill(self) -> List<Text> {
+  expect @ask_refill().status() == 202
+  wait_until_planned(@performer, @tour)
+  @shows()
+}
+
+test "a canceled hall's distance condition no longer keeps a standby out" with scenarios {
+  with_bare_tours((tess, omar) => {
+    ashby = bidder(tess, omar, "ashby", [3], 300, min_distance_km: 20)
+    cedar = bidder(tess, omar, "cedar", [5], 250, north: 0.4)
+    _ = tess.close()
+    expect tess.result_of(cedar).text_at("reason") == "distance"
+    itinerary = tess.get("itinerary").body
+
+    expect tess.stand_by(cedar, [3, 7]).status() == 200
+    _ = tess.refill()
+    expect tess.get("itinerary").body == itinerary and tess.on_standby() == ["cedar"]
+
+    expect tess.stand_by(cedar, [3]).status() == 200
+    expect tess.cancel("ashby").status() == 204
+    expect tess.result_of(ashby).text_at("by") == "performer"
+    expect tess.refill() == ["cedar 2035-04-03", "221.00"]
+    expect tess.result_of(cedar).body == `{"outcome":"booked","date":"2035-04-03","fee":250.00}`
+    expect tess.get("itinerary").json_at("unsuccessful") == "[]"
+    expect tess.standby_of(cedar).status() == 404 and tess.on_standby() == []
+    expect cedar.get("{tess.tour}/offer").json_at("dates") == `["2035-04-05"]`
+  })
+}
+
+test "a standby outlasts a restart, and a hall that's added holds only its date" with scenarios {
+  with_bare_tours((tess, omar) => {
+    (_, birch) = close_with_birch_declined(tess, omar)
+    expect omar.offer_from(birch, [6]).status() == 200
+    expect_held(tess.stand_by(birch, [5, 6]), "2035-04-06")
+    expect_refused(tess.stand_by(birch, [5, 11]), 400, "out_of_season")
+    expect tess.stand_by(birch, [3, 5]).status() == 200
+    expect tess.on_standby() == ["birch"]
+    expect_held(omar.offer_from(birch, [3]), "2035-04-03")
+
+    start([])
+    expect tess.refill() == ["ashby 2035-04-03", "birch 2035-04-05", "506.00"]
+    expect omar.offer_from(birch, [3]).status() == 200
+    expect_held(omar.offer_from(birch, [5]), "2035-04-05")
+  })
+}
+
+test "a refill keeps the limit on shows in a row, and ignores a withdrawn standby" with scenarios {
+  with_bare_tours((tess, omar) => {
+    _ = (bidder(tess, omar, "ashby", [3], 300), bidder(tess, omar, "birch", [4], 300))
+    cedar = bidder(tess, omar, "cedar", [3], 250)
+    closed = tess.close()
+    expect closed == ["ashby 2035-04-03", "birch 2035-04-04", "556.00"]
+
+    expect tess.stand_by(cedar, [5]).status() == 200
+    expect tess.refill() == closed and tess.result_of(cedar).text_at("reason") == "dates"
+    expect tess.stand_by(cedar, [6]).status() == 200
+    expect tess.withdraw_standby(cedar).status() == 204
+    expect tess.refill() == closed
+    expect tess.stand_by(cedar, [6]).status() == 200
+    expect tess.refill()[2..] == ["cedar 2035-04-06", "784.00"]
+  })
+}
+
+test "a tour that freed its season is only refilled if that's still free" with scenarios {
+  with_bare_tours((tess, omar) => {
+    (ashby, birch) = close_with_birch_declined(tess, omar)
+    expect tess.stand_by(birch, [3]).status() == 200
+    expect tess.cancel_by(ashby).status() == 204
+    expect tess.shows() == ["0.00"] and tess.get("itinerary").int_at("days_at_home") == 10
+
+    second = announce(tess.performer, april_2035)
+    expect_refused(tess.ask_refill(), 409, "seasons_overlap")
+    expect tess.performer.delete(second).status() == 204
+    expect tess.refill() == ["birch 2035-04-03", "228.00"]
+    expect_refused(tess.performer.post("/tours", april_2035), 409, "seasons_overlap")
+  })
+}
+
+test "cancellations on one date are listed by name" with scenarios {
+  with_bare_tours((tess, omar) => {
+    _ = bidder(tess, omar, "Birch", [3], 300)
+    ashby = bidder(tess, omar, "ashby", [3], 250)
+    _ = tess.close()
+    expect tess.stand_by(ashby, [3]).status() == 200 and tess.cancel("birch").status() == 204
+    expect tess.refill() == ["ashby 2035-04-03", "228.00"]
+    expect tess.cancel_by(ashby).status() == 204
+    expect tess.get("itinerary").json_at("canceled")
+      == `[{"hall":"ashby","date":"2035-04-03","by":"hall"},`
+        + `{"hall":"Birch","date":"2035-04-03","by":"performer"}]`
   })
 }
 
@@ -1179,6 +1277,8 @@ fn set_up_customer(name: Str) -> Customer {
   expect performer.put("{july}/offer", offer_body(0.5, ["2027-07-03"], 1)).status() == 200
   close_and_plan(hall, july)
   expect performer.put("{july}/standby", `{"dates":["2027-07-05"]}`).status() == 200
+  expect performer.post("{june}/refill", "").status() == 202
+  wait_until_planned(performer, june)
 
   Customer {
     people: [performer, hall],

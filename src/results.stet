@@ -55,13 +55,13 @@ pub fn itinerary_for(state: State, viewer: Viewer, id: Str) -> ItineraryView {
     access.plan(state, viewer, id) is some(plan) and identical(result, itinerary_view(plan))
   }
 
-  // Once the tour is planned, its performer isn't refused.
+  // Once the tour has a plan, its performer isn't refused.
   claim succeeds
     == (state.tours.row(id) is some(tour)
-      and tour.status == :planned
+      and tour.status is :planned | :refilling
       and tour.performer_id == viewer.id())
 
-  access.own_tour(state, viewer, id).check_is_planned()
+  access.own_tour(state, viewer, id).check_has_plan()
   itinerary_view(access.plan(state, viewer, id) else panic("a planned tour has a plan"))
 }
 
@@ -169,13 +169,13 @@ pub fn result_for(state: State, viewer: Viewer, id: Str) -> ResultView {
     }
   }
 
-  // Once the tour is planned, an invited hall that made an offer isn't refused.
+  // Once the tour has a plan, an invited hall that made an offer isn't refused.
   claim succeeds
-    == (state.tours.row(id)?.status == :planned
+    == (state.tours.row(id)?.status is some(:planned) | some(:refilling)
       and state.invitations.has((id, viewer.id()))
       and access.own_offer(state, viewer, id) is not none)
 
-  access.invited_tour(state, viewer, id).check_is_planned()
+  access.invited_tour(state, viewer, id).check_has_plan()
   offer = access.own_offer(state, viewer, id) else fail error.not_found("you made no offer")
   match access.own_outcome(state, viewer, id) else panic("every offer gets an outcome") {
     :booked(date) => :booked(Booked { date, fee: offer.fee })

@@ -10,7 +10,8 @@ import ./terms { Season, Terms }
 
 pub type Title = Text where not it.is_blank() and it.size <= 400, "must be 1 to 400 bytes of text"
 
-pub type Status = open | planning | planned
+// A tour that's `refilling` still has its plan, and is shown as `planning`.
+pub type Status = open | planning | planned | refilling
 
 pub data Tour {
   performer_id: Text,
@@ -40,6 +41,10 @@ pub fn Tour.check_is_planned(self) {
   if @status is not :planned {
     fail error.conflict("this tour hasn't been planned yet", code: "not_planned")
   }
+}
+
+pub fn Tour.check_has_plan(self) {
+  if @status is not :refilling { @check_is_planned() }
 }
 
 pub fn Tour.check_may_change(self, now: Moment) {
@@ -243,7 +248,9 @@ pub State is saved_state.Stored {
         (none, some(tour)) => tour.status is :open
         (some(status), some(tour)) => match (status, tour.status) {
           (:open, :planning) => tour.performer_id == tx.user_id or tour.closes_at <= tx.now
-          (:planning, :planned) => plans.has(id)
+          (:planning, :planned) | (:refilling, :planned) => plans.has(id)
+          (:planned, :refilling) =>
+            tour.performer_id == tx.user_id and tx.now < tour.season.first_day.start_of_day()
           _ => status == tour.status
         }
       }
@@ -255,20 +262,22 @@ pub State is saved_state.Stored {
 
     // Each tour is planned alone and ends at home. So a day between them is what keeps the
     // performer's limits from one to the next. One that has no booking never leaves home, and so
-    // needs none. A season can't change, and a cancellation adds no show, so only new tours are
-    // tested.
+    // needs none. A season can't change, and a cancellation adds no show, so a tour is only tested
+    // when it's new, or takes its season back for a refill.
     has_day_between = tours.all_changes(before.tours, (id, old_tour, new_tour) => {
-      match (old_tour, new_tour) {
-        (none, some(tour)) => tours
-          .all_with_key(it => it.performer, tour.performer_id)
-          .to_list()
-          .all(((other_id, other)) => {
-            other_id == id
-              or are_apart(tour.season, other.season)
-              or not holds_season(after, other_id)
-          })
-        _ => true
+      tour = new_tour else return true
+      if old_tour is not none and (holds_season(before, id) or not holds_season(after, id)) {
+        return true
       }
+
+      tours
+        .all_with_key(it => it.performer, tour.performer_id)
+        .to_list()
+        .all(((other_id, other)) => {
+          other_id == id
+            or are_apart(tour.season, other.season)
+            or not holds_season(after, other_id)
+        })
     })
 
     kept_has_day_between =
@@ -333,7 +342,11 @@ pub State is saved_state.Stored {
     is_plan_in_order = plans.all_changes(before.plans, (tour_id, old_plan, new_plan) => {
       before.tours.get(tour_id) is some(tour)
         and new_plan?.owner == tour.performer_id
-        and if old_plan is none { tour.status is :planning } else { tour.may_change(tx.now) }
+        and if old_plan is none {
+          tour.status is :planning
+        } else {
+          tour.may_change(tx.now) or tour.status is :refilling
+        }
     })
 
     kept_is_plan_in_order = tx.keeps_rule(
@@ -350,12 +363,13 @@ pub State is saved_state.Stored {
         (:booked(date), :canceled(canceled)) => tour.may_change(tx.now)
           and canceled.date == date
           and tx.user_id == if canceled.by is :hall { key.1 } else { tour.performer_id }
+        (:declined(_), :booked(_)) => tour.status is :refilling and not standbys.has(key)
         _ => false
       }
     })
 
     kept_is_outcome_in_order = tx.keeps_rule(
-      "an outcome is its hall's, and only changes if that hall or the performer cancels",
+      "an outcome is its hall's, and only changes by a cancellation or a refill",
       is_outcome_in_order,
     )
     proved require kept_is_outcome_in_order
@@ -400,6 +414,7 @@ pub State is saved_state.Stored {
 
     // ## Standby
 
+    // A refill also takes away the standby of each hall that it books.
     is_own_standby = standbys.all_changes(before.standbys, (key, _, new_standby) => {
       tour = before.tours.get(key.0) else return false
       match new_standby {
@@ -408,7 +423,11 @@ pub State is saved_state.Stored {
           and tour.may_change(tx.now)
           and outcomes.get(key) is some(outcome)
           and opened(outcome) is :declined(_)
-        none => key.1 == tx.user_id and tour.status is :planned
+        none => if tour.status is :refilling {
+          outcomes.get(key) is some(outcome) and opened(outcome) is :booked(_)
+        } else {
+          key.1 == tx.user_id and tour.status is :planned
+        }
       }
     })
 

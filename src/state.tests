@@ -211,8 +211,7 @@ test "a tour closes at its deadline or its performer's word, for good" {
 
 const plan_rule = "a plan is its performer's, and is only saved at closing or reworked in time"
 
-const outcome_rule =
-  "an outcome is its hall's, and only changes if that hall or the performer cancels"
+const outcome_rule = "an outcome is its hall's, and only changes by a cancellation or a refill"
 
 test "results are saved after closing, for those that they belong to" {
   expect is_allowed("", state => save_results(edit state), closed_state())
@@ -400,6 +399,64 @@ test "a hall stands by for no date that it holds for another tour" {
   expect is_allowed("ash", state => stand_by(edit state, [12, 13]), before)
   expect broken_rule("ash", state => stand_by(edit state, [13, 14]), before)
     == "a hall offers no date that it holds for another tour"
+}
+
+test "only the performer starts a refill, before the season, and if it's free" {
+  start = april(10).start_of_day()
+  expect is_allowed(
+    "tess",
+    state => set_status(edit state, :refilling),
+    planned_state(),
+    start - 1ms,
+  )
+  expect not is_allowed("tess", state => set_status(edit state, :refilling), planned_state(), start)
+  expect not is_allowed("ash", state => set_status(edit state, :refilling), planned_state())
+  expect not is_allowed("tess", state => set_status(edit state, :refilling), closed_state())
+
+  for (first, rule) in [(21, "a whole day lies between a performer's tours"), (22, "")] {
+    var before = declined_state()
+    add_tour(edit before, "tess", first, 25)
+    expect broken_rule("tess", state => set_status(edit state, :refilling), before) == rule
+  }
+
+  expect not is_allowed("tess", state => add_tour(edit state, "tess", 10, 20), refilling_state())
+}
+
+// Ash was declined for the 12th, and stands by for the 13th.
+fn refilling_state(status: Status = :refilling) -> State {
+  var state = declined_state()
+  stand_by(edit state)
+  set_status(edit state, status)
+  state
+}
+
+fn save_refill(edit state: State, day: Int = 13) {
+  bids = [Bid { hall: "ash", offer: offer_at(50, [day], 300) }]
+  change_plan(edit state, plan => plan = rework.refill(plan, season(10, 20), usual_terms, bids))
+  save_outcome(edit state, "ash", :booked(april(day)))
+  withdraw_standby(edit state)
+  set_status(edit state, :planned)
+}
+
+test "only a refill books a declined hall, on a date that it stood by for, and ends its standby" {
+  expect is_allowed("", state => save_refill(edit state), refilling_state())
+  expect broken_rule("", state => save_refill(edit state, 12), refilling_state())
+    == "a hall is only booked on a date that it held"
+  expect broken_rule("ash", state => save_refill(edit state), refilling_state(:planned))
+    == outcome_rule
+  expect broken_rule("", state => {
+    save_refill(edit state)
+    stand_by(edit state)
+  }, refilling_state()) == outcome_rule
+}
+
+test "standbys and bookings are frozen during a refill" {
+  expect not is_allowed("ash", state => stand_by(edit state, [14]), refilling_state())
+  expect not is_allowed("ash", state => withdraw_standby(edit state), refilling_state())
+
+  var booked = planned_state()
+  set_status(edit booked, :refilling)
+  expect broken_rule("ash", state => cancel_ash(edit state, :hall), booked) == outcome_rule
 }
 
 test "older offers that share a date can be planned or withdrawn, but not made again" {

@@ -1,4 +1,4 @@
-// The routes for announcing tours, looking them up, closing them and canceling them.
+// The routes for announcing tours, looking them up, closing, refilling and canceling them.
 import error
 import json { Json }
 import settings
@@ -16,6 +16,7 @@ pub fn add_routes(edit router: http.Router<Text>) {
   router.read("GET /tours", list)
   router.read("GET /tours/:id", show)
   router.write("POST /tours/:id/close", close_early)
+  router.write("POST /tours/:id/refill", refill)
   router.write("DELETE /tours/:id", cancel)
 }
 
@@ -38,7 +39,7 @@ pub fn view(viewer: Viewer, id: Str, tour: Tour) -> TourView {
     performer: tour.performer_name,
     season: tour.season,
     closes_at: tour.closes_at,
-    status: tour.status,
+    status: if tour.status is :refilling { :planning } else { tour.status },
     terms: access.terms(viewer, tour),
   }
 }
@@ -116,6 +117,20 @@ fn close_early(caller: SignedIn<Text>, request: Request, id: Str) -> Response {
   database.write(request, caller, (state, tx) => {
     access.own_tour(state, access.writer_for(tx), id).check_is_open(tx.now)
     closing.close(edit state, edit tx, id)
+    http.empty(202)
+  })
+}
+
+fn refill(caller: SignedIn<Text>, request: Request, id: Str) -> Response {
+  database.write(request, caller, (state, tx) => {
+    performer = access.writer_for(tx)
+    tour = access.own_tour(state, performer, id)
+    tour.check_may_change(tx.now)
+    if access.is_own_empty_tour(state, performer, id) {
+      check_is_free(state, performer, tour.season)
+    }
+
+    closing.start_refill(edit state, edit tx, id)
     http.empty(202)
   })
 }
