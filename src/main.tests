@@ -1,7 +1,9 @@
 // These tests run the real server on a simulated network, disk and clock, which starts on
 // 2027-03-01.
+import gzip
 import json
 import tasks
+import time
 import server/access_test { Customer }
 import server/request_search
 import server/scenarios {
@@ -1072,6 +1074,265 @@ test "cancellations on one date are listed by name" with scenarios {
     expect tess.get("itinerary").json_at("canceled")
       == `[{"hall":"ashby","date":"2035-04-03","by":"hall"},`
         + `{"hall":"Birch","date":"2035-04-03","by":"performer"}]`
+  })
+}
+
+// ## When a tour can be changed
+
+fn set_clock(to: Str) {
+  wanted = time.parse(to) else panic("that isn't a time")
+  scenarios.move_clock(wanted - Moment.from_ms(scenarios.checkpoint().at))
+}
+
+// Each change that needs a planned tour, from a caller who may make it.
+fn Touring.try_changes(self, booked: TestClient, declined: TestClient) -> List<Reply> {
+  [
+    @cancel_by(booked),
+    @cancel("ashby"),
+    @cancel("nobody"),
+    @stand_by(declined, [7]),
+    @stand_by(booked, [11]),
+    @ask_refill(),
+  ]
+}
+
+test "a tour is changed by the right caller, once it's planned and until its season"
+    with scenarios {
+  with_bare_tours((first, omar) => {
+    var tess = first
+    var ashby = bidder(tess, omar, "ashby", [3], 300), birch = bidder(tess, omar, "birch", [3], 250)
+    for reply in tess.try_changes(ashby, birch) + [tess.withdraw_standby(birch)] {
+      expect_refused(reply, 409, "not_planned")
+    }
+
+    expect tess.standby_of(birch).status() == 404
+    closed = tess.close()
+    expect tess.stand_by(birch, [5]).status() == 200
+
+    // The sessions have run out by now.
+    set_clock("2035-03-31T23:59:00Z")
+    tess.performer = log_in("tess")
+    ashby = log_in("ashby")
+    birch = log_in("birch")
+    eve = sign_up("eve")
+    expect_wrong_callers_refused(tess, ashby, eve)
+    expect tess.stand_by(birch, [6]).status() == 200
+
+    set_clock("2035-04-01T00:00:00Z")
+    expect_wrong_callers_refused(tess, ashby, eve)
+    for reply in tess.try_changes(ashby, birch) { expect_refused(reply, 409, "season_started") }
+    expect tess.shows() == closed and tess.standby_of(birch).body == `{"dates":["2035-04-06"]}`
+    expect tess.withdraw_standby(birch).status() == 204
+  })
+}
+
+fn expect_wrong_callers_refused(tess: Touring, hall: TestClient, stranger: TestClient) {
+  as_hall = Touring { ..tess, performer: hall }
+  for reply in [as_hall.ask_refill(), as_hall.cancel("birch")] {
+    expect_refused(reply, 403, "not_the_performer")
+  }
+
+  performer = tess.performer
+  for reply in [
+    tess.stand_by(performer, [5]),
+    tess.withdraw_standby(performer),
+    tess.cancel_by(performer),
+  ] {
+    expect_refused(reply, 403, "not_a_hall")
+  }
+
+  as_stranger = Touring { ..tess, performer: stranger }
+  for reply in as_stranger.try_changes(stranger, stranger) { expect reply.status() == 404 }
+  expect tess.standby_of(stranger).status() == 404
+    and tess.withdraw_standby(stranger).status() == 404
+}
+
+// The data is from the release before cancellations. In it, Tess's tour has booked Ashby for 3
+// April 2035 and Birch for the 6th, and each of them is signed in.
+const old_header: [u8] = embed "old_data/state.0"
+const old_journal: [u8] = embed "old_data/state.1.gz"
+
+fn old_session(name: Str, token: Str) -> TestClient {
+  as_user(name).with_header("authorization", "Bearer {token}")
+}
+
+test "on an older release's tour, three cancellations at once cancel each booking once"
+    with scenarios {
+  journal = gzip.decompress(old_journal, 1 << 20)
+  files: List<(Str, [u8])> = [("data/state.0", old_header), ("data/state.1", journal)]
+  scenarios.run(main, autostart: false, files: files, () => {
+    set_clock("2027-01-10T00:00:00Z")
+    start([])
+    tess = Touring {
+      performer: old_session("tess", "s_bd25a5bbf54f8ee701264652deff16c0"),
+      tour: "/tours/0664a2eba0fde016a9b77e58323f4ee1",
+    }
+
+    ashby = old_session("ashby", "s_22c4c4d68465ac5cac9764be34edd320")
+    birch = old_session("birch", "s_58fb3c52f4f77394ffee2e9de505ea56")
+    expect tess.shows() == ["ashby 2035-04-03", "birch 2035-04-06", "556.00"]
+
+    statuses = simulate(only: [], () => tasks.map_index(3, i => match i {
+      0 => tess.cancel_by(ashby).status()
+      1 => tess.cancel("ashby").status()
+      else => tess.cancel_by(birch).status()
+    }))
+
+    expect statuses[..2].sorted() == [204, 404] and statuses[2] == 204
+    by = if statuses[0] == 204 { "hall" } else { "performer" }
+    made = tess.get("itinerary")
+    expect [0, 1].map(i => made.text_at("canceled.{i}.hall")) == ["ashby", "birch"]
+    expect made.text_at("canceled.0.by") == by and tess.result_of(ashby).text_at("by") == by
+    expect tess.refill() == ["0.00"]
+  })
+}
+
+// ## While a tour is refilled
+
+// The slow disk keeps the job from being saved until the other requests have been answered.
+test "during a refill, the tour can be read but not changed, and holds its season" with scenarios {
+  with_bare_tours((tess, omar) => {
+    (ashby, birch) = close_with_birch_declined(tess, omar)
+    expect tess.stand_by(birch, [3]).status() == 200 and tess.cancel_by(ashby).status() == 204
+    itinerary = tess.get("itinerary").body
+
+    scenarios.set_disk_fault(:slow(2s))
+    replies = tasks.map_index(6, i => {
+      if i == 0 { return tess.ask_refill() }
+      wait(500ms)
+      match i {
+        1 => tess.performer.post("/tours", april_2035)
+        2 => tess.cancel_by(birch)
+        3 => tess.stand_by(birch, [5])
+        4 => tess.withdraw_standby(birch)
+        else => tess.ask_refill()
+      }
+    })
+
+    expect replies[0].status() == 202
+    expect_refused(replies[1], 409, "seasons_overlap")
+    for reply in replies[2..] { expect_refused(reply, 409, "not_planned") }
+
+    expect birch.get(tess.tour).text_at("status") == "planning"
+    expect tess.get("itinerary").body == itinerary
+    expect tess.result_of(birch).text_at("reason") == "dates"
+    expect tess.result_of(ashby).text_at("outcome") == "canceled"
+    expect tess.standby_of(birch).status() == 200
+
+    scenarios.power_loss()
+    scenarios.set_disk_fault(:ok)
+    start([])
+    wait_until_planned(tess.performer, tess.tour)
+    expect tess.shows() == ["birch 2035-04-03", "228.00"]
+  })
+}
+
+test "whatever fails during a cancellation and a refill, everyone gets the same plan"
+    with scenarios {
+  with_bare_tours((tess, omar) => {
+    (ashby, birch) = close_with_birch_declined(tess, omar)
+    expect tess.stand_by(birch, [5]).status() == 200
+    (canceled, refilled) = simulate(() => {
+      replies = (tess.cancel_by(ashby), tess.ask_refill())
+      wait(5s)
+      replies
+    })
+
+    wait_until_planned(tess.performer, tess.tour)
+    if canceled.end is not :status(204) {
+      is_booked = tess.result_of(ashby).text_at("outcome") == "booked"
+      expect tess.cancel_by(ashby).status() == if is_booked { 204 } else { 404 }
+    }
+
+    if refilled.end is not :status(202) { _ = tess.refill() }
+    expect tess.shows() == ["birch 2035-04-05", "228.00"] and tess.on_standby() == []
+    expect tess.result_of(ashby).text_at("outcome") == "canceled"
+    expect tess.result_of(birch).text_at("date") == "2035-04-05"
+  })
+}
+
+test "of a refill and a new tour for a freed season at once, one is refused" with scenarios {
+  with_bare_tours((tess, omar) => {
+    (ashby, birch) = close_with_birch_declined(tess, omar)
+    expect tess.stand_by(birch, [3]).status() == 200 and tess.cancel_by(ashby).status() == 204
+    statuses = simulate(only: [], () => tasks.map_index(2, i => {
+      if i == 0 {
+        tess.ask_refill().status()
+      } else {
+        tess.performer.post("/tours", april_2035).status()
+      }
+    }))
+
+    expect statuses == [202, 409] or statuses == [409, 201]
+  })
+}
+
+test "changes that race with a refill each happen in full, or not at all" with scenarios {
+  with_bare_tours((tess, omar) => {
+    (ashby, birch) = close_with_birch_declined(tess, omar)
+    expect tess.stand_by(birch, [5]).status() == 200
+    statuses = simulate(only: [], () => tasks.map_index(4, i => match i {
+      0 => tess.ask_refill().status()
+      1 => tess.cancel_by(ashby).status()
+      2 => tess.withdraw_standby(birch).status()
+      else => omar.offer_from(birch, [5]).status()
+    }))
+
+    expect statuses[0] == 202
+    wait_until_planned(tess.performer, tess.tour)
+    (has_ashby, has_birch) = (statuses[1] != 204, statuses[2] != 204)
+    expect tess.shows().last() == match (has_ashby, has_birch) {
+      (true, true) => "506.00"
+      (true, false) => "278.00"
+      (false, true) => "228.00"
+      (false, false) => "0.00"
+    }
+
+    expect (tess.result_of(ashby).text_at("outcome") == "booked") == has_ashby
+    expect (tess.result_of(birch).text_at("outcome") == "booked") == has_birch
+    if has_birch { expect statuses[3] == 409 }
+  })
+}
+
+// ## Sealed standbys
+
+test "a hall can't tell that another stood by, even once it's added" with scenarios {
+  two_worlds.run(with_server, worlds => {
+    ashby = sign_up("ashby")
+    tess = touring_april(sign_up("tess"))
+    expect tess.offer_from(ashby, [3]).status() == 200
+    birch = offering_hall(tess.performer, tess.tour, "birch", offer_for_days([3], 250))
+    _ = tess.close()
+    _ = worlds.secretly(owner: birch, outsiders: [ashby], () => tess.stand_by(birch, [3, 6]))
+    _ = tess.refill()
+    expect_refused(ashby.delete("{tess.tour}/offer"), 409, "closed")
+    try_standby(ashby, tess.tour)
+  })
+}
+
+// The 3rd is taken, and the 4th would make too long a run. So Birch either stays on standby, or is
+// booked for the 6th.
+test "the performer learns no standby date that isn't booked" with scenarios {
+  (first, second) = each<(List<Int>, List<Int>)>(([3], [4]), ([6, 8], [3, 6, 9]))
+  two_worlds.run(with_server, worlds => {
+    ashby = sign_up("ashby")
+    tess = touring_april(sign_up("tess"))
+    expect tess.offer_from(ashby, [3]).status() == 200
+    birch = offering_hall(tess.performer, tess.tour, "birch", offer_for_days([3], 250))
+    _ = offering_hall(tess.performer, tess.tour, "cedar", offer_for_days([2]))
+    _ = tess.close()
+    _ = worlds.secretly_either(
+      owner: birch,
+      outsiders: [tess.performer],
+      () => tess.stand_by(birch, first),
+      () => tess.stand_by(birch, second),
+    )
+
+    expect tess.standby_of(birch).status() == 200
+    _ = tess.refill()
+    expect [tess.tour, "{tess.tour}/offer", "{tess.tour}/halls/birch"].map(
+      path => tess.performer.delete(path).status()
+    ) == [409, 403, 409]
   })
 }
 
