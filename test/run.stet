@@ -1,6 +1,8 @@
 // Runs the largest tour through the built server: 500 halls, which each offer all of 366 days. The
-// server is killed as it plans, and the itinerary is then audited from the replies alone.
+// server is killed as it plans, and the itinerary is then audited from the replies alone. Then some
+// halls cancel, all of the declined ones stand by, and the same is done to a refill.
 import exec
+import json
 import random
 import time { Date }
 import web
@@ -10,6 +12,7 @@ import ./service {
 }
 
 const hall_count = 500
+const cancellation_count = 30
 const max_daily_km = 150
 const max_consecutive_shows = 3
 
@@ -40,7 +43,8 @@ fn km_between(a: Place, b: Place) -> F64 {
   6_371.0088 * (north_a.sin() * north_b.sin() + north_a.cos() * north_b.cos() * apart.cos()).acos()
 }
 
-fn audit(itinerary: Itinerary, halls: Map<Text, Hall>, id: Str) {
+// Returns each booked hall's date.
+fn audit(itinerary: Itinerary, halls: Map<Text, Hall>, id: Str) -> Map<Text, Date> {
   var booked = Map<Text, Date>(), earnings: Money = 0, in_a_row = 0
   for day in itinerary.days {
     in_a_row = if day.activity == "show" { in_a_row + 1 } else { 0 }
@@ -59,7 +63,8 @@ fn audit(itinerary: Itinerary, halls: Map<Text, Hall>, id: Str) {
 
   for name, hall in halls {
     told = hall.api.get_json<HallResult>("/tours/{id}/result")
-    insist(told.date == booked.get(name), "a hall is told what the itinerary says")
+    told_date = if told.outcome == "booked" { told.date } else { none }
+    insist(told_date == booked.get(name), "a hall is told what the itinerary says")
     if not booked.has(name) { continue }
     for other, _ in booked {
       if other == name { continue }
@@ -67,6 +72,21 @@ fn audit(itinerary: Itinerary, halls: Map<Text, Hall>, id: Str) {
       insist(km >= F64(hall.offer.min_distance_km), "every distance condition is honored")
     }
   }
+
+  booked
+}
+
+// Returns the bookings that are left.
+fn cancel_some(booked: Map<Text, Date>, halls: Map<Text, Hall>, id: Str) -> Map<Text, Date> {
+  var left = copy booked
+  began = Clock.monotonic()
+  for name in booked.keys()[..cancellation_count] {
+    _ = halls[name].api.request("/tours/{id}/booking", web.Request { method: "DELETE" })
+    _ = left.swap_remove(name)
+  }
+
+  Log.line("a cancellation took {(Clock.monotonic() - began) / cancellation_count}")
+  left
 }
 
 fn main() {
@@ -90,6 +110,22 @@ fn main() {
   server = start()
 
   wait_until_planned(performer, id, 2m)
-  audit(performer.get_json<Itinerary>("/tours/{id}/itinerary"), halls, id)
+  booked = audit(performer.get_json<Itinerary>("/tours/{id}/itinerary"), halls, id)
+
+  left = cancel_some(booked, halls, id)
+  standby = web.Request { method: "PUT", body: :json(json.object().put("dates", dates).finish()) }
+  for name, hall in halls {
+    if not booked.has(name) { _ = hall.api.request("/tours/{id}/standby", standby) }
+  }
+
+  _ = performer.post("/tours/{id}/refill", :empty)
+  _ = exec.stop(server, :kill, 0s)
+  server = start()
+
+  wait_until_planned(performer, id, 2m)
+  refilled = audit(performer.get_json<Itinerary>("/tours/{id}/itinerary"), halls, id)
+  insist(left.all((name, date) => refilled.get(name) == date), "the other bookings stand")
+  insist(refilled.all((name, _) => left.has(name) or not booked.has(name)), "canceling is final")
+  insist(refilled.size > left.size, "the gap is refilled")
   insist(exec.stop(server, :term, 10s) is :exited(0), "the server stops cleanly")
 }
