@@ -8,7 +8,7 @@ import server/saved_state { Tx }
 import ./offer { Bid, Dates, Offer, Standby }
 import ./planner { Cancellation, Outcome, Plan }
 import ./rework
-import ./state { booked_nobody, HallKey, holds, State, Tour }
+import ./state { booked_nobody, HallKey, has_outcome, holds, State, Tour }
 import ./terms { Season, Terms }
 
 // Who is asking. The field is private, so that handlers can't read a row themselves.
@@ -120,7 +120,9 @@ pub fn own_held_dates(state: State, viewer: Viewer, tour_id: Str) -> List<Date> 
 pub fn plan(state: State, viewer: Viewer, tour_id: Str) -> Plan? {
   spec stored_row = state.plans.row(tour_id)
   claim (result is not none) == (stored_row?.owner == viewer.reader.owner)
-  claim if result is some(found) { stored_row == Private(viewer.reader.owner, found) }
+  claim if result is some(found) {
+    identical(stored_row, some(Private(viewer.reader.owner, found)))
+  }
 
   stored = try state.plans.get(tour_id)
   stored.read(viewer.reader)
@@ -158,10 +160,19 @@ pub fn plan_without(
   hall_name: Str,
   cancellation: Cancellation,
 ) -> Private<Plan>? {
+  claim if result is some(sealed) {
+    state.tours.row(tour_id)?.performer_id == sealed.owner
+      and has_outcome(sealed, hall_name, :canceled(cancellation))
+      and state.plans.row(tour_id) is not none
+      and not booked_nobody(state, tour_id)
+  }
+
   planned = state.tours.get(tour_id) else panic("a tour that has closed is kept")
   performer = Viewer { reader: private_rows.read_as(planned.performer_id) }
   saved = plan(state, performer, tour_id) else panic("a planned tour has a plan")
   performer_terms = terms(performer, planned) else panic("the terms belong to the performer")
+  if saved.days.all(day => day.show is none) { panic("a booking is one of the plan's shows") }
+
   made = try rework.cancel(saved, planned.season, performer_terms, hall_name, cancellation)
   Private(planned.performer_id, made)
 }

@@ -9,9 +9,9 @@ import server/jobs
 import server/private_rows { Private }
 import server/saved_state { Tx }
 import ./access
-import ./planner { Outcome, Plan }
+import ./planner { Obstacle, Outcome, Plan }
 import ./rework
-import ./state { database, HallKey, State, Tour }
+import ./state { database, HallKey, is_declined, State, Tour }
 
 data Planning {}
 Planning is jobs.Queue { name = "planning" }
@@ -108,10 +108,13 @@ fn save_plan(edit state: State, edit _tx: Tx, tour_id: Text, plan: Plan) {
   tour = state.tours.get(tour_id) else panic("a tour that has closed is kept")
   match tour.status {
     :planning => {
+      if state.standbys.count_under(tour_id) > 0 { panic("nobody stands by before there's a plan") }
+      prove every key: HallKey { key.0 != tour_id or state.standbys.row(key) is none }
       save_outcomes(edit state, tour_id, plan)
       state.plans.insert(tour_id, Private(tour.performer_id, plan))
     }
     :refilling => {
+      if not state.plans.has(tour_id) { panic("a tour that's being refilled has a plan") }
       book_standbys(edit state, tour_id, plan)
       state.plans.put(tour_id, Private(tour.performer_id, plan))
     }
@@ -152,11 +155,44 @@ fn save_outcomes(edit state: State, tour_id: Str, plan: Plan) {
   }
 }
 
+// Whether the hall has left standby for the booking that the plan has for it.
+spec fn is_added(before: State, after: State, key: HallKey, plan: Plan) -> Bool {
+  is_declined(before, key)
+    and after.standbys.row(key) is none
+    and after.invitations.row(key) is some(invitation)
+    and plan.outcomes.get(invitation.hall_name) is some(:booked(date))
+    and after.outcomes.row(key) == Private(key.1, Outcome.booked(date))
+}
+
+spec fn is_left_alone(before: State, after: State, key: HallKey) -> Bool {
+  identical(after.outcomes.row(key), before.outcomes.row(key))
+    and identical(after.standbys.row(key), before.standbys.row(key))
+}
+
 fn book_standbys(edit state: State, tour_id: Str, plan: Plan) {
+  claim every key: HallKey {
+    is_left_alone(old state, state, key)
+      or (key.0 == tour_id and is_added(old state, state, key, plan))
+  }
+
   for key in state.standbys.keys_in(:under(tour_id)) {
+    invariant every other: HallKey {
+      is_left_alone(old state, state, other)
+        or (other.0 == tour_id and is_added(old state, state, other, plan))
+    }
+
     invitation = state.invitations.get(key) else panic("only an invited hall stands by")
     some(:booked(date)) = plan.outcomes.get(invitation.hall_name) else continue
+    if not was_declined(state, key) { panic("only a declined hall stands by") }
+
     state.outcomes.put(key, Private(key.1, Outcome.booked(date)))
     state.standbys.remove(key)
   }
+}
+
+fn was_declined(state: State, key: HallKey) -> Bool {
+  claim result == is_declined(state, key)
+
+  saved = state.outcomes.get(key)
+  state.offers.has(key) and Obstacle.all.any(it => saved == Private(key.1, Outcome.declined(it)))
 }

@@ -25,6 +25,7 @@ fn make(caller: SignedIn<Text>, request: Request, id: Str, offer: Offer) -> Resp
     tour.check_is_open(tx.now)
     if check_dates(state, hall, id, tour.season, offer.dates) is some(refusal) { return refusal }
 
+    if state.outcomes.has((id, tx.user_id)) { panic("an open tour has no results") }
     state.offers.put((id, tx.user_id), Private(tx.user_id, offer))
     http.json_of(200, offer)
   })

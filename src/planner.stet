@@ -116,20 +116,45 @@ pub fn plan(season: Season, terms: Terms, bids: [Bid]) -> Plan {
   problem = Problem(season, terms, bids)
   route = search.best_route(problem)
   days = legs.lay_out(problem, route.visits(problem))
+  check_promises(days, season, terms, bids)
   statement = earnings.statement(days, terms)
-  if not itinerary.keeps_promises(days, season, terms, bids) or statement.earnings < 0 {
-    panic("the search found a tour that breaks a promise")
+  if statement.earnings < 0 { panic("the search found a tour that loses money") }
+
+  outcomes = answers(days, bids, hall => obstacle(problem, route, hall))
+  Plan { days, statement, outcomes }
+}
+
+pub fn check_promises(days: [Day], season: Season, terms: Terms, bids: [Bid]) {
+  claim covers_season(days, season)
+  claim honors_halls(days)
+  claim keeps_limits(days, terms)
+  claim is_whole_journey(days, terms)
+  claim every day in days {
+    if day.show is some(bid) { bids.has(bid) }
   }
+
+  if not itinerary.keeps_promises(days, season, terms, bids) { panic("a tour breaks a promise") }
+}
+
+fn answers(days: [Day], bids: [Bid], obstacle_for: fn(Size) -> Obstacle) -> Map<Text, Outcome> {
+  proved require honors_halls(days)
+  proved require every day in days {
+    if day.show is some(bid) { bids.has(bid) }
+  }
+
+  claim agrees(result, days)
+  claim every bid in bids { result.has(bid.hall) }
+  claim every name, _ in result { bids.any(bid => bid.hall == name) }
 
   var outcomes = Map<Text, Outcome>()
   for hall, bid in bids {
     outcomes[bid.hall] = match days.first_where(day => day.show?.hall == bid.hall) {
       some(day) => :booked(day.date)
-      none => :declined(obstacle(problem, route, hall))
+      none => :declined(obstacle_for(hall))
     }
   }
 
-  Plan { days, statement, outcomes }
+  outcomes
 }
 
 // If there are several, this gives the one that the hall could do least about: new dates are no use

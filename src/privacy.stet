@@ -87,6 +87,12 @@ pub fn standby_is_sealed(
 
   before = seen_by(state, viewer, get)
   if other is some(row) { state.standbys.put(key, row) } else { state.standbys.remove(key) }
+  prove if get is :halls(id) and state.tours.get(id)?.performer_id == viewer.id() {
+    every hall_id: Text {
+      state.standbys.has((id, hall_id)) == (old state).standbys.has((id, hall_id))
+    }
+  }
+
   after = seen_by(state, viewer, get)
   proof_only(identical(before, after))
 }

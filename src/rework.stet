@@ -119,10 +119,8 @@ fn checked_plan(
   claim result.statement == earnings.statement(result.days, terms)
   claim identical(result.days, days) and identical(result.outcomes, outcomes)
 
-  if not itinerary.keeps_promises(days, season, terms, bids) or not is_agreed(outcomes, days) {
-    panic("a reworked tour breaks a promise")
-  }
-
+  planner.check_promises(days, season, terms, bids)
+  if not is_agreed(outcomes, days) { panic("a result disagrees with the itinerary") }
   Plan { statement: earnings.statement(days, terms), days, outcomes }
 }
 

@@ -122,6 +122,17 @@ fn opened<T>(stored: Private<T>) -> read T {
   stored.read(private_rows.read_as(stored.owner)) else panic("its owner can read a row")
 }
 
+pub spec fn is_declined(state: State, key: HallKey) -> Bool {
+  state.offers.row(key) is not none
+    and state.outcomes.row(key) is some(stored)
+    and stored.owner == key.1
+    and opened(stored) is :declined(_)
+}
+
+pub spec fn has_outcome(stored: Private<Plan>, hall_name: Str, outcome: Outcome) -> Bool {
+  opened(stored).outcomes.get(hall_name) == outcome
+}
+
 fn outcome_in(stored: Private<Plan>, hall_name: Str) -> Outcome? {
   opened(stored).outcomes.get(hall_name)
 }
@@ -185,6 +196,12 @@ fn dates_held(state: State, key: HallKey) -> List<Date> {
 
 pub spec fn is_held_elsewhere(state: State, key: HallKey, date: Date) -> Bool {
   any tour_id: Text { tour_id != key.0 and holds(state, (tour_id, key.1), date) }
+}
+
+spec fn is_newly_booked(before: State, after: State, key: HallKey, date: Date) -> Bool {
+  after.outcomes.row(key) is some(stored)
+    and opened(stored) == :booked(date)
+    and before.outcomes.row(key) != stored
 }
 
 fn shares_no_date(state: State, key: HallKey) -> Bool {
@@ -459,10 +476,11 @@ pub State is saved_state.Stored {
     tx.guard_rule("a hall is only booked on a date that it held", is_booked_as_held)
 
     // So a date is only ever held twice if it already was, whatever the change does to any table.
+    // That rule covers a new booking, and this covers every other way to hold a date.
     if not tx.skips_proof {
       proved require every key: HallKey, date: Date {
-        if is_booked_as_held and holds(after, key, date) and is_held_elsewhere(after, key, date) {
-          holds(before, key, date)
+        if holds(after, key, date) and is_held_elsewhere(after, key, date) {
+          holds(before, key, date) or is_newly_booked(before, after, key, date)
         }
       }
     }
