@@ -109,7 +109,6 @@ fn save_plan(edit state: State, edit _tx: Tx, tour_id: Text, plan: Plan) {
   match tour.status {
     :planning => {
       if state.standbys.count_under(tour_id) > 0 { panic("nobody stands by before there's a plan") }
-      prove every key: HallKey { key.0 != tour_id or state.standbys.row(key) is none }
       save_outcomes(edit state, tour_id, plan)
       state.plans.insert(tour_id, Private(tour.performer_id, plan))
     }

@@ -34,6 +34,8 @@ pub fn Tour.check_is_open(self, now: Moment) {
 
 // A planned tour can be changed until midnight UTC at the start of its season.
 pub fn Tour.may_change(self, now: Moment) -> Bool {
+  claim result == (@status is :planned and now.seconds() < @season.first_day.day_number() * 86_400)
+
   @status is :planned and now < @season.first_day.start_of_day()
 }
 
