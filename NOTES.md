@@ -22,8 +22,10 @@
 8. Once a tour is planned, each hall that offered has a result, which agrees with the itinerary.
 9. No hall is booked twice for one date, however the requests come, apart from offers that were
    saved before dates were held.
-10. A whole day lies between any two of a performer's tours, unless one is planned and has no booking.
-11. A booking never moves, changes its fee or disappears, unless its hall or the performer cancels it.
+10. A whole day lies between any two of a performer's tours, unless one is planned and has no
+    booking.
+11. A booking never moves, changes its fee or disappears, unless its hall or the performer cancels
+    it.
 12. A refill never makes a tour worse by the weighing at closing, and leaves no single hall on
     standby that's still worth adding.
 
@@ -56,8 +58,8 @@
 - The performer may close a tour before its deadline. Nothing is sent to the halls, which have to
   ask for their results.
 - Nobody is sent word of a cancellation or a refill either, and only the performer starts a refill.
-- A refill is weighed as a whole, so it may add halls that only pay together. A tour holds its season
-  while it's being refilled, even if it has no booking.
+- A refill is weighed as a whole, so it may add halls that only pay together. A tour holds its
+  season while it's being refilled, even if it has no booking.
 - A standby can be read at any time, and holds its dates until it's withdrawn or booked. A body that
   can't be read gets 400 first, as an offer's does, and `not_declined` comes before a bad date.
 - Cancellations on one date are ordered by name whatever its case.

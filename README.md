@@ -4,7 +4,8 @@ An HTTP service that turns village halls' sealed offers into a solo performer's 
 announces a season and invites halls. Each offers dates, a fee, perhaps a bed, and says how near
 another performance may be. At closing the service builds and improves a route, weighing fees
 against fuel, lodging and days at home. The performer gets an itinerary with its earnings, and each
-hall gets its date, or learns whether dates, distance or cost stood in the way.
+hall gets its date, or learns whether dates, distance or cost stood in the way. Until the season
+starts, a booking can be canceled, and the tour refilled from declined halls that are on standby.
 
 ## Running it
 
@@ -70,26 +71,31 @@ and a performer who's taken off the list can still run the tours that they have.
 | `GET /invitations` | signed in | Lists the tours that you're invited to |
 | `GET /tours/:id` | performer, hall | Its `status` is `open`, `planning` or `planned`. Only the performer sees `terms` |
 | `DELETE /tours/:id` | performer | Cancels an open tour |
-| `POST`, `GET /tours/:id/halls` | performer | Invites a hall, or lists the halls and whether each has offered |
+| `POST`, `GET /tours/:id/halls` | performer | Invites a hall, or lists the halls and whether each has offered or is on standby |
 | `DELETE /tours/:id/halls/:name` | performer | Withdraws an invitation |
 | `PUT`, `GET`, `DELETE /tours/:id/offer` | hall | Makes, reads or withdraws its own offer |
 | `POST /tours/:id/close` | performer | Closes now, without waiting for `closes_at` |
-| `GET /tours/:id/itinerary` | performer | Each day, each fee and cost, the earnings and the unsuccessful halls |
-| `GET /tours/:id/result` | hall | Its date and fee, or a `reason` and an `explanation` |
+| `GET /tours/:id/itinerary` | performer | Each day, each fee and cost, the earnings, and the unsuccessful and canceled halls |
+| `GET /tours/:id/result` | hall | Its date and fee, or a `reason` and an `explanation`, or who canceled it |
+| `DELETE /tours/:id/booking` | hall | Cancels its own booking |
+| `DELETE /tours/:id/bookings/:name` | performer | Cancels a hall's booking |
+| `PUT`, `GET`, `DELETE /tours/:id/standby` | hall | Once it's declined, sets, reads or withdraws its standby `dates` |
+| `POST /tours/:id/refill` | performer | Adds the halls on standby that are worth it |
 | `GET /healthz` | anyone | Says that the server is up |
 
 - `home_day_value` is what a whole day at home is worth to the performer. It steers the route, and
   isn't taken off the earnings.
 - A drive is the straight line times `terms.road_factor`, which is 1.30 unless you give it.
 - An offer holds all of its dates until its tour is planned, and then only the one that was booked,
-  if any. One that's replaced, withdrawn or deleted holds nothing. If a hall offers a date that it
-  holds for another tour, it gets 409 `date_held`, after any other refusal. The message names the
-  earliest such date, and the hall's earlier offer stands.
+  if any. One that's replaced, withdrawn or deleted holds nothing, and nor does a canceled booking.
+  A standby holds its dates too. If a hall offers or stands by for a date that it holds for another
+  tour, it gets 409 `date_held`, after any other refusal. The message names the earliest such date,
+  and the hall's earlier offer or standby stands.
 - Offers and bookings that were saved before dates were held still stand, even if they share a date.
   So those can still book a hall twice, unless it withdraws or moves one of them before closing.
   They hold their dates like any others, so neither can be sent again with the shared date.
 - A performer's tours need a whole day between them, or the new one gets 409 `seasons_overlap`. A
-  planned tour that booked nobody no longer holds its season. It's kept with its itinerary and
+  planned tour that has no booking no longer holds its season. It's kept with its itinerary and
   results, and counts toward the 1,000.
 - Amounts have two decimal places, and are all in one currency.
 - A season has up to 366 days and 500 halls, and a performer up to 1,000 tours. The largest take a
@@ -100,6 +106,23 @@ and a performer who's taken off the list can still run the tours that they have.
   up 55 MB with empty tours, so set `PERFORMERS` if strangers can reach it.
 - The two lists of tours take `?limit=` and `?from=`, which is the `next` of the page before.
 
+## Changing a planned tour
+
+- **Canceling** is final. The hall owes no fee, and the days and the statement are reworked at once
+  for the best journey between the other shows. Those stand even at a loss. If rounding leaves no
+  journey within the limits, it gets 409 `no_route`. On the largest tour it takes about 50 ms, and
+  other writes wait for it.
+- **Standby** is for a hall that was declined, and any other gets 409 `not_declined`. It sends
+  `{"dates":["2035-04-03"]}`, with any dates in the season, on the other terms of its offer.
+- **A refill** adds halls on their standby dates, around the shows that stand, with the same limits
+  and weighing as at closing. The tour is `planning` until that's done, and its itinerary and
+  results can still be read. Halls that aren't added stay on standby, and keep their reasons. If the
+  tour had freed its season and another is now too close, it gets 409 `seasons_overlap`.
+- Each of these needs a tour that's `planned`, or gets 409 `not_planned`. **From midnight UTC at the
+  start of the season** they get 409 `season_started`, except that a standby can still be withdrawn.
+- Tours that were saved by earlier releases can be changed too. But once any of this has been used,
+  an earlier release won't start on the data.
+
 NOTES.md has the choices that were made where the spec is silent.
 
 ## How far it can be trusted
@@ -107,43 +130,58 @@ NOTES.md has the choices that were made where the spec is silent.
 **Proved, from the saved offers to the results**
 - The planner is given the tour's own season and terms, and all of its offers and no others, each
   under the name on its hall's invitation.
-- The planner gives each of those halls an answer, which agrees with its itinerary.
+- A refill is given the tour's saved plan, season and terms, and all of its standbys and no others,
+  each on the terms of its hall's offer.
+- At closing, the planner gives each hall that offered an answer, which agrees with its itinerary.
 - Earnings are exactly the itemized fees minus the itemized costs, and those totals are the
   itinerary's fees, kilometers and paid nights at the performer's rates.
 - Once a plan is saved, each hall that offered has a saved result, which is the one in that plan.
 - A hall is shown its saved result. The performer is shown the saved plan's dates, shows,
-  kilometers, nights, statement and reasons. Neither is refused once the tour is planned.
+  kilometers, nights, statement, reasons and cancellations. Neither is refused once the tour is
+  planned, even during a refill.
 
 **Proved of every change to the stored data**
 - Only an invited hall writes its offer, though it's deleted if the invitation is. No offer changes
-  after closing, a closed tour never reopens, and a saved plan or result never changes.
-- A tour is only added if a whole day lies between it and each of its performer's others, apart from
-  those that are planned and booked nobody, and no later change brings two too close. That day is
-  what keeps the limits from one tour to the next, if both have the same home. The check of a new
-  season refuses no other.
-- No change leaves a hall holding one date for two tours, unless it already did.
+  after closing, and a closed tour never reopens.
+- A result only changes in two ways. A booking is canceled, before the season, by its hall or the
+  performer, whichever the result names. Or a refill books a declined hall, which leaves standby.
+  Either way, the new result is the one in the saved plan.
+- Only the performer starts a refill, and only before the season. Only a declined hall sets its
+  standby, before the season, and no standby or booking changes while a refill waits.
+- A tour is only added, or takes back its season, if a whole day lies between it and each of its
+  performer's others, apart from those that are planned and have no booking, and no later change
+  brings two too close. That day is what keeps the limits from one tour to the next, if both have
+  the same home. The check of a season refuses no other.
+- No offer, standby or cancellation leaves a hall holding one date for two tours, unless it already
+  did. A new booking is checked instead (see below).
 
 **Proved of what can be read**
-- A saved offer can only be opened for the hall that made it, or by the planning job after closing.
-  The plan, which holds the accepted offers, can only be opened for the performer. The rules that
-  test each change open both too, but only to allow or refuse it.
-- No reply to a GET, not even a refusal, depends on another hall's saved offer or result, except
-  that the performer can tell who has offered. Nor does one depend on the plan, for anyone but the
-  performer.
-- The search for a held date finds the earliest of an offer's dates that its hall holds for another
-  tour, and finds none if there's none. So it depends on no other hall's offer.
+- A saved offer or standby can only be opened for the hall that made it, or by the planning job. The
+  plan, which holds the accepted offers and standbys, can only be opened for the performer, or to
+  rework it for a cancellation or a refill. The rules that test each change open all of them too,
+  but only to allow or refuse it.
+- No reply to a GET, not even a refusal, depends on another hall's saved offer, standby or result,
+  except that the performer can tell who has offered and who is on standby. Nor does one depend on
+  the plan, for anyone but the performer.
+- The search for a held date finds the earliest of the dates that its hall holds for another tour,
+  and finds none if there's none. So it depends on no other hall's offer or standby.
 
 **Checked on every plan,** and it's proved that the planner returns none that fails. If one did
-fail, the tour would stay in `planning`, with an error in the log.
+fail, the tour would stay in `planning`, or the cancellation would get 500, with an error in the
+log.
 - A hall is booked at most once, on one of its dates, with no other show nearer than it allowed.
 - No day has more driving, and no run has more shows, than the performer's limits.
 - The days' kilometers are the whole journey, from home to each hall and back, and a bed is only
   free if its hall offered one.
-- The earnings aren't negative.
+- The earnings aren't negative, unless the tour has had a cancellation.
+- A cancellation takes out just that hall's show. A refill keeps every show, adds only standbys, and
+  doesn't lower the earnings less the value of the days away. After either, the plan's results agree
+  with its itinerary.
 
 **Checked at each change:** the limits of 500 halls and 1,000 tours, that no two halls of a tour
-have the same name, and that a hall is only booked on a date that it held. With the proof about held
-dates, that's what keeps a hall from being booked twice.
+have the same name, that a reworked plan agrees with every saved result, that a show keeps its day
+and terms until it's canceled, and that a hall is only booked on a date that it held. With the proof
+about held dates, the last is what keeps a hall from being booked twice.
 
 **Where the proofs stop**
 - They trust sign-in, the store, the job queue that hands a plan on to be saved, and JSON.
@@ -155,10 +193,11 @@ dates, that's what keeps a hall from being booked twice.
   until it's listed in src/privacy.stet, but nothing proves that its handler calls only that.
 - They don't say what a result implies. A hall that's told "distance" knows that another show is
   near, and the performer is told each loser's reason. The search tries any losing offer that's
-  within reach, so those can affect which route it finds.
+  within reach, so those can affect which route it finds, as a standby's dates can in a refill. A
+  hall that gets `no_route` knows that another show depends on its own.
 
 **Only tested**
-- That an offer is saved as it was sent, and an invitation has its account's name.
+- That an offer or a standby is saved as it was sent, and an invitation has its account's name.
 - That `date_held` is sent for just the date that was found, after the other refusals, and that
   neither the log nor a performer learns of it.
 - That only the accounts in `PERFORMERS` can announce tours.
@@ -175,4 +214,11 @@ dates, that's what keeps a hall from being booked twice.
   called travel or rest, where it leads, `days_at_home` and `total_km`.
 - That an offer is kept from others by the replies to writes, and through planning. That's tried for
   a booked hall, for one that loses on dates, distance or cost, and for the performer.
-- That a tour is still planned after a crash or a disk fault, and at the largest size.
+- That a cancellation leaves the best journey, and is only refused if there's none. That a refill
+  leaves no hall on standby that's worth adding. Both are compared with the model on generated
+  tours.
+- The order of the refusals for a cancellation, a standby or a refill, and the order of `canceled`.
+- That the replies to writes tell no hall of another's standby or cancellation, and that the
+  itinerary shows no standby date that wasn't booked.
+- That a tour is still planned or refilled after a crash or a disk fault, and at the largest size.
+- That a tour from the release before cancellations can be changed. src/old_data has that data.
