@@ -1,21 +1,18 @@
 # Notes
 
 ## Open questions about the spec
-- Should a refill be dropped if the season starts before it's done, as when the server is down over
-  that midnight? For now it's still done, as a closing is, so it could book a date that has passed.
-- Is it all right that `no_route` tells a hall that another show depends on its own? If it's later
-  allowed to cancel, it can tell that the tour has changed, though not how. For now it's refused as
-  the ticket says, and the message names no hall, place or date.
+None.
 
 ## What must always hold
 1. A hall is only booked on a date that it offered or stood by for, and only once.
-2. No other performance is nearer to a booked hall than that hall allowed.
+2. No other performance is nearer to a booked hall than that hall allowed, on any day that its
+   distance covers. That's the whole tour, or `distance_days` before and after its show.
 3. The performer never drives farther in a day, or performs on more days in a row, than they said.
    That counts every kilometer from home and back, and holds from one tour to the next.
 4. Earnings are the fees minus the itemized costs, to the penny.
-5. A hall never sees another hall's offer, even through a refusal, and no performer learns what a
-   hall has offered to someone else. No hall learns of another's standby or cancellation, and the
-   performer learns a standby date only by its being booked.
+5. A hall never sees any part of another hall's offer, even through a refusal, and no performer
+   learns what a hall has offered to someone else. No hall learns of another's standby or
+   cancellation, and the performer learns a standby date only by its being booked.
 6. Once a tour has closed, nobody can change an offer. A result changes only when a booking is
    canceled, which is final, or when a refill books a declined hall.
 7. The performer is never sent on a tour that loses money, unless it has had a cancellation.
@@ -42,7 +39,9 @@
   closing. The performer can see who has offered.
 - The performer sees the accepted offers once the tour is planned. The others stay sealed, apart
   from each hall's name and reason.
-- A distance condition covers the whole of its own tour, and no other tour.
+- A distance condition covers no other tour, even within its `distance_days`.
+- Each hall's distance goes with its own days. One hall's `distance_days` never shortens another's
+  condition, and does nothing if its own distance is 0.
 - The performer starts at home and is back by the end of the season's last day. After a show they
   either drive home that night, within that day's limit, or sleep in the village. A hall's bed is
   for that night alone.
@@ -53,13 +52,18 @@
   distance meets it.
 - A hall that exactly covers its costs is booked. Between equal offers the choice is arbitrary, but
   the same offers always give the same tour.
-- An unsuccessful hall is compared with the route at closing, with no other show moved. If several
-  things stood in its way, it's told distance before dates, and dates before cost.
+- An unsuccessful hall is compared with the route at closing, date by date, with no other show
+  moved. One that's out of reach is told distance. Otherwise it's told cost if one of its dates was
+  both free and clear of nearby shows, or else distance if a nearby show ruled out any of them, and
+  else dates. A date that's taken by a nearby show counts as ruled out by it.
 - The performer may close a tour before its deadline. Nothing is sent to the halls, which have to
   ask for their results.
 - Nobody is sent word of a cancellation or a refill either, and only the performer starts a refill.
 - A refill is weighed as a whole, so it may add halls that only pay together. A tour holds its
   season while it's being refilled, even if it has no booking.
+- A refill that was accepted in time is finished, even if the season starts first.
+- `no_route` may tell a hall that another show depends on its own, and so, if it's later allowed to
+  cancel, that the tour has changed. The message names no hall, place or date.
 - A standby can be read at any time, and holds its dates until it's withdrawn or booked. A body that
   can't be read gets 400 first, as an offer's does, and `not_declined` comes before a bad date.
 - Cancellations on one date are ordered by name whatever its case.
