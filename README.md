@@ -120,6 +120,8 @@ and a performer who's taken off the list can still run the tours that they have.
   tour had freed its season and another is now too close, it gets 409 `seasons_overlap`.
 - Each of these needs a tour that's `planned`, or gets 409 `not_planned`. **From midnight UTC at the
   start of the season** they get 409 `season_started`, except that a standby can still be withdrawn.
+- A refill that was accepted in time is finished even if the season starts first. So if the server
+  is down over that midnight, it can book a date that has passed.
 - Tours that were saved by earlier releases can be changed too. But once any of this has been used,
   an earlier release won't start on the data.
 
@@ -220,5 +222,6 @@ about held dates, the last is what keeps a hall from being booked twice.
 - The order of the refusals for a cancellation, a standby or a refill, and the order of `canceled`.
 - That the replies to writes tell no hall of another's standby or cancellation, and that the
   itinerary shows no standby date that wasn't booked.
-- That a tour is still planned or refilled after a crash or a disk fault, and at the largest size.
+- That a tour is still planned or refilled after a crash or a disk fault, and at the largest size,
+  and that a refill is finished after the season has started.
 - That a tour from the release before cancellations can be changed. src/old_data has that data.

@@ -1227,6 +1227,26 @@ test "during a refill, the tour can be read but not changed, and holds its seaso
   })
 }
 
+test "a refill that was accepted in time is finished after the season starts" with scenarios {
+  with_bare_tours((tess, omar) => {
+    (_, birch) = close_with_birch_declined(tess, omar)
+    expect tess.stand_by(birch, [5]).status() == 200
+
+    scenarios.set_disk_fault(:slow(2s))
+    expect tess.ask_refill().status() == 202
+    expect birch.get(tess.tour).text_at("status") == "planning"
+    scenarios.power_loss()
+    scenarios.set_disk_fault(:ok)
+
+    set_clock("2035-04-07T00:00:00Z")
+    start([])
+    later = Touring { ..tess, performer: log_in("tess") }
+    wait_until_planned(later.performer, later.tour)
+    expect later.shows() == ["ashby 2035-04-03", "birch 2035-04-05", "506.00"]
+    expect_refused(later.ask_refill(), 409, "season_started")
+  })
+}
+
 test "whatever fails during a cancellation and a refill, everyone gets the same plan"
     with scenarios {
   with_bare_tours((tess, omar) => {
