@@ -1356,6 +1356,100 @@ test "the performer learns no standby date that isn't booked" with scenarios {
   })
 }
 
+// ## A distance that covers some days
+
+// Announces 1 to 20 April 2035.
+fn with_long_tour(scene: fn(Touring)) {
+  with_server(() => {
+    tess = sign_up("tess")
+    scene(Touring { performer: tess, tour: announce(tess, april_2035.replace("04-10", "04-20")) })
+  })
+}
+
+// `value` is JSON.
+fn covering(offer: Str, value: Str) -> Text {
+  offer.replace(`"min_distance_km"`, `"distance_days":` + value + `,"min_distance_km"`)
+}
+
+fn bedless_offer(north: F64, days: [Int], fee: Int, min_distance_km: Int = 0) -> Text {
+  dates = in_april(days)
+  offer_body(north, dates.map(date => date[..]), fee, min_distance_km).replace("true", "false")
+}
+
+fn ashby_offer(days: [Int], fee: Int, distance_days: Str = "7") -> Text {
+  covering(bedless_offer(0.3, days, fee, min_distance_km: 20), distance_days)
+}
+
+fn Touring.ashby(self, days: [Int], fee: Int) -> TestClient {
+  offering_hall(@performer, @tour, "ashby", ashby_offer(days, fee))
+}
+
+// Cedar is 11 km from Ashby, and asks for no distance.
+fn Touring.cedar(self, days: [Int]) -> TestClient {
+  offering_hall(@performer, @tour, "cedar", bedless_offer(0.4, days, 250))
+}
+
+test "distance_days is a whole number from 1 to 366, or null for the whole tour" with scenarios {
+  with_long_tour(tess => {
+    (ashby, path) = (tess.ashby([3], 300), "{tess.tour}/offer")
+    for good in ["1", "366", "7"] {
+      made = ashby.put(path, ashby_offer([3], 300, good))
+      expect made.status() == 200 and made.json_at("distance_days") == good
+      expect ashby.get(path).json_at("distance_days") == good
+    }
+
+    for bad in ["0", "367", "1.5", `"7"`, "-1", `""`, "true", "[7]", "99999999999999999999"] {
+      refused = ashby.put(path, ashby_offer([3], 300, bad))
+      expect_refused(refused, 400, "bad_request")
+      expect refused.text_at("field") == "distance_days"
+      expect ashby.get(path).json_at("distance_days") == "7"
+    }
+
+    for reply in [ashby.put(path, ashby_offer([3], 300, "null")), ashby.get(path)] {
+      expect reply.status() == 200 and not reply.contains("distance_days")
+    }
+
+    cedar = tess.cedar([20])
+    expect tess.close() == ["ashby 2035-04-03", "278.00"]
+    expect tess.result_of(cedar).text_at("reason") == "distance"
+  })
+}
+
+// The data and the itinerary are from the release before `distance_days`. In it, Ashby is booked
+// for 3 April 2035 with a distance of 20, and Cedar was declined for the 11th.
+const whole_tour_header: [u8] = embed "old_data/before_distance_days/state.0"
+const whole_tour_journal: [u8] = embed "old_data/before_distance_days/state.1.gz"
+const whole_tour_itinerary: [u8] = embed "old_data/before_distance_days/itinerary.json"
+
+test "an offer that an older release saved still covers its whole tour" with scenarios {
+  journal = gzip.decompress(whole_tour_journal, 1 << 20)
+  files: List<(Str, [u8])> = [("data/state.0", whole_tour_header), ("data/state.1", journal)]
+  scenarios.run(main, autostart: false, files: files, () => {
+    set_clock("2027-01-10T00:00:00Z")
+    start([])
+    tess = Touring {
+      performer: old_session("tess", "s_035ae7f31e123387b5acb4b39d7a61f4"),
+      tour: "/tours/0664a37fbf0d50fff6715cfc9656c99a",
+    }
+
+    ashby = old_session("ashby", "s_c3bd51734c9898190fbc66ef8a41a9ff")
+    cedar = old_session("cedar", "s_cb29f4e4614d06e096fc4d147b6af762")
+    expect ashby.get("{tess.tour}/offer").body
+      == `{"location":{"latitude":52.3,"longitude":-2},"dates":["2035-04-03"],"fee":300.00,`
+        + `"bed_included":false,"min_distance_km":20}`
+    expect tess.result_of(ashby).body == `{"outcome":"booked","date":"2035-04-03","fee":300.00}`
+    expect tess.result_of(cedar).body
+      == `{"outcome":"declined","reason":"distance",`
+        + `"explanation":"Another performance is nearer than you or its hall would allow."}`
+    expect tess.get("itinerary").body == whole_tour_itinerary
+
+    expect tess.stand_by(cedar, [20]).status() == 200
+    expect tess.refill() == ["ashby 2035-04-03", "278.00"]
+    expect tess.cancel_by(ashby).status() == 204
+    expect tess.refill() == ["cedar 2035-04-20", "221.00"]
+  })
+}
+
 // ## Approved performers
 
 fn with_performers(names: Str, scene: fn()) {

@@ -6,6 +6,7 @@ import ./terms { max_season_days, Price }
 
 pub type Dates = List<Date> where 1 <= it.size <= max_season_days, "must have 1 to 366 dates"
 pub type RadiusKm = Int where 0 <= it <= 20_000
+pub type DistanceDays = Int where 1 <= it <= max_season_days
 
 pub data Offer {
   location: Place,
@@ -13,6 +14,9 @@ pub data Offer {
   fee: Price,
   bed_included: Bool,
   min_distance_km: RadiusKm,  // No other performance may be nearer than this, in a straight line.
+
+  // That distance covers this many days before and after the show, or else the whole tour.
+  distance_days: DistanceDays? = none,
 }
 
 pub Offer is Json
