@@ -43,12 +43,15 @@ fn is_as_offered(days: [Day], bids: [Bid]) -> Bool {
   })
 }
 
-// If both days have a show, the second is at another hall, and as far away as the first asked.
+// If both days have a show, the second is at another hall. It's as far away as the first asked, or
+// else outside the days that the first asked it for.
 pub spec fn leaves_room(day: Day, other_day: Day) -> Bool {
   if day.show is some(bid) and other_day.show is some(other) {
-    bid.hall != other.hall
-      and meters_between(bid.offer.location, other.offer.location)
-        >= bid.offer.min_distance_km * 1_000
+    is_far =
+      meters_between(bid.offer.location, other.offer.location) >= bid.offer.min_distance_km * 1_000
+    is_outside = bid.offer.distance_days is some(covered)
+      and time.days_between(day.date, other_day.date).abs() > covered
+    bid.hall != other.hall and (is_far or is_outside)
   } else {
     true
   }
@@ -66,8 +69,12 @@ fn keeps_shows_apart(days: [Day]) -> Bool {
     for j, other_day in days {
       other = other_day.show else continue
       if i == j { continue }
+      if bid.hall == other.hall { return false }
+
+      days_apart = time.days_between(day.date, other_day.date).abs()
+      if bid.offer.distance_days is some(covered) and days_apart > covered { continue }
       meters = meters_between(bid.offer.location, other.offer.location)
-      if bid.hall == other.hall or meters < bid.offer.min_distance_km * 1_000 { return false }
+      if meters < bid.offer.min_distance_km * 1_000 { return false }
     }
   }
 

@@ -59,6 +59,18 @@ test "a hall gets the distance that it asked for" {
   expect not passes(trip(birch(50)), second: birch(50))
 }
 
+test "a hall gets its distance on just the days that it asked for" {
+  fussy = Bid { ..birch(), offer: Offer { ..birch(50).offer, distance_days: 7 } }
+  show = Day { date: april(10), show: fussy }
+  for day in 1..=20 {
+    other = Day { date: april(day), show: ash() }
+    expect keeps_shows_apart([show, other]) == (day < 3 or day > 17)
+    expect keeps_shows_apart([other, show]) == (day < 3 or day > 17)
+  }
+
+  expect not keeps_shows_apart([show, Day { ..show, date: april(20) }])
+}
+
 test "a hall is refused if it's too near by a centimeter" {
   (extra_meters, is_allowed) = each((-3.0, false), (-0.01, false), (0.01, true), (3.0, true))
   location = travel(ash().offer.location, 37, 50_000.0 + extra_meters)

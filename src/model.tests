@@ -11,7 +11,7 @@ pub type Choices = List<Size?>
 
 // Where things stand on a morning.
 data Morning {
-  played: List<Size> = [],
+  played: List<(Size, Date)> = [],
   from: Size? = none,     // The hall of the last show, or none after a night at home.
   days_on_road: Int = 0,  // Whole days since then.
   shows_in_a_row: Int = 0,
@@ -30,9 +30,18 @@ fn Model.km(self, from: Size?, to: Size?) -> Int {
   (meters * F64(@terms.road_factor.units) / 100_000.0).ceil().to_int() else panic("it's finite")
 }
 
-pub fn Model.are_too_near(self, hall: Size, other: Size) -> Bool {
-  km = meters_apart(@place(hall), @place(other)) / 1_000.0
-  km < F64(@bids[hall].offer.min_distance_km) or km < F64(@bids[other].offer.min_distance_km)
+// Whether the first show's hall would object to the second. Each is a hall and a date.
+fn Model.objects(self, show: (Size, Date), other: (Size, Date)) -> Bool {
+  offer = @bids[show.0].offer
+  km = meters_apart(@place(show.0), @place(other.0)) / 1_000.0
+  km < F64(offer.min_distance_km) and match offer.distance_days {
+    none => true
+    some(days) => show.1.day_number() - days <= other.1.day_number() <= show.1.day_number() + days
+  }
+}
+
+pub fn Model.are_too_near(self, show: (Size, Date), other: (Size, Date)) -> Bool {
+  @objects(show, other) or @objects(other, show)
 }
 
 // Each way to spend a day with no show, and what it gains. Fuel is paid for on arriving.
@@ -54,16 +63,18 @@ fn Model.free_day(self, morning: Morning) -> List<(Morning, Money)> {
 }
 
 // The same for a day with a show, after which the performer stays or drives home.
-fn Model.show_day(self, morning: Morning, hall: Size) -> List<(Morning, Money)> {
+fn Model.show_day(self, morning: Morning, hall: Size, date: Date) -> List<(Morning, Money)> {
   var ways = List<(Morning, Money)>()
   if morning.shows_in_a_row == @terms.max_consecutive_shows { return ways }
-  if morning.played.any(other => other == hall or @are_too_near(hall, other)) { return ways }
+  if morning.played.any(other => other.0 == hall or @are_too_near((hall, date), other)) {
+    return ways
+  }
 
   (offer, km_there, km_home) = (@bids[hall].offer, @km(morning.from, hall), @km(hall, none))
   km_today = max(km_there - morning.days_on_road * @terms.max_daily_km, 0)
   gain = offer.fee - @terms.fuel_per_km * km_there - @terms.home_day_value
   after = Morning {
-    played: (morning.played + [hall]).sorted(),
+    played: (morning.played + [(hall, date)]).sorted(),
     shows_in_a_row: morning.shows_in_a_row + 1,
   }
 
@@ -83,11 +94,16 @@ fn Model.show_day(self, morning: Morning, hall: Size) -> List<(Morning, Money)> 
 fn Model.best_gain(self, days: [Choices]) -> Money? {
   var mornings = Map<Morning, Money>()
   mornings[Morning {}] = 0
-  for choices in days {
+  for day, choices in days {
     var next = Map<Morning, Money>()
     for morning, so_far in mornings {
       for choice in choices {
-        ways = if choice is some(hall) { @show_day(morning, hall) } else { @free_day(morning) }
+        ways = if choice is some(hall) {
+          @show_day(morning, hall, @dates[day])
+        } else {
+          @free_day(morning)
+        }
+
         for (after, gain) in ways {
           next[after] = max(so_far + gain, next.get(after) else so_far + gain)
         }

@@ -38,7 +38,8 @@ pub spec fn covers_season(days: [Day], season: Season) -> Bool {
     and every i, day in days { time.days_between(season.first_day, day.date) == i }
 }
 
-// A hall is booked once, on one of its dates, and no other show is nearer than it allowed.
+// A hall is booked once, on one of its dates, and no other show is nearer than it allowed on a day
+// that its distance covers.
 pub spec fn honors_halls(days: [Day]) -> Bool {
   every i, day in days {
     (if day.show is some(bid) { bid.offer.dates.has(day.date) }) and every j, other in days {
@@ -157,12 +158,15 @@ fn answers(days: [Day], bids: [Bid], obstacle_for: fn(Size) -> Obstacle) -> Map<
   outcomes
 }
 
-// If there are several, this gives the one that the hall could do least about: new dates are no use
-// to a hall that's too near, and a higher fee is no use without a date.
+// This goes date by date. A higher fee is only of use on a date that's both free and clear of
+// nearby shows. With no such date, a nearby show is to blame if it ruled out any.
 fn obstacle(problem: Problem, route: Route, hall: Size) -> Obstacle {
   if is_out_of_reach(problem, hall) { return :too_far }
-  if route.has_rival(problem, hall) { return :too_near }
-  opening = route.best_opening(problem, hall) else return :no_free_date
+  clear = route.clear_days(problem, hall)
+  opening = route.best_opening(problem, hall, clear) else {
+    return if clear.days.size < problem.offered_days[hall].size { :too_near } else { :no_free_date }
+  }
+
   if opening.gain >= route.gain { panic("the search books every hall that pays its way") }
   :fee_too_low
 }

@@ -3,7 +3,7 @@
 import ./cases { small_problem }
 import ./globe { Bearing, travel }
 import ./model { Model }
-import ./offer { Offer }
+import ./offer { DistanceDays, Offer }
 import ./place { Place }
 import ./samples { april, offer_at, season, usual_terms }
 
@@ -52,6 +52,45 @@ test "a distance condition holds for both halls, whichever of them set it" {
   expect outcomes([fussy, offer_at(70, [9], 200)]) == [booked(2), :declined(:too_near)]
   expect outcomes([fussy, offer_at(70, [9], 400)]) == [:declined(:too_near), booked(9)]
   expect outcomes([fussy, offer_at(81, [9], 200)]) == [booked(2), booked(9)]
+}
+
+fn for_days(offer: Offer, min_distance_km: Int, distance_days: Int?) -> Offer {
+  Offer { ..offer, min_distance_km, distance_days: distance_days.map(days => DistanceDays(days)) }
+}
+
+test "a distance covers just its days, before and after the show" {
+  fussy = for_days(offer_at(50, [5], 300), 30, 3)
+  for day in 1..=10 {
+    expected = if 2 <= day <= 8 { Outcome.declined(:too_near) } else { booked(day) }
+    expect outcomes([fussy, offer_at(70, [day], 200)]) == [booked(5), expected]
+    expect outcomes([offer_at(70, [day], 200), fussy]) == [expected, booked(5)]
+  }
+}
+
+test "a distance may cover from one end of the season to the other" {
+  for (days, expected) in [
+    (8, booked(10)),
+    (9, :declined(:too_near)),
+    (366, :declined(:too_near)),
+  ] {
+    fussy = for_days(offer_at(50, [1], 300), 30, days)
+    expect outcomes([fussy, offer_at(70, [10], 200)]) == [booked(1), expected]
+  }
+}
+
+// The halls are 20 km and 4 days apart.
+test "each hall's distance goes with its own days" {
+  (km, days, is_allowed) = each<(Int, Int?, Bool)>(
+    (30, 3, true),
+    (30, 4, false),
+    (30, none, false),
+    (10, 9, true),
+    (10, none, true),
+  )
+
+  first = for_days(offer_at(50, [2], 300), 30, 1)
+  expect outcomes([first, for_days(offer_at(70, [6], 200), km, days)])
+    == [booked(2), if is_allowed { booked(6) } else { :declined(:too_near) }]
 }
 
 type Radius = Int where 1 <= it <= 150
@@ -120,10 +159,12 @@ test "every tour can be planned, and each booked hall is told its date" (seed: I
 // What NOTES.md says that a hall is told, if it isn't among the shows.
 fn true_obstacle(model: Model, shows: [(Size, Date)], hall: Size, offer: Offer) -> Obstacle {
   if model.dates.all(date => model.gain_of([(hall, date)]) is none) { return :too_far }
-  if shows.any(show => model.are_too_near(hall, show.0)) { return :too_near }
 
-  best = offer.dates.filter_map(date => model.gain_of(shows + [(hall, date)])).max()
-    else return :no_free_date
+  best = offer.dates.filter_map(date => model.gain_of(shows + [(hall, date)])).max() else {
+    is_near = offer.dates.any(date => shows.any(show => model.are_too_near((hall, date), show)))
+    return if is_near { :too_near } else { :no_free_date }
+  }
+
   expect model.gain_of(shows) is some(gain) and best < gain  // Or it should have been booked.
   :fee_too_low
 }

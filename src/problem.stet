@@ -1,7 +1,7 @@
 // A tour to be planned, with its distances worked out once. The search knows a hall by its position
 // in `bids`, and a date by its day of the season, counted from 0.
 import time { Date }
-import ./offer { Bid }
+import ./offer { Bid, Offer }
 import ./place { meters_between }
 import ./terms { Km, Season, Terms }
 
@@ -13,7 +13,7 @@ pub type Problem {
   pub readonly offered_days: List<List<Int>>,  // For each hall, in order and without repeats.
   pub readonly standing_days: List<Int>,       // The first halls are already booked, on these days.
   roads: List<List<Km>>,
-  rivals: List<List<Bool>>,
+  gaps: List<List<u16>>,
 }
 
 pub fn Problem.new(
@@ -30,12 +30,18 @@ pub fn Problem.new(
 
   places = bids.map(bid => bid.offer.location) + [terms.home]
   roads = places.map(from => places.map(to => terms.road_km(from, to)))
-  rivals = bids.map(a => bids.map(b => {
-    wanted_km = max(a.offer.min_distance_km, b.offer.min_distance_km)
-    meters_between(a.offer.location, b.offer.location) < wanted_km * 1_000
+  gaps = bids.map(a => bids.map(b => {
+    meters = meters_between(a.offer.location, b.offer.location)
+    u16(max(gap_wanted(a.offer, meters, dates.size), gap_wanted(b.offer, meters, dates.size)))
   }))
 
-  Problem { season, terms, bids, dates, offered_days, standing_days, roads, rivals }
+  Problem { season, terms, bids, dates, offered_days, standing_days, roads, gaps }
+}
+
+// How many days apart this offer wants its show from one that's `meters` away.
+fn gap_wanted(offer: Offer, meters: Int, season_days: Int) -> Int {
+  if meters >= offer.min_distance_km * 1_000 { return 0 }
+  (offer.distance_days else return season_days) + 1
 }
 
 // Home is the place that comes after the halls.
@@ -46,5 +52,6 @@ pub fn Problem.is_standing(self, hall: Size) -> Bool { hall < @standing_days.siz
 
 pub fn Problem.km(self, from: Size, to: Size) -> Km { @roads[from][to] }
 
-// Whether either hall's distance condition rules out booking both.
-pub fn Problem.are_rivals(self, hall: Size, other: Size) -> Bool { @rivals[hall][other] }
+// How many days apart two halls' shows have to be, to meet both distance conditions. It's 0 if the
+// halls are far enough apart, and at least the season's length if they can't both be booked.
+pub fn Problem.gap_needed(self, hall: Size, other: Size) -> Int { @gaps[hall][other] }

@@ -10,6 +10,11 @@ import ./terms { Money }
 
 pub data Booking { hall: Size, day: Int }
 
+// Whether either hall's distance condition rules out making both bookings.
+pub fn are_rivals(problem: Problem, a: Booking, b: Booking) -> Bool {
+  (a.day - b.day).abs() < problem.gap_needed(a.hall, b.hall)
+}
+
 // A gain for each Evening, or none if the tour can't be driven that way.
 type Gains = [Money?; 2]
 
@@ -102,8 +107,40 @@ pub fn Route.day_of(self, hall: Size) -> Int? {
   @bookings.first_where(booking => booking.hall == hall)?.day
 }
 
-pub fn Route.has_rival(self, problem: Problem, hall: Size) -> Bool {
-  @bookings.any(booking => problem.are_rivals(hall, booking.hall))
+// A hall's days on which it would have no rival, in order. `steps` is how many rivals and days had
+// to be compared one by one, which is none if every distance covers the whole tour.
+pub data Clear { days: List<Int>, steps: Int }
+
+data Span { first: Int, last: Int }
+
+// This takes one pass over the bookings and one over the days, since the search often asks.
+pub fn Route.clear_days(self, problem: Problem, hall: Size) -> Clear {
+  var ruled_out = List<Span>(), steps = 0  // The spans are in order, and don't overlap.
+  for booking in @bookings {
+    gap = problem.gap_needed(hall, booking.hall)
+    if gap == 0 { continue }
+    if gap >= problem.dates.size { return Clear { days: [], steps } }
+
+    steps += 1
+    var span = Span { first: booking.day - gap + 1, last: booking.day + gap - 1 }
+    while ruled_out.last() is some(earlier) and earlier.last >= span.first {
+      span = Span { first: min(earlier.first, span.first), last: max(earlier.last, span.last) }
+      ruled_out.pop()
+    }
+
+    ruled_out.push(span)
+  }
+
+  offered = problem.offered_days[hall]
+  if ruled_out.is_empty() { return Clear { days: offered, steps } }
+
+  var days = List<Int>(), next = 0
+  for day in offered {
+    while next < ruled_out.size and ruled_out[next].last < day { next += 1 }
+    if next == ruled_out.size or day < ruled_out[next].first { days.push(day) }
+  }
+
+  Clear { days, steps: steps + offered.size }
 }
 
 fn Route.position_for(self, day: Int) -> Size {
@@ -135,10 +172,10 @@ fn Route.run_through(self, at: Size, day: Int) -> Int {
 
 pub data Opening { booking: Booking, gain: Money }
 
-// The best of a hall's days that this route has room for. Ties go to the earliest.
-pub fn Route.best_opening(self, problem: Problem, hall: Size) -> Opening? {
+// The best of a hall's clear days that this route has room for. Ties go to the earliest.
+pub fn Route.best_opening(self, problem: Problem, hall: Size, clear: Clear) -> Opening? {
   var best: Opening? = none
-  for day in problem.offered_days[hall] {
+  for day in clear.days {
     booking = Booking { hall, day }
     gain = @gain_with(problem, booking) else continue
     if best is some(earlier) and earlier.gain >= gain { continue }

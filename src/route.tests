@@ -4,13 +4,17 @@ import ./earnings
 import ./itinerary
 import ./model { Model }
 
+fn Route.has_rival(self, problem: Problem, wanted: Booking) -> Bool {
+  @bookings.any(booking => are_rivals(problem, booking, wanted))
+}
+
 // Books the halls on any days that have room, whether or not they pay.
 fn any_route(problem: Problem, seed: Int) -> Route {
   var route = Route.empty(problem), rng = random.new(seed)
   for hall in 0..problem.bids.size {
     day = rng.choice(problem.offered_days[hall]) else panic("every hall offers a day")
     booking = Booking { hall, day }
-    if route.has_rival(problem, hall) { continue }
+    if route.has_rival(problem, booking) { continue }
     gain = route.gain_with(problem, booking) else continue
     route = route.adding(problem, booking)
     expect route.gain == gain
@@ -48,9 +52,10 @@ test "one more booking is priced, or refused, as a plain model would" (seed: Int
   for hall in 0..problem.bids.size {
     if route.day_of(hall) is not none { continue }
     for day, date in model.dates {
-      gain = route.gain_with(problem, Booking { hall, day })
+      booking = Booking { hall, day }
+      gain = route.gain_with(problem, booking)
       expect model.gain_of(shows + [(hall, date)])
-        == if route.has_rival(problem, hall) { none } else { gain }
+        == if route.has_rival(problem, booking) { none } else { gain }
     }
   }
 }

@@ -3,7 +3,7 @@
 // good routes, but not always the best. It works around any bookings that already stand.
 import random { Rng }
 import ./problem { Problem }
-import ./route { Booking, Route }
+import ./route { are_rivals, Booking, Route }
 import ./terms { Money }
 
 // Work is counted and not timed, so that the same offers always give the same tour. It's counted as
@@ -14,6 +14,7 @@ const rounds_per_pair_of_halls = 25
 const usual_work_allowed = 1_500_000_000
 const work_per_day_tried = 25  // Comparing two halls counts as 1.
 const work_per_stop_priced = 50
+const work_per_clearing_step = 3
 
 const max_days_torn_out = 8
 
@@ -68,9 +69,9 @@ fn work_to_price(route: Route) -> Int { work_per_stop_priced * (route.bookings.s
 // The bookings that could be the only one added to those that stand, in order of their halls.
 fn reachable_bookings(problem: Problem, standing: Route) -> List<Booking> {
   var bookings = List<Booking>()
-  for hall, days in problem.offered_days {
-    if problem.is_standing(hall) or standing.has_rival(problem, hall) { continue }
-    for day in days {
+  for hall in 0..problem.bids.size {
+    if problem.is_standing(hall) { continue }
+    for day in standing.clear_days(problem, hall).days {
       booking = Booking { hall, day }
       if standing.gain_with(problem, booking) is not none { bookings.push(booking) }
     }
@@ -102,7 +103,7 @@ fn shake(
 fn force(problem: Problem, start: Route, wanted: Booking, edit work: Int) -> Route? {
   work += work_to_price(start)
   var route = try start.keeping(problem, booking => {
-    booking.hall != wanted.hall and not problem.are_rivals(booking.hall, wanted.hall)
+    booking.hall != wanted.hall and not are_rivals(problem, booking, wanted)
   })
 
   while route.gain_with(problem, wanted) is none {
@@ -134,10 +135,11 @@ fn add_halls_that_pay(problem: Problem, edit route: Route, halls: [Size], edit w
   count_before = route.bookings.size
   for hall in halls {
     work += 1 + route.bookings.size
-    if route.day_of(hall) is not none or route.has_rival(problem, hall) { continue }
+    if route.day_of(hall) is not none { continue }
 
-    work += work_per_day_tried * problem.offered_days[hall].size
-    opening = route.best_opening(problem, hall) else continue
+    clear = route.clear_days(problem, hall)
+    work += work_per_clearing_step * clear.steps + work_per_day_tried * clear.days.size
+    opening = route.best_opening(problem, hall, clear) else continue
     if opening.gain < route.gain { continue }
 
     work += work_to_price(route)
