@@ -1,7 +1,7 @@
 // Generated tours, in which halls often compete for days and audiences.
 import random
 import time
-import ./offer { Bid, Offer }
+import ./offer { Bid, DistanceDays, Offer }
 import ./place { Place }
 import ./problem { Problem }
 import ./samples { april, offer_at, season, usual_terms }
@@ -40,6 +40,22 @@ pub fn small_problem(seed: Int, max_halls: Int = 7, max_days: Int = 14) -> Probl
   }
 
   Problem(season(1, day_count), terms, bids)
+}
+
+// Whether a generated tour is used as it is, or most of its halls give `distance_days`.
+pub type Cover = whole_tour | some_days
+
+pub fn Cover.apply(self, problem: Problem, seed: Int) -> Problem {
+  if self is :whole_tour { return problem }
+  var bids = copy problem.bids, rng = random.new(~seed)
+  for edit bid in bids {
+    if rng.chance(0.2) { continue }
+    most_days = if rng.chance(0.7) { 4 } else { problem.dates.size }
+    bid.offer.distance_days = DistanceDays(1 + rng.below(most_days))
+    if rng.chance(0.5) { bid.offer.min_distance_km = rng.below(200) }
+  }
+
+  Problem(problem.season, problem.terms, bids)
 }
 
 // A long season, in which trying one booking may undo most of a route. The halls stand in a line,

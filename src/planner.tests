@@ -1,6 +1,6 @@
 // The usual terms are 200 km a day, 2 shows in a row, 0.25 a km, 70 a night and 40 for a day at
 // home.
-import ./cases { small_problem }
+import ./cases { Cover, small_problem }
 import ./globe { Bearing, travel }
 import ./model { Model }
 import ./offer { DistanceDays, Offer }
@@ -146,7 +146,8 @@ test "dates are chosen to keep a trip short, in whatever order they were offered
 
 // `plan` panics if its own checks fail.
 test "every tour can be planned, and each booked hall is told its date" (seed: Int) {
-  problem = small_problem(seed)
+  cover = each(Cover.all)
+  problem = cover.apply(small_problem(seed), seed)
   made = plan(problem.season, problem.terms, problem.bids)
   expect made.outcomes.count((_, outcome) => outcome is :booked(_)) == made.statement.fees.size
   for hall, outcome in made.outcomes {
@@ -196,13 +197,26 @@ fn check_answers(problem: Problem) -> List<Obstacle> {
 }
 
 test "each unsuccessful hall is told what really stood in its way" (seed: Int) {
-  _ = check_answers(small_problem(seed, max_halls: 12, max_days: 20))
+  cover = each(Cover.all)
+  _ = check_answers(cover.apply(small_problem(seed, max_halls: 12, max_days: 20), seed))
 }
 
 test "the generated tours bring up every obstacle" {
+  cover = each(Cover.all)
   var seen = List<Obstacle>()
-  for seed in 0..100 { seen.append(check_answers(small_problem(seed))) }
+  for seed in 0..100 {
+    seen.append(check_answers(cover.apply(small_problem(seed), seed)))
+  }
+
   for obstacle in Obstacle.all { expect seen.count(it => it == obstacle) >= 10 }
+}
+
+test "distance_days that reach across the season change no route or reason" (seed: Int) {
+  problem = small_problem(seed, max_halls: 12, max_days: 20)
+  distance_days = DistanceDays(max(problem.dates.size - 1, 1))
+  bids = problem.bids.map(bid => Bid { ..bid, offer: Offer { ..bid.offer, distance_days } })
+  expect plan(problem.season, problem.terms, bids).outcomes
+    == plan(problem.season, problem.terms, problem.bids).outcomes
 }
 
 test "each obstacle is put down to dates, distance or cost" {

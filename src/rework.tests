@@ -2,7 +2,7 @@
 // home.
 import random
 import time { Date }
-import ./cases { small_problem }
+import ./cases { Cover, small_problem }
 import ./globe { travel }
 import ./model { Model }
 import ./offer { Offer }
@@ -68,7 +68,8 @@ fn gain_of(plan: Plan, terms: Terms) -> Money {
 }
 
 test "after each cancellation, the journey is the best that a plain model finds" (seed: Int) {
-  problem = small_problem(seed, max_halls: 12, max_days: 20)
+  cover = each(Cover.all)
+  problem = cover.apply(small_problem(seed, max_halls: 12, max_days: 20), seed)
   model = Model(problem.season, problem.terms, problem.bids)
   var plan = planner.plan(problem.season, problem.terms, problem.bids), rng = random.new(seed)
   var shows = shows_in(plan, problem.bids)
@@ -128,7 +129,8 @@ fn Gap.model(self) -> Model { Model(@problem.season, @problem.terms, @bids()) }
 fn Gap.refilled(self) -> Plan { refill(@plan, @problem.season, @problem.terms, @standbys) }
 
 test "a refill keeps every show, loses nothing and leaves no hall worth adding" (seed: Int) {
-  gap = gap_in(small_problem(seed, max_halls: 12, max_days: 20), seed)
+  cover = each(Cover.all)
+  gap = gap_in(cover.apply(small_problem(seed, max_halls: 12, max_days: 20), seed), seed)
   (made, model, bids) = (gap.refilled(), gap.model(), gap.bids())
   (before, after) = (shows_in(gap.plan, bids), shows_in(made, bids))
   expect before.all(show => after.has(show))
@@ -155,9 +157,10 @@ test "a refill keeps every show, loses nothing and leaves no hall worth adding" 
 // The search doesn't promise the best route, so these seeds are fixed.
 test "it finds the best refill of 300 small tours" {
   set_time_limit(120s)
+  cover = each(Cover.all)
   var missed = List<Int>(), refilled = 0
   for seed in 0..300 {
-    gap = gap_in(small_problem(seed, max_halls: 9), seed)
+    gap = gap_in(cover.apply(small_problem(seed, max_halls: 9), seed), seed)
     made = gap.refilled()
     best = gap.model().best_possible(shows_in(gap.plan, gap.bids()))
     if best != gain_of(made, gap.problem.terms) { missed.push(seed) }

@@ -1,5 +1,5 @@
 import tasks
-import ./cases { awkward_problem, small_problem, spring_problem }
+import ./cases { Cover, awkward_problem, small_problem, spring_problem }
 import ./model { Model }
 import ./offer { Bid, Offer }
 import ./samples { april, east, fingerprint, offer_at, season, usual_terms }
@@ -7,9 +7,10 @@ import ./samples { april, east, fingerprint, offer_at, season, usual_terms }
 // The search doesn't promise the best route, so these seeds are fixed.
 test "it finds the best route of 300 small tours" {
   set_time_limit(120s)
+  cover = each(Cover.all)
   var missed = List<Int>()
   for seed in 0..300 {
-    problem = small_problem(seed)
+    problem = cover.apply(small_problem(seed), seed)
     best = Model(problem.season, problem.terms, problem.bids).best_possible()
     if best_route(problem).gain != best { missed.push(seed) }
   }
@@ -38,7 +39,9 @@ test "it gives up the highest fee for two halls that it would shut out" {
 // doesn't rely on the search's own count. A hundredth of the usual work keeps this quick.
 test "no offers make the search do much more work than it's allowed" (seed: Int) {
   set_time_limit(120s)
-  for problem in [awkward_problem(seed), small_problem(seed, max_halls: 60, max_days: 30)] {
+  cover = each(Cover.all)
+  for tour in [awkward_problem(seed), small_problem(seed, max_halls: 60, max_days: 30)] {
+    problem = cover.apply(tour, seed)
     limits = tasks.Limits { cpu: :total(1s) }
     expect tasks.isolated(limits, () => best_route(problem, usual_work_allowed / 100).gain) succeeds
   }
@@ -62,7 +65,7 @@ test "an offer that's out of reach makes no difference to the route" (
   position: Size,
 ) {
   set_time_limit(120s)
-  problem = spring_problem(seed, hall_count)
+  problem = each(Cover.all).apply(spring_problem(seed, hall_count), seed)
   (km, days) = if is_overseas { (15_000, [1, 15, 30]) } else { (900, [1, 2, 3]) }
   far = Offer { ..offer, location: east(km), dates: days.map(day => april(day)) }
 
