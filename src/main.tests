@@ -427,7 +427,7 @@ fn expect_sealed_from_birch(birch_offer: Str, told: Str, first: Str, second: Str
 
 // This differs from `usual_offer` in every field.
 fn other_offer(north: F64, date: Str, fee: Int, min_distance_km: Int) -> Text {
-  offer_body(north, [date], fee, min_distance_km).replace("true", "false")
+  covering(offer_body(north, [date], fee, min_distance_km).replace("true", "false"), "5")
 }
 
 test "a booked hall learns nothing of another that's booked" with scenarios {
@@ -784,9 +784,8 @@ fn bidder(
 ) -> TestClient {
   hall = invited_hall(tess.performer, tess.tour, name)
   expect invite(omar.performer, omar.tour, name).status() == 201
-  dates = in_april(days)
-  offer = offer_body(north, dates.map(date => date[..]), fee, min_distance_km)
-  expect hall.put("{tess.tour}/offer", offer.replace("true", "false")).status() == 200
+  offer = bedless_offer(north, days, fee, min_distance_km)
+  expect hall.put("{tess.tour}/offer", offer).status() == 200
   hall
 }
 
@@ -1412,6 +1411,101 @@ test "distance_days is a whole number from 1 to 366, or null for the whole tour"
     cedar = tess.cedar([20])
     expect tess.close() == ["ashby 2035-04-03", "278.00"]
     expect tess.result_of(cedar).text_at("reason") == "distance"
+  })
+}
+
+test "a near hall is booked once the dates are more than distance_days apart" with scenarios {
+  with_long_tour(tess => {
+    _ = (tess.ashby([3], 300), tess.cedar([11]))
+    expect tess.close() == ["ashby 2035-04-03", "cedar 2035-04-11", "499.00"]
+  })
+}
+
+test "a near hall is declined on the last day that's covered" with scenarios {
+  with_long_tour(tess => {
+    (_, cedar) = (tess.ashby([3], 300), tess.cedar([10]))
+    expect tess.close() == ["ashby 2035-04-03", "278.00"]
+    expect tess.result_of(cedar).text_at("reason") == "distance"
+  })
+}
+
+test "distance_days cover the days before a show too" with scenarios {
+  with_long_tour(tess => {
+    _ = (tess.ashby([12], 300), tess.cedar([4, 5]))
+    expect tess.close() == ["cedar 2035-04-04", "ashby 2035-04-12", "499.00"]
+  })
+}
+
+test "distance_days are counted from the date that the hall is given" with scenarios {
+  with_long_tour(tess => {
+    _ = (tess.ashby([3, 15], 200), tess.cedar([5]))
+    expect tess.close() == ["cedar 2035-04-05", "ashby 2035-04-15", "399.00"]
+  })
+}
+
+// The 3rd is too near Cedar's show, the 5th is that show's own day, and the 15th is Birch's.
+test "a hall's reason goes date by date" with scenarios {
+  (days, fee, reason) = each<(List<Int>, Int, Str)>(
+    ([3, 15], 100, "distance"),
+    ([15], 100, "dates"),
+    ([3, 18], 50, "cost"),
+    ([5], 100, "distance"),
+  )
+
+  with_long_tour(tess => {
+    _ = tess.cedar([5])
+    _ = offering_hall(tess.performer, tess.tour, "birch", bedless_offer(-0.3, [15], 300))
+    ashby = tess.ashby(days, fee)
+    expect tess.close() == ["cedar 2035-04-05", "birch 2035-04-15", "499.00"]
+    expect tess.result_of(ashby).text_at("reason") == reason
+  })
+}
+
+test "distance_days are counted from a standby date, even after a restart" with scenarios {
+  with_long_tour(tess => {
+    (ashby, _) = (tess.ashby([3], 200), tess.cedar([5]))
+    expect tess.close() == ["cedar 2035-04-05", "221.00"]
+    expect tess.result_of(ashby).text_at("reason") == "distance"
+
+    expect tess.stand_by(ashby, [12]).status() == 200
+    expect tess.refill() == ["cedar 2035-04-05", "221.00"]
+    expect tess.stand_by(ashby, [12, 13]).status() == 200
+    start([])
+    expect tess.refill() == ["cedar 2035-04-05", "ashby 2035-04-13", "399.00"]
+  })
+}
+
+test "a show that stands keeps its distance_days through a restart and a refill" with scenarios {
+  with_long_tour(tess => {
+    (_, cedar) = (tess.ashby([3], 300), tess.cedar([5]))
+    expect tess.close() == ["ashby 2035-04-03", "278.00"]
+    expect tess.stand_by(cedar, [10, 11]).status() == 200
+    start([])
+    expect tess.refill() == ["ashby 2035-04-03", "cedar 2035-04-11", "499.00"]
+  })
+}
+
+// Ashby is booked whichever offer it makes. Cedar is booked on the 20th, and declined on the 5th.
+test "neither a near hall nor the performer learns a hall's distance_days" with scenarios {
+  (date, other_value, outcome) = each((20, "12", "booked"), (5, "null", "declined"))
+  two_worlds.run(with_server, worlds => {
+    performer = sign_up("tess")
+    tess = Touring { performer, tour: announce(performer, april_2035.replace("04-10", "04-20")) }
+    (ashby, cedar) = (invited_hall(performer, tess.tour, "ashby"), tess.cedar([date]))
+    _ = worlds.secretly_either(
+      owner: ashby,
+      outsiders: [performer, cedar],
+      () => ashby.put("{tess.tour}/offer", ashby_offer([3], 300)),
+      () => ashby.put("{tess.tour}/offer", ashby_offer([3], 300, other_value)),
+    )
+
+    _ = tess.close()
+    expect tess.result_of(cedar).text_at("outcome") == outcome
+    for (client, statuses) in [(performer, [403, 409, 409]), (cedar, [409, 403, 403])] {
+      paths = ["{tess.tour}/offer", "{tess.tour}/halls/ashby", tess.tour]
+      expect paths.map(path => client.delete(path).status()) == statuses
+      try_standby(client, tess.tour)
+    }
   })
 }
 
