@@ -113,8 +113,9 @@ pub data Clear { days: List<Int>, steps: Int }
 
 data Span { first: Int, last: Int }
 
-// This takes one pass over the bookings and one over the days, since the search often asks.
-pub fn Route.clear_days(self, problem: Problem, hall: Size) -> Clear {
+// This takes one pass over the bookings and one over the days, since the search often asks. It's
+// inline because the call would cost more than the answer, when most halls are shut out at once.
+pub inline fn Route.clear_days(self, problem: Problem, hall: Size) -> Clear {
   var ruled_out = List<Span>(), steps = 0  // The spans are in order, and don't overlap.
   for booking in @bookings {
     gap = problem.gap_needed(hall, booking.hall)

@@ -139,6 +139,7 @@ fn add_halls_that_pay(problem: Problem, edit route: Route, halls: [Size], edit w
 
     clear = route.clear_days(problem, hall)
     work += work_per_clearing_step * clear.steps + work_per_day_tried * clear.days.size
+    if clear.days.is_empty() { continue }
     opening = route.best_opening(problem, hall, clear) else continue
     if opening.gain < route.gain { continue }
 
