@@ -1,6 +1,7 @@
 // Runs the largest tour through the built server: 500 halls, which each offer all of 366 days. The
 // server is killed as it plans, and the itinerary is then audited from the replies alone. Then some
-// halls cancel, all of the declined ones stand by, and the same is done to a refill.
+// halls cancel, all of the declined ones stand by, and the same is done to a refill. All of that is
+// repeated for a later tour, in which most halls want far more distance, but only for some days.
 import exec
 import json
 import random
@@ -16,17 +17,27 @@ const cancellation_count = 30
 const max_daily_km = 150
 const max_consecutive_shows = 3
 
-fn gather_offers(performer: web.Client, id: Str, dates: [Date]) -> Map<Text, Hall> {
+fn gather_offers(
+  performer: web.Client,
+  apis: [web.Client],
+  id: Str,
+  dates: [Date],
+  gives_days: Bool,
+) -> Map<Text, Hall> {
   var halls = Map<Text, Hall>(), rng = random.new(7)
-  for i in 0..hall_count {
+  for i, api in apis {
     name = "hall {i}"
-    api = join(name)
-    offer = Offer {
+    var offer = Offer {
       location: Place { latitude: 50.0 + rng.float() * 8.0, longitude: rng.float() * 8.0 - 6.0 },
       dates,
       fee: Money.units(10_000 + rng.below(40_000)),
       bed_included: rng.chance(0.5),
       min_distance_km: rng.below(25),
+    }
+
+    if gives_days and rng.chance(0.8) {
+      offer.min_distance_km = rng.below(120)
+      offer.distance_days = 1 + rng.below(if rng.chance(0.9) { 14 } else { 366 })
     }
 
     halls[name] = Hall { api, offer }
@@ -65,9 +76,11 @@ fn audit(itinerary: Itinerary, halls: Map<Text, Hall>, id: Str) -> Map<Text, Dat
     told = hall.api.get_json<HallResult>("/tours/{id}/result")
     told_date = if told.outcome == "booked" { told.date } else { none }
     insist(told_date == booked.get(name), "a hall is told what the itinerary says")
-    if not booked.has(name) { continue }
-    for other, _ in booked {
+    date = booked.get(name) else continue
+    for other, other_date in booked {
       if other == name { continue }
+      days_apart = time.days_between(date, other_date).abs()
+      if hall.offer.distance_days is some(covered) and days_apart > covered { continue }
       km = km_between(hall.offer.location, halls[other].offer.location)
       insist(km >= F64(hall.offer.min_distance_km), "every distance condition is honored")
     }
@@ -89,10 +102,13 @@ fn cancel_some(booked: Map<Text, Date>, halls: Map<Text, Hall>, id: Str) -> Map<
   left
 }
 
-fn main() {
-  var server = start()
-  dates = year_ahead()
-  performer = join("tess")
+fn run_tour(
+  edit server: exec.Child,
+  performer: web.Client,
+  apis: [web.Client],
+  dates: [Date],
+  gives_days: Bool,
+) {
   terms = Terms {
     home,
     max_daily_km,
@@ -103,7 +119,7 @@ fn main() {
   }
 
   id = announce(performer, dates, terms)
-  halls = gather_offers(performer, id, dates)
+  halls = gather_offers(performer, apis, id, dates, gives_days)
 
   _ = performer.post("/tours/{id}/close", :empty)
   _ = exec.stop(server, :kill, 0s)
@@ -127,5 +143,13 @@ fn main() {
   insist(left.all((name, date) => refilled.get(name) == date), "the other bookings stand")
   insist(refilled.all((name, _) => left.has(name) or not booked.has(name)), "canceling is final")
   insist(refilled.size > left.size, "the gap is refilled")
+}
+
+fn main() {
+  var server = start()
+  performer = join("tess")
+  apis = List.filled_by(hall_count, i => join("hall {i}"))
+  run_tour(edit server, performer, apis, year_ahead(), gives_days: false)
+  run_tour(edit server, performer, apis, year_ahead(24h * 400), gives_days: true)
   insist(exec.stop(server, :term, 10s) is :exited(0), "the server stops cleanly")
 }

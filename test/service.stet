@@ -18,6 +18,7 @@ pub data Offer {
   fee: Money,
   bed_included: Bool,
   min_distance_km: Int,
+  distance_days: Int? = none,
 }
 
 pub Offer is Json
@@ -72,8 +73,8 @@ pub fn join(name: Str) -> web.Client {
   api
 }
 
-pub fn year_ahead() -> List<Date> {
-  first_day = time.date(Clock.now() + 72h)
+pub fn year_ahead(lead: Duration = 72h) -> List<Date> {
+  first_day = time.date(Clock.now() + lead)
   first_day.through(first_day.plus_days(365) else panic("the calendar has run out"))
 }
 
