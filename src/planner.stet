@@ -5,6 +5,7 @@ import ./earnings { Statement }
 import ./itinerary { Day }
 import ./legs
 import ./offer { Bid }
+import ./place { meters_between }
 import ./problem { Problem }
 import ./route { Booking, Route }
 import ./search
@@ -94,6 +95,25 @@ pub spec fn is_sound(made: Plan, season: Season, terms: Terms) -> Bool {
     and is_whole_journey(made.days, terms)
     and adds_up(made.statement, made.days, terms)
     and agrees(made.outcomes, made.days)
+}
+
+// A hall never loses its audience. It can count its days off in the itinerary, either way from its
+// show, and find no show too near, whatever the other halls allowed. If it gave no number, it can
+// count the longest season.
+claim every made: Plan, season: Season, terms: Terms {
+  if is_sound(made, season, terms) {
+    every i, day in made.days {
+      every j, other_day in made.days {
+        if i != j and day.show is some(bid) and other_day.show is some(other) {
+          covered = bid.offer.distance_days else 366
+          if i - covered <= j <= i + covered {
+            meters_between(bid.offer.location, other.offer.location)
+              >= bid.offer.min_distance_km * 1_000
+          }
+        }
+      }
+    }
+  }
 }
 
 // ## Planning
