@@ -86,6 +86,11 @@ and a performer who's taken off the list can still run the tours that they have.
 - `home_day_value` is what a whole day at home is worth to the performer. It steers the route, and
   isn't taken off the earnings.
 - A drive is the straight line times `terms.road_factor`, which is 1.30 unless you give it.
+- An offer may have `distance_days`, a whole number from 1 to 366. Its `min_distance_km` then covers
+  only that many days before and after its show, whichever date it's given, at closing or in a
+  refill. With 7, a show on 3 April covers 10 April, and not 11 April. If it's missing or null, the
+  distance covers the whole tour, and replies leave the field out. Once it has been used, an earlier
+  release won't start on the data.
 - An offer holds all of its dates until its tour is planned, and then only the one that was booked,
   if any. One that's replaced, withdrawn or deleted holds nothing, and nor does a canceled booking.
   A standby holds its dates too. If a hall offers or stands by for a date that it holds for another
@@ -171,7 +176,8 @@ NOTES.md has the choices that were made where the spec is silent.
 **Checked on every plan,** and it's proved that the planner returns none that fails. If one did
 fail, the tour would stay in `planning`, or the cancellation would get 500, with an error in the
 log.
-- A hall is booked at most once, on one of its dates, with no other show nearer than it allowed.
+- A hall is booked at most once, on one of its dates. No other show is nearer than it allowed within
+  its `distance_days`, or on any day of the tour if it gave none.
 - No day has more driving, and no run has more shows, than the performer's limits.
 - The days' kilometers are the whole journey, from home to each hall and back, and a bed is only
   free if its hall offered one.
@@ -194,9 +200,10 @@ about held dates, the last is what keeps a hall from being booked twice.
 - Those about replies are on the functions that the GET handlers call. A new GET fails the proof
   until it's listed in src/privacy.stet, but nothing proves that its handler calls only that.
 - They don't say what a result implies. A hall that's told "distance" knows that another show is
-  near, and the performer is told each loser's reason. The search tries any losing offer that's
-  within reach, so those can affect which route it finds, as a standby's dates can in a refill. A
-  hall that gets `no_route` knows that another show depends on its own.
+  near, and the performer is told each loser's reason. Which dates are booked or passed over can
+  hint at a hall's `distance_days`. The search tries any losing offer that's within reach, so those
+  can affect which route it finds, as a standby's dates can in a refill. A hall that gets `no_route`
+  knows that another show depends on its own.
 
 **Only tested**
 - That an offer or a standby is saved as it was sent, and an invitation has its account's name.
@@ -208,6 +215,9 @@ about held dates, the last is what keeps a hall from being booked twice.
 - That a plan is always found, and is a good one. The search isn't sure to find the best. On 300
   small tours it matches an exhaustive model, which has distances and prices of its own. With 20
   halls or more, it may miss the best by several percent.
+- That a distance keeps nobody out beyond its `distance_days`. The tests against the model run both
+  with and without that field.
+- That a tour with no `distance_days` gets the same route and reasons as in the release before it.
 - That a hall's bed is used where that saves money, and no night is paid for needlessly.
 - That awkward offers don't make the search overrun, and that an offer that's out of reach makes no
   difference to the route.
@@ -224,4 +234,5 @@ about held dates, the last is what keeps a hall from being booked twice.
   itinerary shows no standby date that wasn't booked.
 - That a tour is still planned or refilled after a crash or a disk fault, and at the largest size,
   and that a refill is finished after the season has started.
-- That a tour from the release before cancellations can be changed. src/old_data has that data.
+- That a tour from the release before cancellations can be changed, and that an offer from before
+  `distance_days` still covers its whole tour. src/old_data has that data.
