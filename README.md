@@ -142,23 +142,24 @@ NOTES.md has the choices that were made where the spec is silent.
 - At closing, the planner gives each hall that offered an answer, which agrees with its itinerary.
 - Earnings are exactly the itemized fees minus the itemized costs, and those totals are the
   itinerary's fees, kilometers and paid nights at the performer's rates.
-- Once a plan is saved, each hall that offered has a saved result, which is the one in that plan.
+- When a tour is first planned, each hall that offered gets a saved result, which is the one in the
+  saved plan. That they still all agree after a cancellation or a refill is checked at each change.
 - A hall is shown its saved result. The performer is shown the saved plan's dates, shows,
   kilometers, nights, statement, reasons and cancellations. Neither is refused once the tour is
   planned, even during a refill.
 
 **Proved of every change to the stored data**
-- Only an invited hall writes its offer, though it's deleted if the invitation is. No offer changes
-  after closing, and a closed tour never reopens.
-- A result only changes in two ways. A booking is canceled, before the season, by its hall or the
-  performer, whichever the result names. Or a refill books a declined hall, which leaves standby.
-  Either way, the new result is the one in the saved plan.
+- Only an invited hall writes its offer, though it's deleted if the invitation is. An offer only
+  changes while its tour counts as open, and a closed tour never reopens. That a tour stops counting
+  as open at its deadline, or when it's closed early, is only tested.
+- A result only changes in two ways. Its hall or the performer cancels the booking before the
+  season, and the result says which of them did. Or a refill books a declined hall, which leaves
+  standby. Either way, the new result is the one in the saved plan.
 - Only the performer starts a refill, and only before the season. Only a declined hall sets its
-  standby, before the season, and no standby or booking changes while a refill waits.
-- A tour is only added, or takes back its season, if a whole day lies between it and each of its
-  performer's others, apart from those that are planned and have no booking, and no later change
-  brings two too close. That day is what keeps the limits from one tour to the next, if both have
-  the same home. The check of a season refuses no other.
+  standby, also before the season. Nobody can change a standby or a booking during a refill.
+- No change leaves two of a performer's tours without a whole day between them, and the check for
+  that refuses no season needlessly. A planned tour that has no booking doesn't count. That day is
+  what keeps the limits from one tour to the next, if both have the same home.
 - No offer, standby or cancellation leaves a hall holding one date for two tours, unless it already
   did. A new booking is checked instead (see below).
 
@@ -167,17 +168,17 @@ NOTES.md has the choices that were made where the spec is silent.
   plan, which holds the accepted offers and standbys, can only be opened for the performer, or to
   rework it for a cancellation or a refill. The rules that test each change open all of them too,
   but only to allow or refuse it.
-- No reply to a GET, not even a refusal, depends on another hall's saved offer, standby or result,
-  except that the performer can tell who has offered and who is on standby. Nor does one depend on
-  the plan, for anyone but the performer.
-- The search for a held date finds the earliest of the dates that its hall holds for another tour,
-  and finds none if there's none. So it depends on no other hall's offer or standby.
+- No reply to a hall's GET, not even a refusal, depends on the saved plan, or on another hall's
+  saved offer, standby or result. The performer's GETs can tell who has offered and who is on
+  standby, and learn the rest only from the plan.
+- When a hall sends dates, the check finds the earliest of them that it holds for another tour, if
+  there is one. No other hall's offer or standby affects that.
 
 **Checked on every plan,** and it's proved that the planner returns none that fails. If one did
 fail, the tour would stay in `planning`, or the cancellation would get 500, with an error in the
 log.
-- A hall is booked at most once, on one of its dates. No other show is nearer than it allowed within
-  its `distance_days`, or on any day of the tour if it gave none.
+- A hall is booked at most once, on a date that it offered or stood by for. No other show is nearer
+  than it allowed within its `distance_days`, or on any day of the tour if it gave none.
 - No day has more driving, and no run has more shows, than the performer's limits.
 - The days' kilometers are the whole journey, from home to each hall and back, and a bed is only
   free if its hall offered one.
@@ -192,7 +193,9 @@ and terms until it's canceled, and that a hall is only booked on a date that it 
 about held dates, the last is what keeps a hall from being booked twice.
 
 **Where the proofs stop**
-- They trust sign-in, the store, the job queue that hands a plan on to be saved, and JSON.
+- They trust sign-in, the store, the job queue and JSON.
+- They don't follow a plan all the way. It's only tested that the plan that's saved is the one that
+  was worked out, and that a cancellation is worked out with the tour's own limits and rates.
 - They're about calls that finish, and say nothing of a panic or of how long a reply takes.
 - They take the straight line between two places as given.
 - A distance condition is about one tour. Another tour may have a show nearer than the hall allowed.
@@ -203,7 +206,8 @@ about held dates, the last is what keeps a hall from being booked twice.
   near, and the performer is told each loser's reason. Which dates are booked or passed over can
   hint at a hall's `distance_days`. The search tries any losing offer that's within reach, so those
   can affect which route it finds, as a standby's dates can in a refill. A hall that gets `no_route`
-  knows that another show depends on its own.
+  knows that another show depends on its own. Any invited hall can see a tour go back to `planning`,
+  and so knows of a refill.
 
 **Only tested**
 - That an offer or a standby is saved as it was sent, and an invitation has its account's name.
@@ -213,8 +217,9 @@ about held dates, the last is what keeps a hall from being booked twice.
 - The straight line between two places, to the meter, and distance conditions a centimeter either
   side of their edge.
 - That a plan is always found, and is a good one. The search isn't sure to find the best. On 300
-  small tours it matches an exhaustive model, which has distances and prices of its own. With 20
-  halls or more, it may miss the best by several percent.
+  small tours it matches an exhaustive model, which has distances and prices of its own. But it can
+  miss by a lot, even with four halls: if they're far from home and their dates come in bunches,
+  such as weekends, it may book nobody though a tour would pay well. REVIEWS.md has an example.
 - That a distance keeps nobody out beyond its `distance_days`. The tests against the model run both
   with and without that field.
 - That a tour with no `distance_days` gets the same route and reasons as in the release before it.
@@ -227,8 +232,8 @@ about held dates, the last is what keeps a hall from being booked twice.
 - That an offer is kept from others by the replies to writes, and through planning. That's tried for
   a booked hall, for one that loses on dates, distance or cost, and for the performer.
 - That a cancellation leaves the best journey, and is only refused if there's none. That a refill
-  leaves no hall on standby that's worth adding. Both are compared with the model on generated
-  tours.
+  leaves no single hall on standby that's worth adding. Both are compared with the model on
+  generated tours.
 - The order of the refusals for a cancellation, a standby or a refill, and the order of `canceled`.
 - That the replies to writes tell no hall of another's standby or cancellation, and that the
   itinerary shows no standby date that wasn't booked.
