@@ -1544,6 +1544,27 @@ test "an offer that an older release saved still covers its whole tour" with sce
   })
 }
 
+// ## The order of the halls
+
+// Announces a season from 1 April 2035. `last_day` is a month and a day.
+fn touring_until(last_day: Str) -> Touring {
+  tess = sign_up("tess")
+  Touring { performer: tess, tour: announce(tess, april_2035.replace("04-10", last_day)) }
+}
+
+test "of two equal offers, the same one is booked whichever hall came first" with scenarios {
+  names = each(["ashby", "birch"], ["birch", "ashby"])
+  with_server(() => {
+    tess = touring_until("04-10")
+    for name in names {
+      _ = offering_hall(tess.performer, tess.tour, name, offer_for_days([3]))
+    }
+
+    expect tess.close() == ["ashby 2035-04-03", "278.00"]
+    expect tess.get("itinerary").json_at("unsuccessful") == `[{"hall":"birch","reason":"dates"}]`
+  })
+}
+
 // ## Approved performers
 
 fn with_performers(names: Str, scene: fn()) {
