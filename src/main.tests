@@ -2,6 +2,7 @@
 // 2027-03-01.
 import gzip
 import json
+import random
 import tasks
 import time
 import server/access_test { Customer }
@@ -1565,6 +1566,43 @@ test "of two equal offers, the same one is booked whichever hall came first" wit
   })
 }
 
+// Four halls have equal offers for two dates. Those that lose stand by for a third. Returns the
+// itinerary and the results, at closing and after a refill.
+fn replies_in_any_order(seed: Int) -> List<Text> {
+  names = ["ashby", "Birch", "cedar", "damson"]
+  var order = [0, 1, 2, 3], rng = random.new(seed), replies = List<Text>()
+  with_server(() => {
+    tess = touring_until("04-10")
+    var halls = Map<Int, TestClient>()
+    rng.shuffle(edit order)
+    for i in order { halls[i] = sign_up(names[i]) }
+    rng.shuffle(edit order)
+    for i in order {
+      expect invite(tess.performer, tess.tour, names[i]).status() == 201
+    }
+
+    rng.shuffle(edit order)
+    for i in order { expect tess.offer_from(halls[i], [3, 5]).status() == 200 }
+
+    expect tess.close().size == 3
+    replies.push(tess.get("itinerary").body)
+    for i in 0..4 { replies.push(tess.result_of(halls[i]).body) }
+
+    rng.shuffle(edit order)
+    for i in order { _ = tess.stand_by(halls[i], [8]) }
+    expect tess.refill().size == 4
+    replies.push(tess.get("itinerary").body)
+    for i in 0..4 { replies.push(tess.result_of(halls[i]).body) }
+  })
+
+  replies
+}
+
+test "the order of joining, inviting, offering and standing by changes no reply" (seed: Int)
+    with scenarios {
+  expect replies_in_any_order(seed) == replies_in_any_order(~seed)
+}
+
 // ## Approved performers
 
 fn with_performers(names: Str, scene: fn()) {
@@ -1640,7 +1678,7 @@ type Action =
 
 type Actions = List<Action> where it.size <= 12
 
-// Each has one date. No two halls offer the same fee, so the order of the offers decides nothing.
+// Each has one date, and no two halls offer the same fee.
 fn pitch_body(hall: Hall, pitch: Pitch) -> Text {
   (north, extra) = (F64(Int(hall)) * 0.1, Int(hall) * 31)
   match pitch {

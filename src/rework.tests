@@ -154,6 +154,22 @@ test "a refill keeps every show, loses nothing and leaves no hall worth adding" 
   if after == before { expect made == gap.plan }
 }
 
+// Equal fees make for many ties. The itinerary lists halls in the order of `outcomes`, which `==`
+// would ignore.
+test "the order of the offers and the standbys changes no plan" (seed: Int) {
+  drawn = each(Cover.all).apply(small_problem(seed, max_halls: 12, max_days: 20), seed)
+  (season, terms) = (drawn.season, drawn.terms)
+  var bids = drawn.bids.map(bid => Bid { ..bid, offer: Offer { ..bid.offer, fee: 300 } })
+  var gap = gap_in(Problem(season, terms, bids), seed), rng = random.new(seed)
+  (closed, refilled) = (planner.plan(season, terms, bids), gap.refilled())
+
+  rng.shuffle(edit bids)
+  rng.shuffle(edit gap.standbys)
+  for (made, again) in [(closed, planner.plan(season, terms, bids)), (refilled, gap.refilled())] {
+    expect again == made and again.outcomes.keys() == made.outcomes.keys()
+  }
+}
+
 // The search doesn't promise the best route, so these seeds are fixed.
 test "it finds the best refill of 300 small tours" {
   set_time_limit(120s)
