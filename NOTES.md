@@ -25,6 +25,7 @@ None.
     it.
 12. A refill never makes a tour worse by the weighing at closing, and leaves no single hall on
     standby that's still worth adding.
+13. The order in which halls join, are invited, offer or stand by never changes a tour.
 
 ## Other rules
 - If `PERFORMERS` names anyone, only those accounts may announce tours. The others get 403 before
@@ -51,7 +52,7 @@ None.
   drive up to a whole kilometer. A distance condition is a straight line, and a hall at exactly that
   distance meets it.
 - A hall that exactly covers its costs is booked. Between equal offers the choice is arbitrary, but
-  the same offers always give the same tour.
+  the same names and offers always give the same tour.
 - An unsuccessful hall is compared with the route at closing, date by date, with no other show
   moved. One that's out of reach is told distance. Otherwise it's told cost if one of its dates was
   both free and clear of nearby shows, or else distance if a nearby show ruled out any of them, and
@@ -66,4 +67,5 @@ None.
   cancel, that the tour has changed. The message names no hall, place or date.
 - A standby can be read at any time, and holds its dates until it's withdrawn or booked. A body that
   can't be read gets 400 first, as an offer's does, and `not_declined` comes before a bad date.
-- Cancellations on one date are ordered by name whatever its case.
+- Cancellations on one date are ordered by name whatever its case. So are the unsuccessful halls,
+  unless an earlier release closed the tour.

@@ -222,7 +222,7 @@ about held dates, the last is what keeps a hall from being booked twice.
   such as weekends, it may book nobody though a tour would pay well. REVIEWS.md has an example.
 - That a distance keeps nobody out beyond its `distance_days`. The tests against the model run both
   with and without that field.
-- That a tour with no `distance_days` gets the same route and reasons as in the release before it.
+- That the order in which halls join, are invited, offer or stand by changes no itinerary or result.
 - That a hall's bed is used where that saves money, and no night is paid for needlessly.
 - That awkward offers don't make the search overrun, and that an offer that's out of reach makes no
   difference to the route.

@@ -1,6 +1,7 @@
 // What a hall offers for one performance.
 import json { Json }
 import time { Date }
+import unicode
 import ./place { Place }
 import ./terms { max_season_days, Price }
 
@@ -27,3 +28,9 @@ pub Standby is Json
 
 // An offer that's been opened at closing, with the name of the hall that made it.
 pub data Bid { hall: Text, offer: Offer }
+
+// The search goes by a bid's position, and the store has bids in the order that their halls joined.
+// No two halls of a tour have the same name, so this order leaves nothing to that one.
+pub fn in_order_of_names(bids: [Bid]) -> List<Bid> {
+  bids.sorted_by(bid => (unicode.name_key(bid.hall), bid.hall))
+}

@@ -4,7 +4,7 @@ import time { Date }
 import ./earnings { Statement }
 import ./itinerary { Day }
 import ./legs
-import ./offer { Bid }
+import ./offer { Bid, in_order_of_names }
 import ./place { meters_between }
 import ./problem { Problem }
 import ./route { Booking, Route }
@@ -134,14 +134,15 @@ pub fn plan(season: Season, terms: Terms, bids: [Bid]) -> Plan {
   // The performer never pays to tour.
   claim result.statement.earnings >= 0
 
-  problem = Problem(season, terms, bids)
+  ordered = in_order_of_names(bids)
+  problem = Problem(season, terms, ordered)
   route = search.best_route(problem)
   days = legs.lay_out(problem, route.visits(problem))
   check_promises(days, season, terms, bids)
   statement = earnings.statement(days, terms)
   if statement.earnings < 0 { panic("the search found a tour that loses money") }
 
-  outcomes = answers(days, bids, hall => obstacle(problem, route, hall))
+  outcomes = answers(days, ordered, hall => obstacle(problem, route, hall))
   Plan { days, statement, outcomes }
 }
 

@@ -3,7 +3,7 @@
 import ./earnings
 import ./itinerary { Day }
 import ./legs
-import ./offer { Bid }
+import ./offer { Bid, in_order_of_names }
 import ./planner { Cancellation, Outcome, Plan }
 import ./problem { Problem }
 import ./route { Route }
@@ -105,7 +105,7 @@ fn around(shows: [Bid?], season: Season, terms: Terms, others: [Bid]) -> Problem
     days.push(day)
   }
 
-  Problem(season, terms, bids + others, days)
+  Problem(season, terms, bids + in_order_of_names(others), days)
 }
 
 fn checked_plan(

@@ -6,7 +6,7 @@ import ./cases { Cover, small_problem }
 import ./globe { travel }
 import ./model { Model }
 import ./offer { Offer }
-import ./samples { april, fingerprint, offer_at, season, usual_terms }
+import ./samples { april, offer_at, season, usual_terms }
 
 fn plan_for(offers: [Offer], terms: Terms = usual_terms) -> Plan {
   bids = List<Bid>.filled_by(offers.size, i => Bid { hall: "hall {i}", offer: offers[i] })
@@ -184,19 +184,4 @@ test "it finds the best refill of 300 small tours" {
   }
 
   expect missed == [] and refilled >= 50
-}
-
-// The fingerprint is from the release before `distance_days`.
-test "small tours with no distance_days keep their routes, reasons and refills" {
-  set_time_limit(120s)
-  var answers = List<Text>()
-  for seed in 0..100 {
-    problem = small_problem(seed, max_halls: 12, max_days: 20)
-    closed = planner.plan(problem.season, problem.terms, problem.bids)
-    for made in [closed, gap_in(problem, seed).refilled()] {
-      answers.push("{made.outcomes} {made.days.map(day => (day.km, day.km_after_show, day.night))}")
-    }
-  }
-
-  expect fingerprint(answers) == "53f844f529896a05"
 }
