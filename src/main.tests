@@ -1603,6 +1603,48 @@ test "the order of joining, inviting, offering and standing by changes no reply"
   expect replies_in_any_order(seed) == replies_in_any_order(~seed)
 }
 
+// ## A late closing
+
+// Offers close at noon on 31 March, but the server stops before then, and starts again at `time`.
+fn with_late_closing(time: Str, scene: fn(Touring)) {
+  with_server(() => {
+    tess = sign_up("tess")
+    tour = announce(tess, april_2035.replace("03-15", "03-31"))
+    _ = offering_hall(tess, tour, "ashby", bedless_offer(0.3, [2], 300))
+    _ = offering_hall(tess, tour, "birch", bedless_offer(-0.3, [2, 9], 300))
+    _ = offering_hall(tess, tour, "cedar", offer_body(3.0, ["2035-04-05"], 1_200))
+
+    kill()
+    set_clock(time)
+    start([])
+    later = Touring { performer: log_in("tess"), tour }
+    wait_until_planned(later.performer, tour)
+    scene(later)
+  })
+}
+
+test "a late closing books only the days that are left" with scenarios {
+  all_three: List<Text> = ["ashby 2035-04-02", "cedar 2035-04-05", "birch 2035-04-09", "1259.00"]
+  (time, shows, declined, days_at_home) = each<(Str, List<Text>, List<Str>, Int)>(
+    ("2035-03-31T12:00:00Z", all_three, [], 2),
+    ("2035-04-02T12:00:00Z", all_three, [], 2),
+    ("2035-04-02T23:59:00Z", all_three, [], 2),
+    ("2035-04-03T00:00:00Z", ["cedar 2035-04-05", "birch 2035-04-09", "981.00"], ["ashby"], 3),
+    ("2035-04-04T12:00:00Z", ["birch 2035-04-09", "278.00"], ["ashby", "cedar"], 9),
+    ("2035-04-11T12:00:00Z", ["0.00"], ["ashby", "birch", "cedar"], 10),
+  )
+
+  with_late_closing(time, tess => {
+    expect tess.shows() == shows
+    made = tess.get("itinerary")
+    expect made.int_at("days.size") == 10 and made.int_at("days_at_home") == days_at_home
+    expect made.int_at("unsuccessful.size") == declined.size
+    for name in declined {
+      expect tess.result_of(log_in(name)).text_at("reason") == "dates"
+    }
+  })
+}
+
 // ## Approved performers
 
 fn with_performers(names: Str, scene: fn()) {
