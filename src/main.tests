@@ -1645,6 +1645,47 @@ test "a late closing books only the days that are left" with scenarios {
   })
 }
 
+type HourOfApril = Int where 0 <= it < 12 * 24
+
+test "whenever a tour is closed, the performer was at home until that day" (hour: HourOfApril)
+    with scenarios {
+  with_late_closing(
+    "2035-04-{(1 + hour / 24).zero_pad(2)}T{(hour % 24).zero_pad(2)}:00:00Z",
+    tess => {
+      made = tess.get("itinerary")
+      for passed in 0..min(hour / 24, 10) {
+        expect made.text_at("days.{passed}.activity") == "at_home"
+      }
+
+      // Birch's last date is the 9th.
+      expect (made.int_at("statement.fees.size") > 0) == (hour / 24 < 9)
+    },
+  )
+}
+
+// The power fails before the plan is saved, and then the disk is full until 3 April.
+test "a plan that isn't saved until its show has passed is worked out again" with scenarios {
+  with_server(() => {
+    tess = touring_until("04-10")
+    _ = offering_hall(tess.performer, tess.tour, "ashby", offer_for_days([2, 9]))
+
+    scenarios.set_disk_fault(:slow(2s))
+    expect tess.performer.post("{tess.tour}/close", "").status() == 202
+    scenarios.power_loss()
+    scenarios.set_disk_fault(:full)
+    start([])
+    wait(1m)
+    expect tess.performer.get(tess.tour).text_at("status") == "planning"
+
+    set_clock("2035-04-03T00:00:00Z")
+    scenarios.set_disk_fault(:ok)
+    wait(1h)
+    later = Touring { ..tess, performer: log_in("tess") }
+    wait_until_planned(later.performer, later.tour)
+    expect later.shows() == ["ashby 2035-04-09", "278.00"]
+  })
+}
+
 // ## Approved performers
 
 fn with_performers(names: Str, scene: fn()) {

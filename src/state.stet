@@ -4,6 +4,7 @@ import time { Date }
 import server/private_rows { Private }
 import server/saved_state { Tx }
 import server/store
+import ./itinerary { Day }
 import ./offer { Offer, Standby }
 import ./planner { Outcome, Plan }
 import ./terms { Season, Terms }
@@ -412,6 +413,16 @@ pub State is saved_state.Stored {
     kept_answers_every_offer =
       tx.keeps_rule("once there's a plan, each hall that offered has a result", answers_every_offer)
     proved require kept_answers_every_offer
+
+    // A plan that's worked out just before midnight may break this. Its job is then tried again.
+    uses_no_past_day = plans.all_changes(before.plans, (_, old_plan, new_plan) => {
+      if old_plan is not none { return true }
+      opened(new_plan else return true).days.all(day => {
+        day.date >= time.date(tx.now) or day == Day { date: day.date }
+      })
+    })
+
+    tx.guard_rule("a closing leaves the performer at home on days that have passed", uses_no_past_day)
 
     // With the rules on outcomes, these two keep a booking as it is unless it's canceled.
     is_plan_told = plans.all_changes(before.plans, (tour_id, _, plan) => {

@@ -228,6 +228,20 @@ test "results are saved after closing, for those that they belong to" {
     == outcome_rule
 }
 
+test "a closing leaves the performer at home on days that have passed" {
+  rule = "a closing leaves the performer at home on days that have passed"
+  midnight = april(13).start_of_day()
+  expect is_allowed("", state => save_results(edit state), closed_state(), now: midnight - 1ms)
+  expect broken_rule("", state => save_results(edit state), closed_state(), now: midnight) == rule
+
+  for on_the_road in [Day { date: april(11), km: 50 }, Day { date: april(11), night: :lodging }] {
+    expect rule == broken_rule("", state => {
+      save_results(edit state)
+      change_plan(edit state, plan => plan.days[1] = on_the_road)
+    }, closed_state(), now: april(12).start_of_day())
+  }
+}
+
 fn planned_state() -> State {
   var state = closed_state()
   save_results(edit state)
