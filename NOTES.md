@@ -26,6 +26,7 @@ None.
 12. A refill never makes a tour worse by the weighing at closing, and leaves no single hall on
     standby that's still worth adding.
 13. The order in which halls join, are invited, offer or stand by never changes a tour.
+14. A closing never has the performer play or drive on a day that had passed when it was worked out.
 
 ## Other rules
 - If `PERFORMERS` names anyone, only those accounts may announce tours. The others get 403 before
@@ -57,6 +58,11 @@ None.
   moved. One that's out of reach is told distance. Otherwise it's told cost if one of its dates was
   both free and clear of nearby shows, or else distance if a nearby show ruled out any of them, and
   else dates. A date that's taken by a nearby show counts as ruled out by it.
+- At a late closing, a hall with no date left is told dates, even if it's out of reach. It gets the
+  usual explanation, which doesn't mention the delay. Any other hall is out of reach if none of the
+  days that are left would do.
+- A closing that's worked out before midnight UTC, and isn't saved until after, is worked out again
+  if it used the day that ended.
 - The performer may close a tour before its deadline. Nothing is sent to the halls, which have to
   ask for their results.
 - Nobody is sent word of a cancellation or a refill either, and only the performer starts a refill.

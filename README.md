@@ -105,6 +105,9 @@ and a performer who's taken off the list can still run the tours that they have.
 - Amounts have two decimal places, and are all in one currency.
 - A season has up to 366 days and 500 halls, and a performer up to 1,000 tours. The largest take a
   few seconds to plan. Offers close by midnight UTC at the start of the season.
+- If a closing is worked out late, as when the server was down, the days before that day's UTC date
+  have passed. The itinerary lists them as at home, and the route is chosen for the rest. A hall with
+  no date left is told `dates`. If the whole season has passed, the tour is planned with no booking.
 - An offer is compared with all of its hall's others, which takes about 30 ms for every 1,000 that
   have a whole year of dates.
 - Anyone who can reach the service may join, and closed tours stay in memory. One performer can take
@@ -188,9 +191,10 @@ log.
   with its itinerary.
 
 **Checked at each change:** the limits of 500 halls and 1,000 tours, that no two halls of a tour
-have the same name, that a reworked plan agrees with every saved result, that a show keeps its day
-and terms until it's canceled, and that a hall is only booked on a date that it held. With the proof
-about held dates, the last is what keeps a hall from being booked twice.
+have the same name, that a closing has no show, driving or night away on a day that has passed, that
+a reworked plan agrees with every saved result, that a show keeps its day and terms until it's
+canceled, and that a hall is only booked on a date that it held. With the proof about held dates,
+the last is what keeps a hall from being booked twice.
 
 **Where the proofs stop**
 - They trust sign-in, the store, the job queue and JSON.
@@ -226,7 +230,8 @@ about held dates, the last is what keeps a hall from being booked twice.
 - That a hall's bed is used where that saves money, and no night is paid for needlessly.
 - That awkward offers don't make the search overrun, and that an offer that's out of reach makes no
   difference to the route.
-- The reasons that halls are given, against that model on generated tours.
+- The reasons that halls are given, against that model on generated tours. That includes late
+  closings, and that they use the days that are left.
 - The date and name on each item of the statement, and the rest of the itinerary: whether a day is
   called travel or rest, where it leads, `days_at_home` and `total_km`.
 - That an offer is kept from others by the replies to writes, and through planning. That's tried for

@@ -1,9 +1,10 @@
 // Planning a tour, when it closes or is refilled. That can take seconds, so it's a saved job that
 // works outside any change. The offers, standbys and bookings are frozen meanwhile, and so a job
-// that's run again gives the same plan.
+// that's run again gives the same plan, unless it's a closing and more of the season has passed.
 import cores
 import error
 import tasks
+import time
 import server/http
 import server/jobs
 import server/private_rows { Private }
@@ -64,7 +65,7 @@ fn work_out(job: jobs.Job<Text>) -> Plan {
 
 fn make_plan(job: jobs.Job<Text>) -> Plan {
   // The plan is the planner's, for just what was opened for this job's tour.
-  claim before planner.plan(season, terms, bids) {
+  claim before planner.plan(season, terms, bids, _) {
     any access.open_offers(_, tour_id) returned opened {
       tour_id == job.value
         and season == opened.season
@@ -74,11 +75,12 @@ fn make_plan(job: jobs.Job<Text>) -> Plan {
   }
 
   claim if succeeds {
-    any planner.plan(_, _, _) returned made { identical(made, result) }
+    any planner.plan(_, _, _, _) returned made { identical(made, result) }
   }
 
   opened = access.open_offers(database.state(), job.value)
-  cores.compute(() => planner.plan(opened.season, opened.terms, opened.bids))
+  today = time.date(Clock.now())
+  cores.compute(() => planner.plan(opened.season, opened.terms, opened.bids, today))
     else fail error.unavailable("planning was interrupted")
 }
 

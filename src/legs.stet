@@ -9,9 +9,9 @@ pub type Evening = drive_home | stay
 
 pub data Visit { place: Size, day: Int, evening: Evening }
 
-// A tour runs between two visits to home, on the days just outside the season.
+// A tour runs between two visits to home, just outside the days of the season that are left.
 pub fn setting_out(problem: Problem) -> Visit {
-  Visit { place: problem.home(), day: -1, evening: :drive_home }
+  Visit { place: problem.home(), day: problem.days_passed - 1, evening: :drive_home }
 }
 
 pub fn homecoming(problem: Problem) -> Visit {

@@ -1781,7 +1781,8 @@ fn expect_planned_from(
   tour: Str,
 ) {
   Announced { season, terms } = json.decode<Announced>(spring)
-  plan = planner.plan(season, terms, offers.map((hall, offer) => Bid { hall: hall.name, offer }))
+  bids = offers.map((hall, offer) => Bid { hall: hall.name, offer })
+  plan = planner.plan(season, terms, bids, season.first_day)
   expect performer.get("{tour}/itinerary").json_at("statement") == json.encode(plan.statement)
 
   for hall in Hall.all {

@@ -118,7 +118,8 @@ claim every made: Plan, season: Season, terms: Terms {
 
 // ## Planning
 
-pub fn plan(season: Season, terms: Terms, bids: [Bid]) -> Plan {
+// The days before `today` have passed, and the route is chosen for the rest.
+pub fn plan(season: Season, terms: Terms, bids: [Bid], today: Date) -> Plan {
   claim is_sound(result, season, terms)
   claim result.statement == earnings.statement(result.days, terms)
 
@@ -135,7 +136,7 @@ pub fn plan(season: Season, terms: Terms, bids: [Bid]) -> Plan {
   claim result.statement.earnings >= 0
 
   ordered = in_order_of_names(bids)
-  problem = Problem(season, terms, ordered)
+  problem = Problem(season, terms, ordered, days_passed: season.days_before(today))
   route = search.best_route(problem)
   days = legs.lay_out(problem, route.visits(problem))
   check_promises(days, season, terms, bids)
@@ -182,6 +183,7 @@ fn answers(days: [Day], bids: [Bid], obstacle_for: fn(Size) -> Obstacle) -> Map<
 // This goes date by date. A higher fee is only of use on a date that's both free and clear of
 // nearby shows. With no such date, a nearby show is to blame if it ruled out any.
 fn obstacle(problem: Problem, route: Route, hall: Size) -> Obstacle {
+  if problem.offered_days[hall].is_empty() { return :no_free_date }  // They have all passed.
   if is_out_of_reach(problem, hall) { return :too_far }
   clear = route.clear_days(problem, hall)
   opening = route.best_opening(problem, hall, clear) else {
@@ -192,7 +194,7 @@ fn obstacle(problem: Problem, route: Route, hall: Size) -> Obstacle {
   :fee_too_low
 }
 
-// Whether no day of the season would do, even with no other show.
+// Whether no day that's left would do, even with no other show.
 fn is_out_of_reach(problem: Problem, hall: Size) -> Bool {
   empty = Route.empty(problem)
   for day in 0..problem.dates.size {

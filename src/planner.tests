@@ -9,7 +9,7 @@ import ./samples { april, offer_at, season, usual_terms }
 
 fn plan_for(offers: [Offer], terms: Terms = usual_terms) -> Plan {
   bids = List<Bid>.filled_by(offers.size, i => Bid { hall: "hall {i}", offer: offers[i] })
-  plan(season(1, 10), terms, bids)
+  plan(season(1, 10), terms, bids, april(1))
 }
 
 fn outcomes(offers: [Offer]) -> List<Outcome> { plan_for(offers).outcomes.values() }
@@ -148,7 +148,7 @@ test "dates are chosen to keep a trip short, in whatever order they were offered
 test "every tour can be planned, and each booked hall is told its date" (seed: Int) {
   cover = each(Cover.all)
   problem = cover.apply(small_problem(seed), seed)
-  made = plan(problem.season, problem.terms, problem.bids)
+  made = plan(problem.season, problem.terms, problem.bids, april(1))
   expect made.outcomes.count((_, outcome) => outcome is :booked(_)) == made.statement.fees.size
   for hall, outcome in made.outcomes {
     if outcome is :booked(date) {
@@ -159,10 +159,12 @@ test "every tour can be planned, and each booked hall is told its date" (seed: I
 
 // What NOTES.md says that a hall is told, if it isn't among the shows.
 fn true_obstacle(model: Model, shows: [(Size, Date)], hall: Size, offer: Offer) -> Obstacle {
+  dates = offer.dates.filter(date => model.dates.has(date))
+  if dates.is_empty() { return :no_free_date }
   if model.dates.all(date => model.gain_of([(hall, date)]) is none) { return :too_far }
 
-  best = offer.dates.filter_map(date => model.gain_of(shows + [(hall, date)])).max() else {
-    is_near = offer.dates.any(date => shows.any(show => model.are_too_near((hall, date), show)))
+  best = dates.filter_map(date => model.gain_of(shows + [(hall, date)])).max() else {
+    is_near = dates.any(date => shows.any(show => model.are_too_near((hall, date), show)))
     return if is_near { :too_near } else { :no_free_date }
   }
 
@@ -170,10 +172,12 @@ fn true_obstacle(model: Model, shows: [(Size, Date)], hall: Size, offer: Offer) 
   :fee_too_low
 }
 
-// Returns the obstacles that came up.
-fn check_answers(problem: Problem) -> List<Obstacle> {
-  made = plan(problem.season, problem.terms, problem.bids)
-  model = Model(problem.season, problem.terms, problem.bids)
+// Returns the obstacles that came up. The model knows only of the days that are left.
+fn check_answers(problem: Problem, today: Date = april(1)) -> List<Obstacle> {
+  made = plan(problem.season, problem.terms, problem.bids, today)
+  expect made.days.all(day => day.date >= today or day == Day { date: day.date })
+
+  model = Model(Season { ..problem.season, first_day: today }, problem.terms, problem.bids)
   var shows = List<(Size, Date)>()
   for day in made.days {
     bid = day.show else continue
@@ -201,6 +205,27 @@ test "each unsuccessful hall is told what really stood in its way" (seed: Int) {
   _ = check_answers(cover.apply(small_problem(seed, max_halls: 12, max_days: 20), seed))
 }
 
+test "at a late closing, halls are judged on the dates and days that are left" (seed: Int) {
+  problem = each(Cover.all).apply(small_problem(seed, max_halls: 12, max_days: 20), seed)
+  _ = check_answers(problem, problem.dates[seed.floor_mod(problem.dates.size)])
+}
+
+test "a hall with no date left is told dates, even if it's out of reach" {
+  offers = [offer_at(50, [2], 300), offer_at(1_001, [2], 9_000), offer_at(500, [9], 9_000)]
+  bids = List<Bid>.filled_by(3, i => Bid { hall: "hall {i}", offer: offers[i] })
+  for (today, last) in [
+    (4, Obstacle.no_free_date),
+    (6, :too_far),
+    (10, :no_free_date),
+    (30, :no_free_date),
+  ] {
+    made = plan(season(1, 10), usual_terms, bids, april(today))
+    expect made.outcomes.values()
+      == [:declined(:no_free_date), :declined(:no_free_date), :declined(last)]
+    expect made.days.size == 10 and made.days.all(day => day == Day { date: day.date })
+  }
+}
+
 test "the generated tours bring up every obstacle" {
   cover = each(Cover.all)
   var seen = List<Obstacle>()
@@ -215,8 +240,8 @@ test "distance_days that reach across the season change no route or reason" (see
   problem = small_problem(seed, max_halls: 12, max_days: 20)
   distance_days = DistanceDays(max(problem.dates.size - 1, 1))
   bids = problem.bids.map(bid => Bid { ..bid, offer: Offer { ..bid.offer, distance_days } })
-  expect plan(problem.season, problem.terms, bids).outcomes
-    == plan(problem.season, problem.terms, problem.bids).outcomes
+  expect plan(problem.season, problem.terms, bids, april(1)).outcomes
+    == plan(problem.season, problem.terms, problem.bids, april(1)).outcomes
 }
 
 test "each obstacle is put down to dates, distance or cost" {

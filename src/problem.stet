@@ -10,7 +10,8 @@ pub type Problem {
   pub readonly terms: Terms,
   pub readonly bids: List<Bid>,
   pub readonly dates: List<Date>,
-  pub readonly offered_days: List<List<Int>>,  // For each hall, in order and without repeats.
+  pub readonly days_passed: Int,               // The performer was at home on these first days.
+  pub readonly offered_days: List<List<Int>>,  // Each hall's that are left, in order and once each.
   pub readonly standing_days: List<Int>,       // The first halls are already booked, on these days.
   roads: List<List<Km>>,
   gaps: List<List<u16>>,
@@ -21,11 +22,14 @@ pub fn Problem.new(
   terms: Terms,
   bids: [Bid],
   standing_days: [Int] = [],
+  days_passed: Int = 0,
 ) -> Problem {
   dates = season.first_day.through(season.last_day)
   offered_days = bids.map(bid => {
     offered = Set.of(bid.offer.dates)
-    List.filled_by(dates.size, day => day).filter(day => offered.has(dates[day]))
+    List
+      .filled_by(dates.size, day => day)
+      .filter(day => day >= days_passed and offered.has(dates[day]))
   })
 
   places = bids.map(bid => bid.offer.location) + [terms.home]
@@ -35,7 +39,7 @@ pub fn Problem.new(
     u16(max(gap_wanted(a.offer, meters, dates.size), gap_wanted(b.offer, meters, dates.size)))
   }))
 
-  Problem { season, terms, bids, dates, offered_days, standing_days, roads, gaps }
+  Problem { season, terms, bids, dates, days_passed, offered_days, standing_days, roads, gaps }
 }
 
 // How many days apart this offer wants its show from one that's `meters` away.

@@ -10,7 +10,7 @@ import ./samples { april, offer_at, season, usual_terms }
 
 fn plan_for(offers: [Offer], terms: Terms = usual_terms) -> Plan {
   bids = List<Bid>.filled_by(offers.size, i => Bid { hall: "hall {i}", offer: offers[i] })
-  planner.plan(season(1, 10), terms, bids)
+  planner.plan(season(1, 10), terms, bids, april(1))
 }
 
 fn without(plan: Plan, hall: Str, season: Season, terms: Terms) -> Plan? {
@@ -71,7 +71,8 @@ test "after each cancellation, the journey is the best that a plain model finds"
   cover = each(Cover.all)
   problem = cover.apply(small_problem(seed, max_halls: 12, max_days: 20), seed)
   model = Model(problem.season, problem.terms, problem.bids)
-  var plan = planner.plan(problem.season, problem.terms, problem.bids), rng = random.new(seed)
+  var plan = planner.plan(problem.season, problem.terms, problem.bids, april(1))
+  var rng = random.new(seed)
   var shows = shows_in(plan, problem.bids)
   while not shows.is_empty() {
     (hall, _) = shows.remove(rng.below(shows.size))
@@ -107,7 +108,8 @@ test "a refill adds a hall that exactly covers its costs" {
 data Gap { plan: Plan, problem: Problem, standbys: List<Bid> }
 
 fn gap_in(problem: Problem, seed: Int) -> Gap {
-  var plan = planner.plan(problem.season, problem.terms, problem.bids), rng = random.new(seed)
+  var plan = planner.plan(problem.season, problem.terms, problem.bids, april(1))
+  var rng = random.new(seed)
   var standbys = List<Bid>()
   for bid in problem.bids {
     if plan.outcomes[bid.hall] is :booked(_) {
@@ -161,11 +163,14 @@ test "the order of the offers and the standbys changes no plan" (seed: Int) {
   (season, terms) = (drawn.season, drawn.terms)
   var bids = drawn.bids.map(bid => Bid { ..bid, offer: Offer { ..bid.offer, fee: 300 } })
   var gap = gap_in(Problem(season, terms, bids), seed), rng = random.new(seed)
-  (closed, refilled) = (planner.plan(season, terms, bids), gap.refilled())
+  (closed, refilled) = (planner.plan(season, terms, bids, april(1)), gap.refilled())
 
   rng.shuffle(edit bids)
   rng.shuffle(edit gap.standbys)
-  for (made, again) in [(closed, planner.plan(season, terms, bids)), (refilled, gap.refilled())] {
+  for (made, again) in [
+    (closed, planner.plan(season, terms, bids, april(1))),
+    (refilled, gap.refilled()),
+  ] {
     expect again == made and again.outcomes.keys() == made.outcomes.keys()
   }
 }

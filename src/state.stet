@@ -422,7 +422,10 @@ pub State is saved_state.Stored {
       })
     })
 
-    tx.guard_rule("a closing leaves the performer at home on days that have passed", uses_no_past_day)
+    tx.guard_rule(
+      "a closing leaves the performer at home on days that have passed",
+      uses_no_past_day,
+    )
 
     // With the rules on outcomes, these two keep a booking as it is unless it's canceled.
     is_plan_told = plans.all_changes(before.plans, (tour_id, _, plan) => {

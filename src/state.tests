@@ -173,7 +173,10 @@ fn set_status(edit state: State, status: Status) {
 // At its usual fee, the plan books Ash for the 12th.
 fn save_plan(edit state: State, owner: Str = "tess", fee: terms.Price = 300) {
   bids = [Bid { hall: "ash", offer: offer_at(50, [12], fee) }]
-  state.plans.put("spring", Private(owner, planner.plan(season(10, 20), usual_terms, bids)))
+  state.plans.put(
+    "spring",
+    Private(owner, planner.plan(season(10, 20), usual_terms, bids, april(5))),
+  )
   set_status(edit state, :planned)
 }
 
@@ -235,10 +238,15 @@ test "a closing leaves the performer at home on days that have passed" {
   expect broken_rule("", state => save_results(edit state), closed_state(), now: midnight) == rule
 
   for on_the_road in [Day { date: april(11), km: 50 }, Day { date: april(11), night: :lodging }] {
-    expect rule == broken_rule("", state => {
-      save_results(edit state)
-      change_plan(edit state, plan => plan.days[1] = on_the_road)
-    }, closed_state(), now: april(12).start_of_day())
+    expect rule == broken_rule(
+      "",
+      state => {
+        save_results(edit state)
+        change_plan(edit state, plan => plan.days[1] = on_the_road)
+      },
+      closed_state(),
+      now: april(12).start_of_day(),
+    )
   }
 }
 

@@ -18,6 +18,13 @@ pub Season is Json
 
 pub fn Season.has(self, date: Date) -> Bool { @first_day <= date <= @last_day }
 
+// How many of the season's days come before this date.
+pub fn Season.days_before(self, date: Date) -> Int {
+  if date <= @first_day { return 0 }
+  if date > @last_day { return time.days_between(@first_day, @last_day) + 1 }
+  time.days_between(@first_day, date)
+}
+
 // Whether two seasons overlap, or one begins the morning after the other ends.
 pub fn Season.touches(self, other: Season) -> Bool {
   time.days_between(@last_day, other.first_day) <= 1
