@@ -1603,6 +1603,44 @@ test "the order of joining, inviting, offering and standing by changes no reply"
   expect replies_in_any_order(seed) == replies_in_any_order(~seed)
 }
 
+// ## The choice of route
+
+// A hall that's `north` degrees from home, and offers these days of the season, counted from 0.
+data Village { name: Text, north: F64, days: List<Int>, fee: Int, has_bed: Bool = true }
+
+fn in_2035(days: [Int]) -> List<Text> {
+  first_day = time.Date.of(2035, 4, 1) else panic("there's no such day")
+  days.map(number => "{first_day.plus_days(number) else panic("there's no such day")}")
+}
+
+fn Touring.offer_by(self, village: Village) -> TestClient {
+  dates = in_2035(village.days)
+  offer = offer_body(village.north, dates.map(date => date[..]), village.fee)
+  offering_hall(@performer, @tour, village.name, offer.replace("true", "{village.has_bed}"))
+}
+
+// Returns the shows and the earnings.
+fn Touring.close_with(self, villages: [Village]) -> List<Text> {
+  for village in villages { _ = @offer_by(village) }
+  @close()
+}
+
+test "a hall keeps its booking when it offers more dates" with scenarios {
+  every_day = List.filled_by(91, number => number)
+  birch_days = each<List<Int>>([11, 13], every_day)
+  with_server(() => {
+    tess = touring_until("06-30")
+    shows = tess.close_with([
+      Village { name: "ashby", north: 1.5, days: [12], fee: 225 },
+      Village { name: "birch", north: 1.6, days: birch_days, fee: 225 },
+      Village { name: "cedar", north: 0.3, days: every_day, fee: 300, has_bed: false },
+    ])
+
+    expect shows.size == 4 and shows[3] is "493.75" | "494.00"
+    expect tess.get("itinerary").int_at("days_at_home") == 91 - 5
+  })
+}
+
 // ## A late closing
 
 // Offers close at noon on 31 March, but the server stops before then, and starts again at `time`.
