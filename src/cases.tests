@@ -4,7 +4,7 @@ import time
 import ./offer { Bid, DistanceDays, Offer }
 import ./place { Place }
 import ./problem { Problem }
-import ./samples { april, offer_at, season, usual_terms }
+import ./samples { april, east, offer_at, season, usual_terms }
 import ./terms { Money, Price, Season, Terms }
 
 fn price(edit rng: random.Rng, choices: [Price]) -> Price { choices[rng.below(choices.size)] }
@@ -108,4 +108,48 @@ pub fn spring_problem(seed: Int, hall_count: Int) -> Problem {
   })
 
   Problem(Season { first_day: april(1), last_day }, usual_terms, bids)
+}
+
+fn season_of(day_count: Int) -> Season {
+  Season { first_day: april(1), last_day: april(1).plus_days(day_count - 1) else panic("there's no such day") }
+}
+
+// An offer from within about 35 km of the place that's `km` east of home.
+fn offer_around(edit rng: random.Rng, km: Int, dates: [time.Date], fee: Int) -> Offer {
+  location = Place {
+    latitude: (rng.float() - 0.5) * 0.5,
+    longitude: east(km).longitude + (rng.float() - 0.5) * 0.5,
+  }
+
+  Offer { location, dates, fee: Money.units(100 * fee), bed_included: rng.chance(0.7), min_distance_km: 0 }
+}
+
+fn some_of(edit rng: random.Rng, dates: [time.Date], count: Int) -> List<time.Date> {
+  List<time.Date>.filled_by(count, _ => dates[rng.below(dates.size)])
+}
+
+fn problem_of(season: Season, offers: [Offer]) -> Problem {
+  Problem(season, usual_terms, List<Bid>.filled_by(offers.size, i => Bid { hall: "hall {i}", offer: offers[i] }))
+}
+
+// A few halls in a long season. Up to three offer every day, and the others just a date or two.
+pub fn flexible_problem(seed: Int) -> Problem {
+  var rng = random.new(seed)
+  season = season_of(90 + rng.below(277))
+  days = season.first_day.through(season.last_day)
+  flexible = 1 + rng.below(3)
+  var offers = List<Offer>.filled_by(3 + rng.below(5), hall => {
+    dates = if hall < flexible { days } else { some_of(edit rng, days, 1 + rng.below(2)) }
+    offer_around(edit rng, 30 + rng.below(320), dates, 150 + rng.below(150))
+  })
+
+  rng.shuffle(edit offers)
+  problem_of(season, offers)
+}
+
+// A refill of the same offers, around a show that stands near home.
+pub fn around_a_show(problem: Problem, seed: Int) -> Problem {
+  day = seed.floor_mod(problem.dates.size)
+  offer = Offer { ..offer_at(40, [1], 300), dates: [problem.dates[day]] }
+  Problem(problem.season, problem.terms, [Bid { hall: "standing", offer }] + problem.bids, [day])
 }

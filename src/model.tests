@@ -17,10 +17,28 @@ data Morning {
   shows_in_a_row: Int = 0,
 }
 
-pub type Model { pub readonly dates: List<Date>, terms: Terms, bids: List<Bid> }
+pub type Model {
+  pub readonly dates: List<Date>,
+  terms: Terms,
+  bids: List<Bid>,
+  last_dates: List<Date>,  // The last on which each hall could be booked.
+  has_distances: Bool,
+  most_days_on_road: Int = 0,  // Any drive can be made in this many.
+}
 
 pub fn Model.new(season: Season, terms: Terms, bids: [Bid]) -> Model {
-  Model { dates: season.first_day.through(season.last_day), terms, bids }
+  var model = Model {
+    dates: season.first_day.through(season.last_day),
+    terms,
+    bids,
+    last_dates: bids.map(bid => bid.offer.dates.max() else panic("an offer has a date")),
+    has_distances: bids.any(bid => bid.offer.min_distance_km > 0),
+  }
+
+  // No drive is longer than one by way of home, apart from rounding.
+  farthest = List.filled_by(bids.size, hall => model.km(hall, none)).max() else 0
+  model.most_days_on_road = (2 * farthest + 1).ceil_div(terms.max_daily_km)
+  model
 }
 
 fn Model.place(self, hall: Size?) -> Place { @bids[hall else return @terms.home].offer.location }
@@ -90,6 +108,15 @@ fn Model.show_day(self, morning: Morning, hall: Size, date: Date) -> List<(Morni
   ways
 }
 
+// Leaves out what can't matter after this date, so that more mornings are the same. That's what lets
+// the model plan a long season.
+fn Model.simplified(self, take morning: Morning, date: Date) -> Morning {
+  days_on_road = min(morning.days_on_road, @most_days_on_road)
+  if @has_distances { return Morning { ..morning, days_on_road } }
+  played = morning.played.filter(show => @last_dates[show.0] > date).map(show => (show.0, @dates[0]))
+  Morning { ..morning, days_on_road, played }
+}
+
 // The most that a tour can earn, less the value of its days away, or none if there's no such tour.
 fn Model.best_gain(self, days: [Choices]) -> Money? {
   var mornings = Map<Morning, Money>()
@@ -104,7 +131,8 @@ fn Model.best_gain(self, days: [Choices]) -> Money? {
           @free_day(morning)
         }
 
-        for (after, gain) in ways {
+        for (way, gain) in ways {
+          after = @simplified(way, @dates[day])
           next[after] = max(so_far + gain, next.get(after) else so_far + gain)
         }
       }
@@ -135,6 +163,7 @@ pub fn Model.best_possible(self, standing: [(Size, Date)] = []) -> Money? {
 
 // The gain of a tour with just these shows, each of which is a hall and a date.
 pub fn Model.gain_of(self, shows: [(Size, Date)]) -> Money? {
+  if Set.of(shows.map(show => show.0)).size < shows.size { return none }
   if Set.of(shows.map(show => show.1)).size < shows.size { return none }
   @best_gain(@dates.map(date => [shows.first_where(show => show.1 == date)?.0]))
 }

@@ -1,5 +1,8 @@
 import tasks
-import ./cases { Cover, awkward_problem, small_problem, spring_problem }
+import time
+import ./cases {
+  Cover, around_a_show, awkward_problem, flexible_problem, small_problem, spring_problem,
+}
 import ./model { Model }
 import ./offer { Bid, Offer }
 import ./samples { april, east, fingerprint, offer_at, season, usual_terms }
@@ -13,6 +16,31 @@ test "it finds the best route of 300 small tours" {
     problem = cover.apply(small_problem(seed), seed)
     best = Model(problem.season, problem.terms, problem.bids).best_possible()
     if best_route(problem).gain != best { missed.push(seed) }
+  }
+
+  expect missed == []
+}
+
+// The most that the model says a route can gain, around the shows that stand.
+fn best_possible(problem: Problem) -> Money? {
+  days = problem.standing_days
+  standing = List<(Size, time.Date)>.filled_by(days.size, hall => (hall, problem.dates[days[hall]]))
+  Model(problem.season, problem.terms, problem.bids).best_possible(standing)
+}
+
+type Occasion = closing | refill
+
+fn Occasion.apply(self, problem: Problem, seed: Int) -> Problem {
+  if self is :closing { problem } else { around_a_show(problem, seed) }
+}
+
+test "it finds the best route of 60 long tours in which some halls offer every day" {
+  set_time_limit(120s)
+  occasion = each(Occasion.all)
+  var missed = List<Int>()
+  for seed in 0..60 {
+    problem = occasion.apply(flexible_problem(seed), seed)
+    if best_route(problem).gain != best_possible(problem) { missed.push(seed) }
   }
 
   expect missed == []
