@@ -111,7 +111,10 @@ pub fn spring_problem(seed: Int, hall_count: Int) -> Problem {
 }
 
 fn season_of(day_count: Int) -> Season {
-  Season { first_day: april(1), last_day: april(1).plus_days(day_count - 1) else panic("there's no such day") }
+  Season {
+    first_day: april(1),
+    last_day: april(1).plus_days(day_count - 1) else panic("there's no such day"),
+  }
 }
 
 // An offer from within about 35 km of the place that's `km` east of home.
@@ -121,7 +124,13 @@ fn offer_around(edit rng: random.Rng, km: Int, dates: [time.Date], fee: Int) -> 
     longitude: east(km).longitude + (rng.float() - 0.5) * 0.5,
   }
 
-  Offer { location, dates, fee: Money.units(100 * fee), bed_included: rng.chance(0.7), min_distance_km: 0 }
+  Offer {
+    location,
+    dates,
+    fee: Money.units(100 * fee),
+    bed_included: rng.chance(0.7),
+    min_distance_km: 0,
+  }
 }
 
 fn some_of(edit rng: random.Rng, dates: [time.Date], count: Int) -> List<time.Date> {
@@ -129,7 +138,10 @@ fn some_of(edit rng: random.Rng, dates: [time.Date], count: Int) -> List<time.Da
 }
 
 fn problem_of(season: Season, offers: [Offer]) -> Problem {
-  Problem(season, usual_terms, List<Bid>.filled_by(offers.size, i => Bid { hall: "hall {i}", offer: offers[i] }))
+  Problem(season, usual_terms, List<Bid>.filled_by(offers.size, i => Bid {
+    hall: "hall {i}",
+    offer: offers[i],
+  }))
 }
 
 // A few halls in a long season. Up to three offer every day, and the others just a date or two.

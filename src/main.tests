@@ -1625,6 +1625,45 @@ fn Touring.close_with(self, villages: [Village]) -> List<Text> {
   @close()
 }
 
+// The same, but each hall offers just 1 April, is declined, and then stands by for its dates.
+fn Touring.refill_with(self, villages: [Village]) -> List<Text> {
+  halls = villages.map(village => @offer_by(Village { ..village, days: [0] }))
+  expect @close() == ["0.00"]
+  for i, hall in halls {
+    standby = json.object().put("dates", in_2035(villages[i].days)).finish()
+    expect hall.put("{@tour}/standby", standby).status() == 200
+  }
+
+  @refill()
+}
+
+test "far halls that only pay over several weekends are all booked" with scenarios {
+  set_time_limit(120s)
+  (weekends, last_day, fees, costs, earnings) = each(
+    (2, "04-21", "2000.00", "1146.50", "853.50"),
+    (8, "06-02", "8000.00", "3291.50", "4708.50"),
+  )
+  is_refill = each(false, true)
+  villages = List.filled_by(2 * weekends, i => {
+    (week, is_saturday) = (i % weekends, i / weekends)
+    Village {
+      name: "hall{i}",
+      north: 5.0 + 0.1 * F64(is_saturday),
+      days: [5 + 7 * week + is_saturday],
+      fee: 500,
+    }
+  })
+
+  with_server(() => {
+    tess = touring_until(last_day)
+    shows = if is_refill { tess.refill_with(villages) } else { tess.close_with(villages) }
+    expect shows.size == villages.size + 1 and shows.last() == earnings
+    made = tess.get("itinerary")
+    expect made.json_at("statement.total_fees") == fees
+      and made.json_at("statement.total_costs") == costs
+  })
+}
+
 test "a hall keeps its booking when it offers more dates" with scenarios {
   every_day = List.filled_by(91, number => number)
   birch_days = each<List<Int>>([11, 13], every_day)

@@ -108,12 +108,13 @@ fn Model.show_day(self, morning: Morning, hall: Size, date: Date) -> List<(Morni
   ways
 }
 
-// Leaves out what can't matter after this date, so that more mornings are the same. That's what lets
-// the model plan a long season.
+// Leaves out what can't matter after this date, so that more mornings are the same. That's what
+// lets the model plan a long season.
 fn Model.simplified(self, take morning: Morning, date: Date) -> Morning {
   days_on_road = min(morning.days_on_road, @most_days_on_road)
   if @has_distances { return Morning { ..morning, days_on_road } }
-  played = morning.played.filter(show => @last_dates[show.0] > date).map(show => (show.0, @dates[0]))
+  played =
+    morning.played.filter(show => @last_dates[show.0] > date).map(show => (show.0, @dates[0]))
   Morning { ..morning, days_on_road, played }
 }
 

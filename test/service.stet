@@ -42,7 +42,7 @@ pub Joined is Json
 pub data Tour { id: Text, status: Text }
 pub Tour is Json
 
-pub data HallResult { outcome: Text, date: Date? }
+pub data HallResult { outcome: Text, date: Date?, reason: Text? }
 pub HallResult is Json
 
 pub data Day { date: Date, activity: Text, hall: Text?, km: Int, night: Text }
@@ -82,7 +82,10 @@ pub fn announce(performer: web.Client, dates: [Date], terms: Terms) -> Text {
   tour = json.object()
     .put("title", "A year of tales")
     .put("closes_at", Clock.now() + 1h)
-    .object("season", json.object().put("first_day", dates[0]).put("last_day", dates[365]))
+    .object(
+      "season",
+      json.object().put("first_day", dates[0]).put("last_day", dates[dates.size - 1]),
+    )
     .put("terms", terms)
   performer.post_json<Tour>("/tours", tour.finish()).id
 }
