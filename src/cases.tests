@@ -159,6 +159,32 @@ pub fn flexible_problem(seed: Int) -> Problem {
   problem_of(season, offers)
 }
 
+// One or two regions that are days away, in opposite directions. Their halls want the same few days
+// of each week, and a fee seldom pays for more than the wait until the next show. Each hall offers
+// one date, and up to `spare_dates` of those that come soon after it.
+pub fn far_problem(seed: Int, max_weeks: Int, spare_dates: Int) -> Problem {
+  var rng = random.new(seed)
+  season = season_of(7 * (3 + rng.below(max_weeks - 2)) + 5)
+  weekdays: List<Int> = if rng.chance(0.6) { [5, 6] } else { [2, 3, 5, 6] }
+  fee = if weekdays.size == 2 { 400 } else { 250 }
+  dates = season.first_day.through(season.last_day).filter(date => {
+    weekdays.has(time.days_between(season.first_day, date) % 7)
+  })
+
+  var offers = List<Offer>()
+  for direction in [1, -1][..1 + rng.below(2)] {
+    (km, usual_fee) = (direction * (500 + rng.below(400)), fee + rng.below(100))
+    for i, date in dates {
+      if rng.chance(0.1) { continue }
+      spare = some_of(edit rng, dates[i..].first_items(4), rng.below(spare_dates + 1))
+      offers.push(offer_around(edit rng, km, spare + [date], usual_fee + rng.below(50)))
+    }
+  }
+
+  rng.shuffle(edit offers)
+  problem_of(season, offers)
+}
+
 // A refill of the same offers, around a show that stands near home.
 pub fn around_a_show(problem: Problem, seed: Int) -> Problem {
   day = seed.floor_mod(problem.dates.size)

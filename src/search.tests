@@ -1,7 +1,8 @@
 import tasks
 import time
 import ./cases {
-  Cover, around_a_show, awkward_problem, flexible_problem, small_problem, spring_problem,
+  Cover, around_a_show, awkward_problem, far_problem, flexible_problem, small_problem,
+  spring_problem,
 }
 import ./model { Model }
 import ./offer { Bid, Offer }
@@ -41,6 +42,22 @@ test "it finds the best route of 60 long tours in which some halls offer every d
   for seed in 0..60 {
     problem = occasion.apply(flexible_problem(seed), seed)
     if best_route(problem).gain != best_possible(problem) { missed.push(seed) }
+  }
+
+  expect missed == []
+}
+
+// Halls with one date each need no luck, and so those tours are longer and get less work.
+test "it finds the best route of 30 far tours, in one region or two" {
+  set_time_limit(120s)
+  (max_weeks, spare_dates, share) = each((10, 0, 200), (5, 2, 20))
+  occasion = each(Occasion.all)
+  var missed = List<Int>()
+  for seed in 0..30 {
+    problem = occasion.apply(far_problem(seed, max_weeks, spare_dates), seed)
+    if best_route(problem, usual_work_allowed / share).gain != best_possible(problem) {
+      missed.push(seed)
+    }
   }
 
   expect missed == []
