@@ -167,9 +167,8 @@ pub fn far_problem(seed: Int, max_weeks: Int, spare_dates: Int) -> Problem {
   season = season_of(7 * (3 + rng.below(max_weeks - 2)) + 5)
   weekdays: List<Int> = if rng.chance(0.6) { [5, 6] } else { [2, 3, 5, 6] }
   fee = if weekdays.size == 2 { 400 } else { 250 }
-  dates = season.first_day.through(season.last_day).filter(date => {
-    weekdays.has(time.days_between(season.first_day, date) % 7)
-  })
+  dates = season.first_day.through(season.last_day)
+    .filter(date => { weekdays.has(time.days_between(season.first_day, date) % 7) })
 
   var offers = List<Offer>()
   for direction in [1, -1][..1 + rng.below(2)] {
@@ -185,9 +184,10 @@ pub fn far_problem(seed: Int, max_weeks: Int, spare_dates: Int) -> Problem {
   problem_of(season, offers)
 }
 
-// A refill of the same offers, around a show that stands near home.
+// A refill of the same offers, around a show that stands at home, and so can be driven on any
+// terms.
 pub fn around_a_show(problem: Problem, seed: Int) -> Problem {
   day = seed.floor_mod(problem.dates.size)
-  offer = Offer { ..offer_at(40, [1], 300), dates: [problem.dates[day]] }
+  offer = Offer { ..offer_at(0, [1], 300), dates: [problem.dates[day]] }
   Problem(problem.season, problem.terms, [Bid { hall: "standing", offer }] + problem.bids, [day])
 }

@@ -22,6 +22,11 @@ fn Visit.km_after_show(self, problem: Problem) -> Km {
   if @evening is :drive_home { problem.km(@place, problem.home()) } else { 0 }
 }
 
+// Whether one day is enough for the drive after the show.
+pub fn Visit.is_possible(self, problem: Problem) -> Bool {
+  @km_after_show(problem) <= problem.terms.max_daily_km
+}
+
 fn Visit.night(self, problem: Problem) -> Night {
   match @evening {
     :drive_home => :home
@@ -42,7 +47,7 @@ pub data Leg { way: Way, cost: Money }
 
 // The cheaper way between two visits, or none if there isn't time for the drive.
 pub fn leg(problem: Problem, from: Visit, to: Visit) -> Leg? {
-  if to.day <= from.day or to.km_after_show(problem) > problem.terms.max_daily_km { return none }
+  if to.day <= from.day or not to.is_possible(problem) { return none }
   by_home = leg_by_home(problem, from, to)
   if from.evening is :drive_home or to.place == problem.home() { return by_home }
 

@@ -39,8 +39,9 @@ pub fn Route.standing(problem: Problem) -> Route? {
   Route.of(problem, List.filled_by(days.size, hall => Booking { hall, day: days[hall] }))
 }
 
-// Returns none if the bookings can't be driven.
-fn Route.of(problem: Problem, take bookings: List<Booking>) -> Route? {
+// Returns none if the bookings can't be driven. It doesn't look for rivals, or for too many shows
+// in a row.
+pub fn Route.of(problem: Problem, take bookings: List<Booking>) -> Route? {
   (start, end) = (legs.setting_out(problem), legs.homecoming(problem))
   var stops: List<Stop> = [Stop { place: start.place, day: start.day }]
   for booking in bookings { stops.push(Stop { place: booking.hall, day: booking.day }) }

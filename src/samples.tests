@@ -1,6 +1,4 @@
 // Values for the tests of several modules.
-import codec
-import sha256
 import time { Date }
 import ./offer { Offer }
 import ./place { Place }
@@ -29,6 +27,3 @@ pub fn offer_at(km: Int, days: [Int], fee: Price) -> Offer {
   dates = days.map(day => april(day))
   Offer { location: east(km), dates, fee, bed_included: false, min_distance_km: 0 }
 }
-
-// Stands for answers that are too long to write out.
-pub fn fingerprint(answers: [Text]) -> Text { codec.hex(sha256.sha256(answers.join("\n"))[..8]) }

@@ -1,9 +1,11 @@
-// Looks for the route with the most gain. It builds one from the highest fees down, and then
-// improves it by tearing out a part and filling the gap in another way, many times over. That finds
-// good routes, but not always the best. It works around any bookings that already stand.
+// Looks for the route with the most gain. It builds one from the highest fees down, and another by
+// a sweep of the season. Then it improves the better by tearing out a part and filling the gap in
+// another way, many times over. That finds good routes, but not always the best. It works around
+// any bookings that already stand.
 import random { Rng }
 import ./problem { Problem }
 import ./route { are_rivals, Booking, Route }
+import ./sweep { Choice, sweep }
 import ./terms { Money }
 
 // Work is counted and not timed, so that the same offers always give the same tour. It's counted as
@@ -18,6 +20,10 @@ const work_per_clearing_step = 3
 
 const max_days_torn_out = 8
 
+// A sweep may compare every pair of its choices, so it's given just a sample of a hall's many days.
+const max_days_swept_per_hall = 16
+const max_choices_swept = 2_000
+
 // The result is settled: no hall could be added without a loss, or dropped for a gain. The reasons
 // that unsuccessful halls are given rely on that.
 pub fn best_route(problem: Problem, work_allowed: Int = usual_work_allowed) -> Route {
@@ -31,8 +37,13 @@ pub fn best_route(problem: Problem, work_allowed: Int = usual_work_allowed) -> R
   halls.dedup()
   halls.sort_by(hall => -problem.bids[hall].offer.fee)
 
-  var work = 0
+  var work = 0, rng = random.new(1)
   var best = settle(problem, standing, halls, edit work)
+  all = sample(problem, standing, halls, edit rng, edit work)
+  if sweep(problem, standing, all, work_allowed, edit work) is some(swept) {
+    route = settle(problem, swept, halls, edit work)
+    if is_better(route, best) { best = route }
+  }
 
   // A round may make the route worse, to get away from one that no small change improves. How much
   // worse starts at a quarter of an average fee, and falls to nothing.
@@ -42,15 +53,13 @@ pub fn best_route(problem: Problem, work_allowed: Int = usual_work_allowed) -> R
   most_rounds = rounds_for_any_tour + rounds_per_pair_of_halls * halls.size * halls.size
   work_per_round = work_allowed.ceil_div(most_rounds)
 
-  var current = best, rng = random.new(1)
+  var current = best
   while work < work_allowed {
     work_before = work
     if shake(problem, current, choices, edit rng, edit work) is some(shaken) {
       rng.shuffle(edit halls)
       candidate = settle(problem, shaken, halls, edit work)
-      if (candidate.gain, candidate.bookings.size) > (best.gain, best.bookings.size) {
-        best = candidate
-      }
+      if is_better(candidate, best) { best = candidate }
 
       slack = (first_slack * (work_allowed - work_before)).div(work_allowed, :down)
       if candidate.gain >= current.gain - slack { current = candidate }
@@ -62,6 +71,8 @@ pub fn best_route(problem: Problem, work_allowed: Int = usual_work_allowed) -> R
   // Rounding can put a hall within reach by way of another, though it isn't from home.
   settle(problem, best, List<Size>.filled_by(problem.bids.size, hall => hall), edit work)
 }
+
+fn is_better(a: Route, b: Route) -> Bool { (a.gain, a.bookings.size) > (b.gain, b.bookings.size) }
 
 // Each change to a route prices all of its stops again.
 fn work_to_price(route: Route) -> Int { work_per_stop_priced * (route.bookings.size + 1) }
@@ -78,6 +89,32 @@ fn reachable_bookings(problem: Problem, standing: Route) -> List<Booking> {
   }
 
   bookings
+}
+
+// What a sweep may add to a route, from these halls.
+fn sample(
+  problem: Problem,
+  kept: Route,
+  halls: [Size],
+  edit rng: Rng,
+  edit work: Int,
+) -> List<Choice> {
+  days_per_hall = min(max_days_swept_per_hall, max_choices_swept.ceil_div(halls.size))
+  var choices = List<Choice>()
+  for hall in halls {
+    work += 1 + kept.bookings.size
+    if kept.day_of(hall) is not none { continue }
+
+    clear = kept.clear_days(problem, hall)
+    work += work_per_clearing_step * (clear.steps + clear.days.size)
+    var days = copy clear.days
+    rng.shuffle(edit days)
+    for day in days.first_items(days_per_hall) {
+      choices.push(Choice { booking: Booking { hall, day } })
+    }
+  }
+
+  choices
 }
 
 // Frees a few days in a row, and then forces one of the choices in.

@@ -6,7 +6,7 @@ import ./cases {
 }
 import ./model { Model }
 import ./offer { Bid, Offer }
-import ./samples { april, east, fingerprint, offer_at, season, usual_terms }
+import ./samples { april, east, offer_at, season, usual_terms }
 
 // The search doesn't promise the best route, so these seeds are fixed.
 test "it finds the best route of 300 small tours" {
@@ -122,22 +122,4 @@ test "an offer that's out of reach makes no difference to the route" (
 fn shows(problem: Problem) -> List<(Text, Int)> {
   route = best_route(problem, usual_work_allowed / 1_000)
   route.bookings.map(booking => (problem.bids[booking.hall].hall, booking.day))
-}
-
-// The fingerprint is from the release before `distance_days`. These searches run out of work before
-// they run out of rounds, so it also depends on how work is counted.
-test "large tours with no distance_days keep their routes" {
-  set_time_limit(120s)
-  var routes = List<Text>()
-  for seed in 0..10 {
-    for problem in [
-      awkward_problem(seed),
-      spring_problem(seed, hall_count: 60),
-      small_problem(seed, max_halls: 60, max_days: 30),
-    ] {
-      routes.push("{shows(problem)}")
-    }
-  }
-
-  expect fingerprint(routes) == "cae73400d7a9c183"
 }
