@@ -3,6 +3,7 @@
 // another way, many times over. That finds good routes, but not always the best. It works around
 // any bookings that already stand.
 import random { Rng }
+import ./choices { Choices }
 import ./problem { Problem }
 import ./route { are_rivals, Booking, Route }
 import ./sweep { Choice, sweep }
@@ -11,14 +12,15 @@ import ./terms { Money }
 // Work is counted and not timed, so that the same offers always give the same tour. It's counted as
 // it's done, since one round may cost hundreds of times as much as another. The usual allowance
 // lasts a few seconds.
-const rounds_for_any_tour = 200
-const rounds_per_pair_of_halls = 25
+const rounds_for_any_tour = 400
+const rounds_per_pair_of_halls = 40
 const usual_work_allowed = 1_500_000_000
 const work_per_day_tried = 25  // Comparing two halls counts as 1.
 const work_per_stop_priced = 50
 const work_per_clearing_step = 3
 
 const max_days_torn_out = 8
+const max_neighbors_torn_out = 20
 
 // A sweep may compare every pair of its choices, so it's given just a sample of a hall's many days.
 const max_days_swept_per_hall = 16
@@ -28,16 +30,10 @@ const max_choices_swept = 2_000
 // that unsuccessful halls are given rely on that.
 pub fn best_route(problem: Problem, work_allowed: Int = usual_work_allowed) -> Route {
   standing = Route.standing(problem) else panic("the shows that stand can be driven")
-  choices = reachable_bookings(problem, standing)
-  if choices.is_empty() { return standing }
+  choices = Choices(problem, standing)
+  if choices.halls.is_empty() { return standing }
 
-  // A hall that can't be reached takes no part, or it could sway the search with a fee that it
-  // would never have to pay.
-  var halls = choices.map(booking => booking.hall)
-  halls.dedup()
-  halls.sort_by(hall => -problem.bids[hall].offer.fee)
-
-  var work = 0, rng = random.new(1)
+  var halls = copy choices.halls, work = 0, rng = random.new(1)
   var best = settle(problem, standing, halls, edit work)
   all = sample(problem, standing, halls, edit rng, edit work)
   if sweep(problem, standing, all, work_allowed, edit work) is some(swept) {
@@ -77,20 +73,6 @@ fn is_better(a: Route, b: Route) -> Bool { (a.gain, a.bookings.size) > (b.gain, 
 // Each change to a route prices all of its stops again.
 fn work_to_price(route: Route) -> Int { work_per_stop_priced * (route.bookings.size + 1) }
 
-// The bookings that could be the only one added to those that stand, in order of their halls.
-fn reachable_bookings(problem: Problem, standing: Route) -> List<Booking> {
-  var bookings = List<Booking>()
-  for hall in 0..problem.bids.size {
-    if problem.is_standing(hall) { continue }
-    for day in standing.clear_days(problem, hall).days {
-      booking = Booking { hall, day }
-      if standing.gain_with(problem, booking) is not none { bookings.push(booking) }
-    }
-  }
-
-  bookings
-}
-
 // What a sweep may add to a route, from these halls.
 fn sample(
   problem: Problem,
@@ -121,18 +103,40 @@ fn sample(
 fn shake(
   problem: Problem,
   route: Route,
-  choices: [Booking],
+  choices: Choices,
   edit rng: Rng,
   edit work: Int,
 ) -> Route? {
+  wanted = if rng.chance(0.5) { choices.any(edit rng) } else { choices.beside(route, edit rng) }
   first = rng.below(problem.dates.size)
   end = first + rng.below(max_days_torn_out + 1)
-  work += work_to_price(route)
-  torn = try route.keeping(problem, booking => {
-    booking.day < first or booking.day >= end or problem.is_standing(booking.hall)
-  })
 
-  force(problem, torn, choices[rng.below(choices.size)], edit work)
+  // The halls around it are freed too, whatever their dates, so that they can join its trip.
+  neighbors = choices.nearest(wanted.hall, any_size(max_neighbors_torn_out, edit rng))
+  torn = try tear_out(problem, route, first, end, neighbors, edit work)
+  force(problem, torn, wanted, edit work)
+}
+
+// A number up to `most`, which is often far smaller.
+fn any_size(most: Int, edit rng: Rng) -> Int {
+  var size = most
+  while size > 1 and rng.chance(0.7) { size = size * 2 / 3 }
+  rng.below(size + 1)
+}
+
+// Removes the bookings from day `first` until `end`, and those of these halls, unless they stand.
+fn tear_out(
+  problem: Problem,
+  route: Route,
+  first: Int,
+  end: Int,
+  halls: [Size],
+  edit work: Int,
+) -> Route? {
+  work += work_to_price(route)
+  route.keeping(problem, booking => {
+    problem.is_standing(booking.hall) or not (first <= booking.day < end or halls.has(booking.hall))
+  })
 }
 
 // Makes a booking whether or not it pays, and removes whatever is in its way. That's how a group of
