@@ -22,6 +22,10 @@ const work_per_clearing_step = 3
 const max_days_torn_out = 8
 const max_neighbors_torn_out = 20
 
+// One sweep may cost as much as hundreds of shakes, so they share the work and not the rounds.
+const percent_of_work_for_sweeps = 40
+const max_bonus_percent = 40
+
 // A sweep may compare every pair of its choices, so it's given just a sample of a hall's many days.
 const max_days_swept_per_hall = 16
 const max_choices_swept = 2_000
@@ -35,7 +39,8 @@ pub fn best_route(problem: Problem, work_allowed: Int = usual_work_allowed) -> R
 
   var halls = copy choices.halls, work = 0, rng = random.new(1)
   var best = settle(problem, standing, halls, edit work)
-  all = sample(problem, standing, halls, edit rng, edit work)
+  whole_season = Days { first: 0, end: problem.dates.size }
+  all = sample(problem, standing, halls, whole_season, 0, edit rng, edit work)
   if sweep(problem, standing, all, work_allowed, edit work) is some(swept) {
     route = settle(problem, swept, halls, edit work)
     if is_better(route, best) { best = route }
@@ -49,12 +54,19 @@ pub fn best_route(problem: Problem, work_allowed: Int = usual_work_allowed) -> R
   most_rounds = rounds_for_any_tour + rounds_per_pair_of_halls * halls.size * halls.size
   work_per_round = work_allowed.ceil_div(most_rounds)
 
-  var current = best
+  var current = best, sweep_work = 0
   while work < work_allowed {
     work_before = work
-    if shake(problem, current, choices, edit rng, edit work) is some(shaken) {
+    is_sweep = 100 * sweep_work < percent_of_work_for_sweeps * work
+    changed = if is_sweep {
+      sweep_again(problem, current, choices, work_allowed, edit rng, edit work)
+    } else {
+      shake(problem, current, choices, edit rng, edit work)
+    }
+
+    if changed is some(route) {
       rng.shuffle(edit halls)
-      candidate = settle(problem, shaken, halls, edit work)
+      candidate = settle(problem, route, halls, edit work)
       if is_better(candidate, best) { best = candidate }
 
       slack = (first_slack * (work_allowed - work_before)).div(work_allowed, :down)
@@ -62,6 +74,7 @@ pub fn best_route(problem: Problem, work_allowed: Int = usual_work_allowed) -> R
     }
 
     work = max(work, work_before + work_per_round)
+    if is_sweep { sweep_work += work - work_before }
   }
 
   // Rounding can put a hall within reach by way of another, though it isn't from home.
@@ -73,11 +86,19 @@ fn is_better(a: Route, b: Route) -> Bool { (a.gain, a.bookings.size) > (b.gain, 
 // Each change to a route prices all of its stops again.
 fn work_to_price(route: Route) -> Int { work_per_stop_priced * (route.bookings.size + 1) }
 
-// What a sweep may add to a route, from these halls.
+// Days of the season, up to but not including `end`.
+data Days { first: Int, end: Int }
+
+fn Days.has(self, day: Int) -> Bool { @first <= day < @end }
+
+// What a sweep may add to a route, from these halls and days. Each hall gets a random bonus, of up
+// to that share of its fee, so that one sweep doesn't make the same mistakes as the last.
 fn sample(
   problem: Problem,
   kept: Route,
   halls: [Size],
+  open: Days,
+  bonus_percent: Int,
   edit rng: Rng,
   edit work: Int,
 ) -> List<Choice> {
@@ -89,14 +110,42 @@ fn sample(
 
     clear = kept.clear_days(problem, hall)
     work += work_per_clearing_step * (clear.steps + clear.days.size)
-    var days = copy clear.days
+    var days = clear.days.filter(day => open.has(day))
     rng.shuffle(edit days)
+    bonus = (problem.bids[hall].offer.fee * rng.below(bonus_percent + 1)).div(100, :down)
     for day in days.first_items(days_per_hall) {
-      choices.push(Choice { booking: Booking { hall, day } })
+      choices.push(Choice { booking: Booking { hall, day }, bonus })
     }
   }
 
   choices
+}
+
+// Frees anything from a day to the whole season, and fills it by a sweep of all the halls or of one
+// region.
+fn sweep_again(
+  problem: Problem,
+  route: Route,
+  choices: Choices,
+  work_limit: Int,
+  edit rng: Rng,
+  edit work: Int,
+) -> Route? {
+  middle = choices.any(edit rng)
+  open = Days {
+    first: middle.day - any_size(problem.dates.size, edit rng),
+    end: middle.day + 1 + any_size(problem.dates.size, edit rng),
+  }
+
+  neighbors = choices.nearest(middle.hall, any_size(max_neighbors_torn_out, edit rng))
+  torn = try tear_out(problem, route, open, neighbors, edit work)
+
+  region_size = if rng.chance(0.5) { choices.halls.size } else { 1 + rng.below(choices.halls.size) }
+  region = choices.nearest(middle.hall, region_size)
+  bonus_percent = rng.below(max_bonus_percent + 1)
+  drawn = sample(problem, torn, region, open, bonus_percent, edit rng, edit work)
+  work += work_to_price(route)
+  sweep(problem, torn, drawn, work_limit, edit work)
 }
 
 // Frees a few days in a row, and then forces one of the choices in.
@@ -109,11 +158,11 @@ fn shake(
 ) -> Route? {
   wanted = if rng.chance(0.5) { choices.any(edit rng) } else { choices.beside(route, edit rng) }
   first = rng.below(problem.dates.size)
-  end = first + rng.below(max_days_torn_out + 1)
+  open = Days { first, end: first + rng.below(max_days_torn_out + 1) }
 
   // The halls around it are freed too, whatever their dates, so that they can join its trip.
   neighbors = choices.nearest(wanted.hall, any_size(max_neighbors_torn_out, edit rng))
-  torn = try tear_out(problem, route, first, end, neighbors, edit work)
+  torn = try tear_out(problem, route, open, neighbors, edit work)
   force(problem, torn, wanted, edit work)
 }
 
@@ -124,18 +173,11 @@ fn any_size(most: Int, edit rng: Rng) -> Int {
   rng.below(size + 1)
 }
 
-// Removes the bookings from day `first` until `end`, and those of these halls, unless they stand.
-fn tear_out(
-  problem: Problem,
-  route: Route,
-  first: Int,
-  end: Int,
-  halls: [Size],
-  edit work: Int,
-) -> Route? {
+// Removes the bookings on these days, and those of these halls, unless they stand.
+fn tear_out(problem: Problem, route: Route, days: Days, halls: [Size], edit work: Int) -> Route? {
   work += work_to_price(route)
   route.keeping(problem, booking => {
-    problem.is_standing(booking.hall) or not (first <= booking.day < end or halls.has(booking.hall))
+    problem.is_standing(booking.hall) or not (days.has(booking.day) or halls.has(booking.hall))
   })
 }
 

@@ -123,3 +123,21 @@ fn shows(problem: Problem) -> List<(Text, Int)> {
   route = best_route(problem, usual_work_allowed / 1_000)
   route.bookings.map(booking => (problem.bids[booking.hall].hall, booking.day))
 }
+
+// The totals are those of the release before routes were allowed to change. The larger tours get
+// just a share of the usual work, as they did there, to keep this quick.
+test "ordinary springs do no worse on the whole than they used to" {
+  set_time_limit(120s)
+  (hall_count, cover, tours, share, total_before) = each<(Int, Cover, Int, Int, Money)>(
+    (20, :whole_tour, 10, 1, 19_131.70),
+    (20, :some_days, 10, 1, 18_072.47),
+    (60, :whole_tour, 10, 50, 64_444.43),
+    (60, :some_days, 10, 50, 57_723.39),
+    (200, :whole_tour, 4, 20, 49_769.70),
+    (200, :some_days, 4, 20, 46_572.73),
+  )
+
+  problems = List.filled_by(tours, seed => cover.apply(spring_problem(seed, hall_count), seed))
+  expect problems.sum(problem => best_route(problem, usual_work_allowed / share).gain)
+    >= total_before
+}
