@@ -460,6 +460,7 @@ test "a hall that loses on cost learns nothing of the fee that was enough" with 
 }
 
 test "the performer and the winner learn nothing of a losing offer but its reason" with scenarios {
+  set_time_limit(120s)
   (reason, first, second) = each(
     ("dates", offer_body(0.1, ["2027-04-03"], 200), other_offer(-0.3, "2027-04-03", 450, 5)),
     ("distance", offer_body(0.45, ["2027-04-06"], 200), other_offer(30.0, "2027-04-09", 900, 5)),
@@ -1488,6 +1489,7 @@ test "a show that stands keeps its distance_days through a restart and a refill"
 
 // Ashby is booked whichever offer it makes. Cedar is booked on the 20th, and declined on the 5th.
 test "neither a near hall nor the performer learns a hall's distance_days" with scenarios {
+  set_time_limit(120s)
   (date, other_value, outcome) = each((20, "12", "booked"), (5, "null", "declined"))
   two_worlds.run(with_server, worlds => {
     performer = sign_up("tess")

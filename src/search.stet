@@ -1,23 +1,26 @@
-// Looks for the route with the most gain. It builds one from the highest fees down, and another by
-// a sweep of the season. Then it improves the better by tearing out a part and filling the gap in
-// another way, many times over. That finds good routes, but not always the best. It works around
-// any bookings that already stand.
+// Looks for the route with the most gain. It builds a few different ones, and improves each by
+// tearing out a part and filling the gap in another way, many times over. Then it does more of that
+// to the best. That finds good routes, but not always the best. It works around any bookings that
+// already stand.
 import random { Rng }
 import ./choices { Choices }
 import ./problem { Problem }
-import ./route { are_rivals, Booking, Route }
+import ./route { are_rivals, Booking, Opening, Route }
 import ./sweep { Choice, sweep }
 import ./terms { Money }
 
 // Work is counted and not timed, so that the same offers always give the same tour. It's counted as
 // it's done, since one round may cost hundreds of times as much as another. The usual allowance
 // lasts a few seconds.
-const rounds_for_any_tour = 400
+const rounds_per_hall = 100
 const rounds_per_pair_of_halls = 40
 const usual_work_allowed = 1_500_000_000
 const work_per_day_tried = 25  // Comparing two halls counts as 1.
 const work_per_stop_priced = 50
 const work_per_clearing_step = 3
+
+// A route seldom leaves the regions that it starts in, so half of the work goes to several starts.
+const start_count = 6
 
 const max_days_torn_out = 8
 const max_neighbors_torn_out = 20
@@ -37,29 +40,62 @@ pub fn best_route(problem: Problem, work_allowed: Int = usual_work_allowed) -> R
   choices = Choices(problem, standing)
   if choices.halls.is_empty() { return standing }
 
-  var halls = copy choices.halls, work = 0, rng = random.new(1)
-  var best = settle(problem, standing, halls, edit work)
+  // The first start is the better of a route built from the highest fees down, and a plain sweep.
+  var work = 0, rng = random.new(1)
+  var best = settle(problem, standing, choices.halls, edit work)
   whole_season = Days { first: 0, end: problem.dates.size }
-  all = sample(problem, standing, halls, whole_season, 0, edit rng, edit work)
+  all = sample(problem, standing, choices.halls, whole_season, 0, edit rng, edit work)
   if sweep(problem, standing, all, work_allowed, edit work) is some(swept) {
-    route = settle(problem, swept, halls, edit work)
+    route = settle(problem, swept, choices.halls, edit work)
     if is_better(route, best) { best = route }
   }
+
+  // A round is charged at least its share of the allowance, so that a small tour ends early.
+  hall_count = choices.halls.size
+  most_rounds = hall_count * (rounds_per_hall + rounds_per_pair_of_halls * hall_count)
+  work_per_round = work_allowed.ceil_div(most_rounds)
+  work_per_start = work_allowed / (2 * start_count)
+  best = improve(problem, best, choices, work_per_start, work_per_round, edit rng, edit work)
+
+  // Each of the others is a sweep of one region.
+  for start in 2..=start_count {
+    limit = start * work_per_start
+    region = choices.nearest(choices.any(edit rng).hall, 1 + rng.below(hall_count))
+    drawn = sample(problem, standing, region, whole_season, max_bonus_percent, edit rng, edit work)
+    swept = sweep(problem, standing, drawn, limit, edit work) else continue
+    settled = settle(problem, swept, choices.halls, edit work)
+    route = improve(problem, settled, choices, limit, work_per_round, edit rng, edit work)
+    if is_better(route, best) { best = route }
+  }
+
+  best = improve(problem, best, choices, work_allowed, work_per_round, edit rng, edit work)
+
+  // Rounding can put a hall within reach by way of another, though it isn't from home.
+  settle(problem, best, List<Size>.filled_by(problem.bids.size, hall => hall), edit work)
+}
+
+// Returns the best route that's seen before the work reaches its limit.
+fn improve(
+  problem: Problem,
+  take start: Route,
+  choices: Choices,
+  work_limit: Int,
+  work_per_round: Int,
+  edit rng: Rng,
+  edit work: Int,
+) -> Route {
+  var halls = copy choices.halls, best = start, current = start, sweep_work = 0
+  work_at_start = work
 
   // A round may make the route worse, to get away from one that no small change improves. How much
   // worse starts at a quarter of an average fee, and falls to nothing.
   first_slack = halls.sum(hall => Money(problem.bids[hall].offer.fee)).div(4 * halls.size, :down)
 
-  // A round is charged at least its share of the allowance, so that a small tour ends early.
-  most_rounds = rounds_for_any_tour + rounds_per_pair_of_halls * halls.size * halls.size
-  work_per_round = work_allowed.ceil_div(most_rounds)
-
-  var current = best, sweep_work = 0
-  while work < work_allowed {
+  while work < work_limit {
     work_before = work
-    is_sweep = 100 * sweep_work < percent_of_work_for_sweeps * work
+    is_sweep = 100 * sweep_work < percent_of_work_for_sweeps * (work - work_at_start)
     changed = if is_sweep {
-      sweep_again(problem, current, choices, work_allowed, edit rng, edit work)
+      sweep_again(problem, current, choices, work_limit, edit rng, edit work)
     } else {
       shake(problem, current, choices, edit rng, edit work)
     }
@@ -69,7 +105,7 @@ pub fn best_route(problem: Problem, work_allowed: Int = usual_work_allowed) -> R
       candidate = settle(problem, route, halls, edit work)
       if is_better(candidate, best) { best = candidate }
 
-      slack = (first_slack * (work_allowed - work_before)).div(work_allowed, :down)
+      slack = (first_slack * (work_limit - work_before)).div(work_limit - work_at_start, :down)
       if candidate.gain >= current.gain - slack { current = candidate }
     }
 
@@ -77,8 +113,7 @@ pub fn best_route(problem: Problem, work_allowed: Int = usual_work_allowed) -> R
     if is_sweep { sweep_work += work - work_before }
   }
 
-  // Rounding can put a hall within reach by way of another, though it isn't from home.
-  settle(problem, best, List<Size>.filled_by(problem.bids.size, hall => hall), edit work)
+  best
 }
 
 fn is_better(a: Route, b: Route) -> Bool { (a.gain, a.bookings.size) > (b.gain, b.bookings.size) }
@@ -132,12 +167,9 @@ fn sweep_again(
   edit work: Int,
 ) -> Route? {
   middle = choices.any(edit rng)
-  open = Days {
-    first: middle.day - any_size(problem.dates.size, edit rng),
-    end: middle.day + 1 + any_size(problem.dates.size, edit rng),
-  }
-
-  neighbors = choices.nearest(middle.hall, any_size(max_neighbors_torn_out, edit rng))
+  reach = 1 + any_scale(problem.dates.size, edit rng)
+  open = Days { first: middle.day - rng.below(reach), end: middle.day + 1 + rng.below(reach) }
+  neighbors = some_neighbors(choices, middle.hall, edit rng)
   torn = try tear_out(problem, route, open, neighbors, edit work)
 
   region_size = if rng.chance(0.5) { choices.halls.size } else { 1 + rng.below(choices.halls.size) }
@@ -161,16 +193,31 @@ fn shake(
   open = Days { first, end: first + rng.below(max_days_torn_out + 1) }
 
   // The halls around it are freed too, whatever their dates, so that they can join its trip.
-  neighbors = choices.nearest(wanted.hall, any_size(max_neighbors_torn_out, edit rng))
+  neighbors = some_neighbors(choices, wanted.hall, edit rng)
   torn = try tear_out(problem, route, open, neighbors, edit work)
-  force(problem, torn, wanted, edit work)
+  var forced = try force(problem, torn, wanted, edit work)
+
+  // A few of them may come along even at a loss, since a trip may only pay once it has them all.
+  while rng.chance(0.5) {
+    hall = rng.choice(neighbors) else break
+    opening = opening_for(problem, forced, hall, edit work) else continue
+    work += work_to_price(forced)
+    forced = forced.adding(problem, opening.booking)
+  }
+
+  forced
 }
 
-// A number up to `most`, which is often far smaller.
-fn any_size(most: Int, edit rng: Rng) -> Int {
-  var size = most
-  while size > 1 and rng.chance(0.7) { size = size * 2 / 3 }
-  rng.below(size + 1)
+// `most`, or more often a half, a quarter or less of it, down to a handful.
+fn any_scale(most: Int, edit rng: Rng) -> Int {
+  var scale = most
+  while scale > 6 and rng.chance(0.8) { scale /= 2 }
+  scale
+}
+
+fn some_neighbors(choices: Choices, hall: Size, edit rng: Rng) -> List<Size> {
+  scale = any_scale(max_neighbors_torn_out, edit rng)
+  copy choices.nearest(hall, rng.below(scale + 1))
 }
 
 // Removes the bookings on these days, and those of these halls, unless they stand.
@@ -181,8 +228,7 @@ fn tear_out(problem: Problem, route: Route, days: Days, halls: [Size], edit work
   })
 }
 
-// Makes a booking whether or not it pays, and removes whatever is in its way. That's how a group of
-// far halls gets its first booking, when none of them is worth the drive alone.
+// Makes a booking whether or not it pays, and removes whatever is in its way.
 fn force(problem: Problem, start: Route, wanted: Booking, edit work: Int) -> Route? {
   work += work_to_price(start)
   var route = try start.keeping(problem, booking => {
@@ -217,13 +263,7 @@ fn settle(problem: Problem, take start: Route, halls: [Size], edit work: Int) ->
 fn add_halls_that_pay(problem: Problem, edit route: Route, halls: [Size], edit work: Int) -> Bool {
   count_before = route.bookings.size
   for hall in halls {
-    work += 1 + route.bookings.size
-    if route.day_of(hall) is not none { continue }
-
-    clear = route.clear_days(problem, hall)
-    work += work_per_clearing_step * clear.steps + work_per_day_tried * clear.days.size
-    if clear.days.is_empty() { continue }
-    opening = route.best_opening(problem, hall, clear) else continue
+    opening = opening_for(problem, route, hall, edit work) else continue
     if opening.gain < route.gain { continue }
 
     work += work_to_price(route)
@@ -231,6 +271,17 @@ fn add_halls_that_pay(problem: Problem, edit route: Route, halls: [Size], edit w
   }
 
   route.bookings.size > count_before
+}
+
+// The best day to add a hall on, whether or not it pays. It's none if the hall is already booked.
+inline fn opening_for(problem: Problem, route: Route, hall: Size, edit work: Int) -> Opening? {
+  work += 1 + route.bookings.size
+  if route.day_of(hall) is not none { return none }
+
+  clear = route.clear_days(problem, hall)
+  work += work_per_clearing_step * clear.steps + work_per_day_tried * clear.days.size
+  if clear.days.is_empty() { return none }
+  route.best_opening(problem, hall, clear)
 }
 
 fn drop_halls_that_cost(problem: Problem, edit route: Route, edit work: Int) -> Bool {

@@ -63,6 +63,23 @@ test "it finds the best route of 30 far tours, in one region or two" {
   expect missed == []
 }
 
+// With distance conditions, these tours are too large for the model.
+test "a far tour is worth as much as either of its regions would be alone" {
+  set_time_limit(120s)
+  var missed = List<Int>()
+  for seed in 0..20 {
+    problem = Cover.some_days.apply(far_problem(seed, max_weeks: 6, spare_dates: 2), seed)
+    gain = best_route(problem, usual_work_allowed / 20).gain
+    for is_east in [true, false] {
+      bids = problem.bids.filter(bid => (bid.offer.location.longitude > 0.0) == is_east)
+      alone = best_route(Problem(problem.season, problem.terms, bids), usual_work_allowed / 20)
+      if alone.gain > gain { missed.push(seed) }
+    }
+  }
+
+  expect missed == []
+}
+
 test "it finds far halls that only pay together" {
   bids = [4, 5, 7].map(day => Bid { hall: "{day}", offer: offer_at(590 + day, [day], 420) })
   expect best_route(Problem(season(1, 12), usual_terms, bids[..1])).bookings.size == 0
