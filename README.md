@@ -220,10 +220,9 @@ the last is what keeps a hall from being booked twice.
 - That only the accounts in `PERFORMERS` can announce tours.
 - The straight line between two places, to the meter, and distance conditions a centimeter either
   side of their edge.
-- That a plan is always found, and is a good one. The search isn't sure to find the best. On 300
-  small tours it matches an exhaustive model, which has distances and prices of its own. But it can
-  miss by a lot, even with four halls: if they're far from home and their dates come in bunches,
-  such as weekends, it may book nobody though a tour would pay well. REVIEWS.md has an example.
+- That a plan is always found, and is a good one (see below). Small tours, far tours, and long ones
+  whose halls offer every day are compared with an exhaustive model, which has distances and prices
+  of its own, at closing and in a refill.
 - That a distance keeps nobody out beyond its `distance_days`. The tests against the model run both
   with and without that field.
 - That the order in which halls join, are invited, offer or stand by changes no itinerary or result.
@@ -246,3 +245,32 @@ the last is what keeps a hall from being booked twice.
   and that a refill is finished after the season has started.
 - That a tour from the release before cancellations can be changed, and that an offer from before
   `distance_days` still covers its whole tour. src/old_data has that data.
+
+## How far the route can miss
+
+The search isn't sure to find the best route, and a performer can't tell when it hasn't. These
+misses were measured by hand, on generated tours. Each is a share of what the best route is worth,
+which is its earnings less the value of its days away. They aren't limits, and a tour that only just
+pays can miss by a larger share.
+
+Against the exhaustive model, with half of the tours as refills (src/cases.tests has the generators):
+
+| Tours | Tried | Missed | Worst |
+|-|-:|-:|-:|
+| Up to 7 halls and two weeks, with distance conditions | 1,000 | 0 | |
+| One or two far regions, with up to 80 halls that each offer one date | 100 | 0 | |
+| The same, with up to 65 halls that each offer up to three dates close together | 100 | 0 | |
+| Up to 7 halls in 90 to 366 days, of which up to three offer every day | 1,000 | 3 | 7% |
+
+Other closings are too large for the model. They were compared with the best route that any longer
+or differently tuned search found, so the true misses may be larger:
+
+| Tours | Tried | On average | Worst |
+|-|-:|-:|-:|
+| An ordinary spring, with 22 halls | 16 | 0% | 0% |
+| With 60 halls | 20 | 1.2% | 7% |
+| With 200 halls | 4 | 3% | 4% |
+| Two far regions, with 80 halls that offer several dates | 24 | 0.3% | 4% |
+| Up to 19 halls in a long season, most of them far away and free every day | 8 | 1.3% | 3% |
+| 20 far halls, each with ten weekend dates scattered over a year | 12 | 2.5% | 14% |
+| 500 halls that each offer all of 366 days | 2 | 5% | 6% |
