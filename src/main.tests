@@ -15,6 +15,11 @@ import ./offer { Bid, Offer }
 import ./planner
 import ./terms { Season, Terms }
 
+// The tests in scenes/ reach `main` through this.
+pub fn with_stopped_server(settings: [Str], files: [(Str, [u8])], scene: fn()) {
+  scenarios.run(main, autostart: false, settings: settings, files: files, scene)
+}
+
 fn with_server(scenario: fn()) { scenarios.run(main, scenario) }
 
 fn sign_up(name: Str) -> TestClient {
@@ -157,13 +162,6 @@ test "an invitation is for another account, once, before closing" with scenarios
     _ = sign_up("birch")
     wait(day * 15)
     expect invite(tess, tour, "birch").status() == 409
-  })
-}
-
-test "an account that couldn't be invited can't be made" with scenarios {
-  with_server(() => {
-    login = `{"name":"hall@example.org","password":"a long password"}`
-    expect anonymous().post("/join", login).status() == 400
   })
 }
 
