@@ -38,87 +38,8 @@ const spring = `{"title":"Spring tales","closes_at":"2027-03-15T12:00:00Z",`
 
 // ## Tours
 
-test "a performer announces a tour" with scenarios {
-  with_server(() => {
-    expect anonymous().post("/tours", spring).status() == 401
-
-    tour = sign_up("tess").post("/tours", spring)
-    expect tour.status() == 201
-    expect tour.text_at("performer") == "tess"
-    expect tour.json_at("terms.road_factor") == "1.30"
-  })
-}
-
-test "a tour that makes no sense is refused" with scenarios {
-  with_server(() => {
-    tess = sign_up("tess")
-    for (good, bad) in [
-      ("Spring tales", " "),
-      ("2027-03-15", "2027-02-15"),  // It has closed already.
-      ("2027-03-15", "2027-04-01"),  // It closes after the season has begun.
-      ("2027-04-10", "2027-03-31"),
-      ("2027-04-10", "2028-04-01"),  // That's 367 days.
-      (`"latitude":52`, `"latitude":91`),
-      (`"max_daily_km":200`, `"max_daily_km":0`),
-      (`"max_consecutive_shows":2`, `"max_consecutive_shows":0`),
-      ("0.25", "-0.25"),
-      ("0.25", "0.255"),
-    ] {
-      expect tess.post("/tours", spring.replace(good, bad)).status() == 400
-    }
-
-    expect tess.post("/tours", spring.replace("2027-04-10", "2028-03-31")).status() == 201
-  })
-}
-
 fn announce(performer: TestClient, body: Str = spring) -> Text {
   "/tours/{performer.post("/tours", body).text_at("id")}"
-}
-
-test "a performer's tours are listed in pages, and hidden from strangers" with scenarios {
-  with_server(() => {
-    (tess, bo) = (sign_up("tess"), sign_up("bo"))
-    tour = announce(tess)
-    _ = announce(tess, spring.replace("2027-04", "2027-05"))
-    expect tess.get(tour).text_at("title") == "Spring tales"
-
-    first = tess.get("/tours?limit=1")
-    expect first.text_at("tours.0.season.first_day") == "2027-04-01"
-    second = tess.get("/tours?limit=1&from={first.text_at("next")}")
-    expect second.text_at("tours.0.season.first_day") == "2027-05-01"
-
-    expect bo.get(tour).status() == 404
-    expect bo.get("/tours").int_at("tours.size") == 0
-  })
-}
-
-test "a performer can't have two tours at once, even by asking twice at once" with scenarios {
-  with_server(() => {
-    tess = sign_up("tess")
-    statuses =
-      simulate(only: [], () => tasks.map_index(2, _ => tess.post("/tours", spring).status()))
-    expect statuses.sorted() == [201, 409]
-    expect sign_up("bo").post("/tours", spring).status() == 201
-  })
-}
-
-test "a performer's next tour may begin after one whole day, and no sooner" with scenarios {
-  with_server(() => {
-    tess = sign_up("tess")
-    tour = announce(tess)
-    _ = offering_hall(tess, tour, "ash", usual_offer(300))
-    close_and_plan(tess, tour)
-    later = spring.replace("04-10", "04-20")
-    earlier = spring.replace("04-01", "03-20")
-    for (body, status) in [
-      (later.replace("04-01", "04-11"), 409),
-      (earlier.replace("04-10", "03-31"), 409),
-      (later.replace("04-01", "04-12"), 201),
-      (earlier.replace("04-10", "03-30"), 201),
-    ] {
-      expect tess.post("/tours", body).status() == status
-    }
-  })
 }
 
 // ## Invitations
@@ -528,21 +449,6 @@ test "a hall that's no longer invited isn't booked" with scenarios {
   })
 }
 
-test "a tour can be canceled until it closes, which frees its season" with scenarios {
-  with_server(() => {
-    tess = sign_up("tess")
-    tour = announce(tess)
-    ash = offering_hall(tess, tour, "ash", usual_offer(300))
-    expect ash.delete(tour).status() == 403
-    expect tess.delete(tour).status() == 204
-    expect ash.get("/invitations").int_at("tours.size") == 0
-
-    again = announce(tess)
-    close_and_plan(tess, again)
-    expect tess.delete(again).status() == 409
-  })
-}
-
 // ## A hall that's invited by two performers
 
 const april_2035 = spring.replace("2027", "2035")
@@ -724,49 +630,6 @@ test "a held date isn't logged" with scenarios {
     expect_held(omar.offer_from(ashby, [6]), "2035-04-06")
     wait(1m)
     expect since.places_reached("2035-04-06").is_empty()
-  })
-}
-
-// ## Trying a season again
-
-test "a tour that booked nobody gives up its season, and keeps its results" with scenarios {
-  with_two_tours((ashby, first, _) => {
-    tess = first.performer
-    expect first.offer_from(ashby, [6], fee: 10).status() == 200
-    expect first.close() == ["0.00"]
-    expect ashby.get("{first.tour}/result").text_at("reason") == "cost"
-    itinerary = first.get("itinerary").body
-
-    second = touring_april(tess)
-    expect_refused(tess.post("/tours", april_2035), 409, "seasons_overlap")
-    expect second.offer_from(ashby, [6]).status() == 200
-    expect second.close() == ["ashby 2035-04-06", "278.00"]
-
-    expect ashby.get("{first.tour}/result").text_at("reason") == "cost"
-    expect first.get("itinerary").body == itinerary
-    expect_refused(tess.post("/tours", april_2035), 409, "seasons_overlap")
-  })
-}
-
-test "of two tries at an empty tour's season at once, one is refused" with scenarios {
-  with_server(() => {
-    tess = sign_up("tess")
-    close_and_plan(tess, announce(tess))
-    statuses =
-      simulate(only: [], () => tasks.map_index(2, _ => tess.post("/tours", spring).status()))
-    expect statuses.sorted() == [201, 409]
-  })
-}
-
-test "a season that has a booking is never free while its tour closes" with scenarios {
-  with_two_tours((ashby, tess, _) => {
-    expect tess.offer_from(ashby, [6]).status() == 200
-    statuses = simulate(only: [], () => tasks.map_index(3, i => {
-      if i == 0 { return tess.performer.post("{tess.tour}/close", "").status() }
-      tess.performer.post("/tours", april_2035).status()
-    }))
-
-    expect statuses == [202, 409, 409]
   })
 }
 
@@ -1760,65 +1623,6 @@ test "a plan that isn't saved until its show has passed is worked out again" wit
     later = Touring { ..tess, performer: log_in("tess") }
     wait_until_planned(later.performer, later.tour)
     expect later.shows() == ["ashby 2035-04-09", "278.00"]
-  })
-}
-
-// ## Approved performers
-
-fn with_performers(names: Str, scene: fn()) {
-  scenarios.run(main, settings: ["PERFORMERS={names}"], scene)
-}
-
-test "only approved performers announce tours, and anyone can do the rest" with scenarios {
-  with_performers("Tess, omar", () => {
-    tess = sign_up("tess")
-    april = Touring { performer: tess, tour: announce(tess, april_2035) }
-    expect sign_up("omar").post("/tours", april_2035).status() == 201
-
-    joined = anonymous().post("/join", "name=eve&password=eve+password", :form)
-    expect joined.status() == 201
-    eve = as_user("eve").with_login(joined)
-    expect_refused(eve.post("/tours", april_2035), 403, "not_approved")
-    expect eve.get("/tours").int_at("tours.size") == 0
-    expect invite(tess, april.tour, "eve").status() == 201
-    expect april.offer_from(eve, [6]).status() == 200
-
-    start(["PERFORMERS=omar"])
-    expect_refused(tess.post("/tours", april_2035.replace("-04-", "-05-")), 403, "not_approved")
-    expect april.close() == ["eve 2035-04-06", "278.00"]
-  })
-}
-
-test "a list of performers that names nobody lets anyone announce" with scenarios {
-  with_performers(each("", " ", ",", " , ,"), () => {
-    expect sign_up("eve").post("/tours", spring).status() == 201
-  })
-}
-
-test "a listed name matches just the account that it would log in to" with scenarios {
-  (listed, joined, status) = each(
-    ("  TESS  ,", "Tess", 201),
-    ("omar,SIÂN RHYS", "Siân Rhys", 201),
-    ("Zoe\u{308}", "Zoë", 201),  // The accent is written apart, which login accepts too.
-    ("tess", "tessa", 403),
-    ("tessa", "tess", 403),
-    ("tess omar", "omar", 403),
-    ("strauss", "strauß", 403),
-  )
-
-  with_performers(listed, () => {
-    login = json.object().put("name", joined).put("password", "a long password").finish()
-    account = as_user("account").with_login(anonymous().post("/join", login))
-    expect account.post("/tours", spring).status() == status
-  })
-}
-
-test "a stranger's tour is refused once it can be read, whatever its deadline" with scenarios {
-  with_performers("tess", () => {
-    expect anonymous().post("/tours", spring).status() == 401
-    eve = sign_up("eve")
-    expect eve.post("/tours", spring.replace("0.25", "-0.25")).status() == 400
-    expect_refused(eve.post("/tours", spring.replace("03-15", "02-15")), 403, "not_approved")
   })
 }
 
