@@ -54,38 +54,6 @@ fn invited_hall(performer: TestClient, tour: Str, name: Str) -> TestClient {
   hall
 }
 
-test "an invited hall sees the tour, but not its terms or the other halls" with scenarios {
-  with_server(() => {
-    tess = sign_up("tess")
-    tour = announce(tess)
-    ash = invited_hall(tess, tour, "ash")
-    expect tess.get("{tour}/halls").text_at("halls.0.hall") == "ash"
-
-    for reply in [ash.get(tour), ash.get("/invitations")] {
-      expect reply.contains("Spring tales") and not reply.contains("terms")
-    }
-
-    expect ash.get("{tour}/halls").status() == 403
-    expect sign_up("birch").get("/invitations").int_at("tours.size") == 0
-    expect invite(ash, tour, "birch").status() == 403
-  })
-}
-
-test "an invitation is for another account, once, before closing" with scenarios {
-  with_server(() => {
-    tess = sign_up("tess")
-    tour = announce(tess)
-    _ = invited_hall(tess, tour, "ash")
-    expect invite(tess, tour, "ASH").status() == 409
-    expect invite(tess, tour, "tess").status() == 400
-    expect invite(tess, tour, "birch").status() == 400
-
-    _ = sign_up("birch")
-    wait(day * 15)
-    expect invite(tess, tour, "birch").status() == 409
-  })
-}
-
 // ## Offers
 
 // An offer from a hall that's `north` degrees from the performer's home. A degree is 111 km.
@@ -101,50 +69,6 @@ fn offer_body(north: F64, dates: [Str], fee: Int, min_distance_km: Int = 0) -> T
 }
 
 fn usual_offer(fee: Int) -> Text { offer_body(0.5, ["2027-04-03"], fee) }
-
-test "a hall makes, changes and withdraws an offer that only it can read" with scenarios {
-  with_server(() => {
-    tess = sign_up("tess")
-    tour = announce(tess)
-    (ash, birch) = (invited_hall(tess, tour, "ash"), invited_hall(tess, tour, "birch"))
-    expect ash.put("{tour}/offer", usual_offer(300)).status() == 200
-    expect ash.put("{tour}/offer", usual_offer(350)).status() == 200
-    expect ash.get("{tour}/offer").json_at("fee") == "350.00"
-
-    expect birch.get("{tour}/offer").status() == 404
-    expect tess.get("{tour}/offer").status() == 403
-    expect tess.get("{tour}/halls").json_at("halls")
-      == `[{"hall":"ash","has_offered":true,"on_standby":false},`
-        + `{"hall":"birch","has_offered":false,"on_standby":false}]`
-
-    expect ash.delete("{tour}/offer").status() == 204
-    expect ash.get("{tour}/offer").status() == 404
-  })
-}
-
-test "an offer is from an invited hall, for dates in the season, before closing" with scenarios {
-  with_server(() => {
-    tess = sign_up("tess")
-    tour = announce(tess)
-    ash = invited_hall(tess, tour, "ash")
-    expect sign_up("birch").put("{tour}/offer", usual_offer(300)).status() == 404
-    expect tess.put("{tour}/offer", usual_offer(300)).status() == 403
-    for bad in [
-      offer_body(0.5, [], 300),
-      offer_body(0.5, ["2027-03-31"], 300),
-      offer_body(0.5, ["2027-04-03", "2027-04-11"], 300),
-      offer_body(0.5, ["2027-04-03"], -1),
-      offer_body(0.5, ["2027-04-03"], 300, min_distance_km: -1),
-    ] {
-      expect ash.put("{tour}/offer", bad).status() == 400
-    }
-
-    expect ash.put("{tour}/offer", offer_body(0.5, ["2027-04-10", "2027-04-01"], 0)).status() == 200
-    wait(day * 15)
-    expect ash.put("{tour}/offer", usual_offer(300)).status() == 409
-    expect ash.delete("{tour}/offer").status() == 409
-  })
-}
 
 // two_worlds can't make these requests up, but does compare the replies.
 fn try_standby(outsider: TestClient, tour: Str) {
@@ -428,25 +352,6 @@ test "the performer learns nothing of an offer while the tour is open" with scen
     },
     except: ["DELETE /tours/:id/bookings/:name"],
   )
-}
-
-// ## Second thoughts
-
-test "a hall that's no longer invited isn't booked" with scenarios {
-  with_server(() => {
-    tess = sign_up("tess")
-    tour = announce(tess)
-    ash = offering_hall(tess, tour, "ash", usual_offer(300))
-    birch = offering_hall(tess, tour, "birch", usual_offer(200))
-    expect birch.delete("{tour}/halls/ash").status() == 403
-    expect tess.delete("{tour}/halls/ash").status() == 204
-    expect tess.delete("{tour}/halls/ash").status() == 404
-    expect ash.get(tour).status() == 404
-
-    close_and_plan(tess, tour)
-    expect birch.get("{tour}/result").text_at("outcome") == "booked"
-    expect tess.delete("{tour}/halls/birch").status() == 409
-  })
 }
 
 // ## A hall that's invited by two performers

@@ -101,6 +101,9 @@ pub fn announce(performer: TestClient, new: NewTour = NewTour {}) -> Tour {
   Tour { performer, path: "/tours/{try_announce(performer, new).text_at("id")}" }
 }
 
+// The same tour, with this client in the performer's place.
+pub fn Tour.called_by(self, client: TestClient) -> Tour { Tour { performer: client, path: @path } }
+
 pub fn Tour.get(self, part: Str = "") -> Reply { @performer.get(@path + part) }
 
 pub fn Tour.delete(self, part: Str = "") -> Reply { @performer.delete(@path + part) }
