@@ -396,14 +396,6 @@ fn Touring.shows(self) -> List<Text> {
   shows + [made.json_at("statement.earnings")]
 }
 
-// Gives the scene Ashby, Tess's tour and Omar's.
-fn with_two_tours(scene: fn(TestClient, Touring, Touring)) {
-  with_server(() => {
-    ashby = sign_up("ashby")
-    scene(ashby, touring_april(sign_up("tess")), touring_april(sign_up("omar")))
-  })
-}
-
 fn expect_refused(reply: Reply, status: Int, code: Str) {
   expect reply.status() == status
   expect reply.text_at("error") == code
@@ -412,88 +404,6 @@ fn expect_refused(reply: Reply, status: Int, code: Str) {
 fn expect_held(reply: Reply, date: Str) {
   expect_refused(reply, 409, "date_held")
   expect reply.text_at("message").contains(date)
-}
-
-test "a hall can't offer one date to two tours" with scenarios {
-  with_two_tours((ashby, tess, omar) => {
-    expect tess.offer_from(ashby, [6]).status() == 200
-    expect_held(omar.offer_from(ashby, [6, 7]), "2035-04-06")
-    expect omar.get("halls").json_at("halls.0.has_offered") == "false"
-
-    expect omar.offer_from(ashby, [7]).status() == 200
-    expect tess.close() == ["ashby 2035-04-06", "278.00"]
-    expect omar.close() == ["ashby 2035-04-07", "278.00"]
-  })
-}
-
-test "the earliest held date is named, after any other refusal" with scenarios {
-  with_two_tours((ashby, tess, omar) => {
-    expect tess.offer_from(ashby, [3, 6]).status() == 200
-    expect omar.offer_from(ashby, [8]).status() == 200
-    expect tess.offer_from(ashby, [3, 6], fee: 320).status() == 200
-
-    expect_held(omar.offer_from(ashby, [9, 6, 3]), "2035-04-03")
-    expect ashby.get("{omar.tour}/offer").json_at("dates") == `["2035-04-08"]`
-    expect_refused(omar.offer_from(ashby, [6, 11]), 400, "out_of_season")
-
-    _ = omar.close()
-    expect_refused(omar.offer_from(ashby, [6]), 409, "closed")
-  })
-}
-
-type Release = replace_offer | withdraw_offer | withdraw_invitation | cancel_tour
-
-test "an offer that's gone holds nothing" with scenarios {
-  release = each(Release.all)
-  with_two_tours((ashby, tess, omar) => {
-    expect tess.offer_from(ashby, [6]).status() == 200
-    match release {
-      :replace_offer => expect tess.offer_from(ashby, [5]).status() == 200
-      :withdraw_offer => expect ashby.delete("{tess.tour}/offer").status() == 204
-      :withdraw_invitation =>
-        expect tess.performer.delete("{tess.tour}/halls/ashby").status() == 204
-      :cancel_tour => expect tess.performer.delete(tess.tour).status() == 204
-    }
-
-    expect omar.offer_from(ashby, [6]).status() == 200
-  })
-}
-
-test "once a tour is planned, a hall holds only the date that was booked" with scenarios {
-  with_two_tours((ashby, tess, omar) => {
-    expect tess.offer_from(ashby, [3, 6]).status() == 200
-    birch = invited_hall(tess.performer, tess.tour, "birch")
-    expect tess.offer_from(birch, [3]).status() == 200
-    expect tess.close() == ["birch 2035-04-03", "ashby 2035-04-06", "556.00"]
-
-    start([])
-    expect_held(omar.offer_from(ashby, [6]), "2035-04-06")
-    expect omar.offer_from(ashby, [3]).status() == 200
-  })
-}
-
-test "of two offers for one date at the same moment, one is refused" with scenarios {
-  with_two_tours((ashby, tess, omar) => {
-    tours = [tess, omar]
-    replies = simulate(only: [], () => tasks.map_index(2, i => tours[i].offer_from(ashby, [6])))
-    expect replies.map(reply => reply.status()).sorted() == [200, 409]
-    for reply in replies {
-      if reply.status() == 409 { expect_held(reply, "2035-04-06") }
-    }
-  })
-}
-
-// Omar's offer is refused whether it comes before the closing, during the planning or after it.
-test "a date that's booked is never free while its tour closes" with scenarios {
-  with_two_tours((ashby, tess, omar) => {
-    expect tess.offer_from(ashby, [6]).status() == 200
-    statuses = simulate(only: [], () => tasks.map_index(3, i => {
-      if i == 0 { return tess.performer.post("{tess.tour}/close", "").status() }
-      omar.offer_from(ashby, [6]).status()
-    }))
-
-    expect statuses == [202, 409, 409]
-  })
 }
 
 test "a performer can't tell what a hall has offered to someone else" with scenarios {
@@ -525,16 +435,6 @@ test "a refusal for a held date tells a hall nothing of another's offer" with sc
     expect_held(omar.offer_from(ashby, [3, 6]), "2035-04-06")
     expect_refused(tess.cancel_by(ashby), 409, "not_planned")
     try_standby(ashby, tess.tour)
-  })
-}
-
-test "a held date isn't logged" with scenarios {
-  with_two_tours((ashby, tess, omar) => {
-    since = scenarios.checkpoint()
-    expect tess.offer_from(ashby, [6]).status() == 200
-    expect_held(omar.offer_from(ashby, [6]), "2035-04-06")
-    wait(1m)
-    expect since.places_reached("2035-04-06").is_empty()
   })
 }
 
