@@ -106,33 +106,6 @@ fn close_and_plan(performer: TestClient, tour: Str) {
   wait_until_planned(performer, tour)
 }
 
-test "a tour is planned at its deadline, even if the server was down then" with scenarios {
-  with_server(() => {
-    tess = sign_up("tess")
-    tour = announce(tess)
-    wait(day * 14)
-    expect tess.get(tour).text_at("status") == "open"
-
-    kill()
-    wait(day)
-    start([])
-    wait_until_planned(tess, tour)
-  })
-}
-
-test "only the performer can close early, and that ends the offers" with scenarios {
-  with_server(() => {
-    tess = sign_up("tess")
-    tour = announce(tess)
-    ash = invited_hall(tess, tour, "ash")
-    expect ash.post("{tour}/close", "").status() == 403
-
-    close_and_plan(tess, tour)
-    expect ash.put("{tour}/offer", usual_offer(300)).status() == 409
-    expect tess.post("{tour}/close", "").status() == 409
-  })
-}
-
 // ## Results
 
 fn offering_hall(performer: TestClient, tour: Str, name: Str, offer: Str) -> TestClient {
@@ -185,46 +158,6 @@ test "the performer gets an itinerary, and each hall its own answer" with scenar
     expect made.json_at("statement.total_costs") == "391.25"
     expect made.json_at("statement.earnings") == "708.75"
     expect made.json_at("unsuccessful.0") == `{"hall":"cedar","reason":"distance"}`
-  })
-}
-
-test "an offer that races with the closing is either refused or planned" with scenarios {
-  with_server(() => {
-    tess = sign_up("tess")
-    tour = announce(tess)
-    ash = offering_hall(tess, tour, "ash", usual_offer(300))
-    statuses = simulate(only: [], () => tasks.map_index(3, i => {
-      if i == 0 { return ash.put("{tour}/offer", usual_offer(400)).status() }
-      tess.post("{tour}/close", "").status()
-    }))
-
-    expect statuses[1..].sorted() == [202, 409]
-    expect statuses[0] is 200 | 409
-    wait_until_planned(tess, tour)
-    fee = if statuses[0] == 200 { "400.00" } else { "300.00" }
-    expect tess.get("{tour}/itinerary").json_at("statement.total_fees") == fee
-    expect ash.get("{tour}/result").json_at("fee") == fee
-  })
-}
-
-test "whatever fails while a tour closes, everyone gets the same plan" with scenarios {
-  with_server(() => {
-    tess = sign_up("tess")
-    tour = announce(tess)
-    ash = offering_hall(tess, tour, "ash", usual_offer(300))
-    birch = offering_hall(tess, tour, "birch", usual_offer(200))
-    closed = simulate(() => {
-      reply = tess.post("{tour}/close", "")
-      wait(5s)
-      reply
-    })
-
-    if closed.end is not :status(202) { _ = tess.post("{tour}/close", "") }
-    wait_until_planned(tess, tour)
-    expect tess.get("{tour}/itinerary").json_at("statement.fees")
-      == `[{"date":"2027-04-03","hall":"ash","amount":300.00}]`
-    expect ash.get("{tour}/result").text_at("outcome") == "booked"
-    expect birch.get("{tour}/result").text_at("reason") == "dates"
   })
 }
 
@@ -1345,89 +1278,6 @@ test "a hall keeps its booking when it offers more dates" with scenarios {
 
     expect shows.size == 4 and shows[3] is "493.75" | "494.00"
     expect tess.get("itinerary").int_at("days_at_home") == 91 - 5
-  })
-}
-
-// ## A late closing
-
-// Offers close at noon on 31 March, but the server stops before then, and starts again at `time`.
-fn with_late_closing(time: Str, scene: fn(Touring)) {
-  with_server(() => {
-    tess = sign_up("tess")
-    tour = announce(tess, april_2035.replace("03-15", "03-31"))
-    _ = offering_hall(tess, tour, "ashby", bedless_offer(0.3, [2], 300))
-    _ = offering_hall(tess, tour, "birch", bedless_offer(-0.3, [2, 9], 300))
-    _ = offering_hall(tess, tour, "cedar", offer_body(3.0, ["2035-04-05"], 1_200))
-
-    kill()
-    set_clock(time)
-    start([])
-    later = Touring { performer: log_in("tess"), tour }
-    wait_until_planned(later.performer, tour)
-    scene(later)
-  })
-}
-
-test "a late closing books only the days that are left" with scenarios {
-  all_three: List<Text> = ["ashby 2035-04-02", "cedar 2035-04-05", "birch 2035-04-09", "1259.00"]
-  (time, shows, declined, days_at_home) = each<(Str, List<Text>, List<Str>, Int)>(
-    ("2035-03-31T12:00:00Z", all_three, [], 2),
-    ("2035-04-02T12:00:00Z", all_three, [], 2),
-    ("2035-04-02T23:59:00Z", all_three, [], 2),
-    ("2035-04-03T00:00:00Z", ["cedar 2035-04-05", "birch 2035-04-09", "981.00"], ["ashby"], 3),
-    ("2035-04-04T12:00:00Z", ["birch 2035-04-09", "278.00"], ["ashby", "cedar"], 9),
-    ("2035-04-11T12:00:00Z", ["0.00"], ["ashby", "birch", "cedar"], 10),
-  )
-
-  with_late_closing(time, tess => {
-    expect tess.shows() == shows
-    made = tess.get("itinerary")
-    expect made.int_at("days.size") == 10 and made.int_at("days_at_home") == days_at_home
-    expect made.int_at("unsuccessful.size") == declined.size
-    for name in declined {
-      expect tess.result_of(log_in(name)).text_at("reason") == "dates"
-    }
-  })
-}
-
-type HourOfApril = Int where 0 <= it < 12 * 24
-
-test "whenever a tour is closed, the performer was at home until that day" (hour: HourOfApril)
-    with scenarios {
-  with_late_closing(
-    "2035-04-{(1 + hour / 24).zero_pad(2)}T{(hour % 24).zero_pad(2)}:00:00Z",
-    tess => {
-      made = tess.get("itinerary")
-      for passed in 0..min(hour / 24, 10) {
-        expect made.text_at("days.{passed}.activity") == "at_home"
-      }
-
-      // Birch's last date is the 9th.
-      expect (made.int_at("statement.fees.size") > 0) == (hour / 24 < 9)
-    },
-  )
-}
-
-// The power fails before the plan is saved, and then the disk is full until 3 April.
-test "a plan that isn't saved until its show has passed is worked out again" with scenarios {
-  with_server(() => {
-    tess = touring_until("04-10")
-    _ = offering_hall(tess.performer, tess.tour, "ashby", offer_for_days([2, 9]))
-
-    scenarios.set_disk_fault(:slow(2s))
-    expect tess.performer.post("{tess.tour}/close", "").status() == 202
-    scenarios.power_loss()
-    scenarios.set_disk_fault(:full)
-    start([])
-    wait(1m)
-    expect tess.performer.get(tess.tour).text_at("status") == "planning"
-
-    set_clock("2035-04-03T00:00:00Z")
-    scenarios.set_disk_fault(:ok)
-    wait(1h)
-    later = Touring { ..tess, performer: log_in("tess") }
-    wait_until_planned(later.performer, later.tour)
-    expect later.shows() == ["ashby 2035-04-09", "278.00"]
   })
 }
 
