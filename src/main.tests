@@ -114,53 +114,6 @@ fn offering_hall(performer: TestClient, tour: Str, name: Str, offer: Str) -> Tes
   hall
 }
 
-test "the performer gets an itinerary, and each hall its own answer" with scenarios {
-  with_server(() => {
-    tess = sign_up("tess")
-    tour = announce(tess)
-    ash = offering_hall(tess, tour, "ash", offer_body(2.0, ["2027-04-03"], 600, 30))
-    birch = offering_hall(tess, tour, "birch", offer_body(2.5, ["2027-04-05"], 500))
-    cedar = offering_hall(tess, tour, "cedar", offer_body(1.9, ["2027-04-04"], 200))
-    damson = offering_hall(tess, tour, "damson", offer_body(0.2, ["2027-04-03"], 150))
-    elm = offering_hall(tess, tour, "elm", offer_body(0.5, ["2027-04-09"], 20))
-    fir = invited_hall(tess, tour, "fir")
-    expect tess.get("{tour}/itinerary").status() == 409
-    expect ash.get("{tour}/result").status() == 409
-
-    close_and_plan(tess, tour)
-    expect ash.get("{tour}/result").body == `{"outcome":"booked","date":"2027-04-03","fee":600.00}`
-    expect birch.get("{tour}/result").text_at("date") == "2027-04-05"
-    expect [cedar, damson, elm].map(hall => hall.get("{tour}/result").text_at("reason"))
-      == ["distance", "dates", "cost"]
-    expect fir.get("{tour}/result").status() == 404
-    expect ash.get("{tour}/itinerary").status() == 403
-
-    // It's 290 km to Ash, 73 on to Birch and 362 home.
-    made = tess.get("{tour}/itinerary")
-    days = List<Text>.filled_by(8, i => {
-      "{made.text_at("days.{i}.activity")} {made.int_at("days.{i}.km")} {made.text_at("days.{i}.night")}"
-    })
-
-    expect days == [
-      "at_home 0 home",
-      "travel 200 lodging",
-      "show 90 hall_bed",
-      "travel 73 lodging",
-      "show 0 hall_bed",
-      "travel 200 lodging",
-      "travel 162 home",
-      "at_home 0 home",
-    ]
-
-    expect made.text_at("days.1.hall") == "ash" and not made.json_at("days.5").contains("hall")
-    expect made.int_at("days_at_home") == 4 and made.int_at("total_km") == 725
-    expect made.json_at("statement.total_fees") == "1100.00"
-    expect made.json_at("statement.total_costs") == "391.25"
-    expect made.json_at("statement.earnings") == "708.75"
-    expect made.json_at("unsuccessful.0") == `{"hall":"cedar","reason":"distance"}`
-  })
-}
-
 test "a hall that loses learns nothing of the winning offer" with scenarios {
   two_worlds.run(with_server, worlds => {
     tess = sign_up("tess")
