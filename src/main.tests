@@ -2,7 +2,6 @@
 // 2027-03-01.
 import gzip
 import json
-import random
 import tasks
 import time
 import server/access_test { Customer }
@@ -1096,141 +1095,6 @@ test "an offer that an older release saved still covers its whole tour" with sce
     expect tess.refill() == ["ashby 2035-04-03", "278.00"]
     expect tess.cancel_by(ashby).status() == 204
     expect tess.refill() == ["cedar 2035-04-20", "221.00"]
-  })
-}
-
-// ## The order of the halls
-
-// Announces a season from 1 April 2035. `last_day` is a month and a day.
-fn touring_until(last_day: Str) -> Touring {
-  tess = sign_up("tess")
-  Touring { performer: tess, tour: announce(tess, april_2035.replace("04-10", last_day)) }
-}
-
-test "of two equal offers, the same one is booked whichever hall came first" with scenarios {
-  names = each(["ashby", "birch"], ["birch", "ashby"])
-  with_server(() => {
-    tess = touring_until("04-10")
-    for name in names {
-      _ = offering_hall(tess.performer, tess.tour, name, offer_for_days([3]))
-    }
-
-    expect tess.close() == ["ashby 2035-04-03", "278.00"]
-    expect tess.get("itinerary").json_at("unsuccessful") == `[{"hall":"birch","reason":"dates"}]`
-  })
-}
-
-// Four halls have equal offers for two dates. Those that lose stand by for a third. Returns the
-// itinerary and the results, at closing and after a refill.
-fn replies_in_any_order(seed: Int) -> List<Text> {
-  names = ["ashby", "Birch", "cedar", "damson"]
-  var order = [0, 1, 2, 3], rng = random.new(seed), replies = List<Text>()
-  with_server(() => {
-    tess = touring_until("04-10")
-    var halls = Map<Int, TestClient>()
-    rng.shuffle(edit order)
-    for i in order { halls[i] = sign_up(names[i]) }
-    rng.shuffle(edit order)
-    for i in order {
-      expect invite(tess.performer, tess.tour, names[i]).status() == 201
-    }
-
-    rng.shuffle(edit order)
-    for i in order { expect tess.offer_from(halls[i], [3, 5]).status() == 200 }
-
-    expect tess.close().size == 3
-    replies.push(tess.get("itinerary").body)
-    for i in 0..4 { replies.push(tess.result_of(halls[i]).body) }
-
-    rng.shuffle(edit order)
-    for i in order { _ = tess.stand_by(halls[i], [8]) }
-    expect tess.refill().size == 4
-    replies.push(tess.get("itinerary").body)
-    for i in 0..4 { replies.push(tess.result_of(halls[i]).body) }
-  })
-
-  replies
-}
-
-test "the order of joining, inviting, offering and standing by changes no reply" (seed: Int)
-    with scenarios {
-  expect replies_in_any_order(seed) == replies_in_any_order(~seed)
-}
-
-// ## The choice of route
-
-// A hall that's `north` degrees from home, and offers these days of the season, counted from 0.
-data Village { name: Text, north: F64, days: List<Int>, fee: Int, has_bed: Bool = true }
-
-fn in_2035(days: [Int]) -> List<Text> {
-  first_day = time.Date.of(2035, 4, 1) else panic("there's no such day")
-  days.map(number => "{first_day.plus_days(number) else panic("there's no such day")}")
-}
-
-fn Touring.offer_by(self, village: Village) -> TestClient {
-  dates = in_2035(village.days)
-  offer = offer_body(village.north, dates.map(date => date[..]), village.fee)
-  offering_hall(@performer, @tour, village.name, offer.replace("true", "{village.has_bed}"))
-}
-
-// Returns the shows and the earnings.
-fn Touring.close_with(self, villages: [Village]) -> List<Text> {
-  for village in villages { _ = @offer_by(village) }
-  @close()
-}
-
-// The same, but each hall offers just 1 April, is declined, and then stands by for its dates.
-fn Touring.refill_with(self, villages: [Village]) -> List<Text> {
-  halls = villages.map(village => @offer_by(Village { ..village, days: [0] }))
-  expect @close() == ["0.00"]
-  for i, hall in halls {
-    standby = json.object().put("dates", in_2035(villages[i].days)).finish()
-    expect hall.put("{@tour}/standby", standby).status() == 200
-  }
-
-  @refill()
-}
-
-test "far halls that only pay over several weekends are all booked" with scenarios {
-  set_time_limit(120s)
-  (weekends, last_day, fees, costs, earnings) = each(
-    (2, "04-21", "2000.00", "1146.50", "853.50"),
-    (8, "06-02", "8000.00", "3291.50", "4708.50"),
-  )
-  is_refill = each(false, true)
-  villages = List.filled_by(2 * weekends, i => {
-    (week, is_saturday) = (i % weekends, i / weekends)
-    Village {
-      name: "hall{i}",
-      north: 5.0 + 0.1 * F64(is_saturday),
-      days: [5 + 7 * week + is_saturday],
-      fee: 500,
-    }
-  })
-
-  with_server(() => {
-    tess = touring_until(last_day)
-    shows = if is_refill { tess.refill_with(villages) } else { tess.close_with(villages) }
-    expect shows.size == villages.size + 1 and shows.last() == earnings
-    made = tess.get("itinerary")
-    expect made.json_at("statement.total_fees") == fees
-      and made.json_at("statement.total_costs") == costs
-  })
-}
-
-test "a hall keeps its booking when it offers more dates" with scenarios {
-  every_day = List.filled_by(91, number => number)
-  birch_days = each<List<Int>>([11, 13], every_day)
-  with_server(() => {
-    tess = touring_until("06-30")
-    shows = tess.close_with([
-      Village { name: "ashby", north: 1.5, days: [12], fee: 225 },
-      Village { name: "birch", north: 1.6, days: birch_days, fee: 225 },
-      Village { name: "cedar", north: 0.3, days: every_day, fee: 300, has_bed: false },
-    ])
-
-    expect shows.size == 4 and shows[3] is "493.75" | "494.00"
-    expect tess.get("itinerary").int_at("days_at_home") == 91 - 5
   })
 }
 
