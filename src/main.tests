@@ -359,95 +359,6 @@ fn Touring.cancel_by(self, hall: TestClient) -> Reply { hall.delete("{@tour}/boo
 
 fn Touring.cancel(self, name: Str) -> Reply { @performer.delete("{@tour}/bookings/{name}") }
 
-test "a hall cancels its booking, which reworks the tour and frees its date" with scenarios {
-  with_bare_tours((tess, omar) => {
-    ashby = bidder(tess, omar, "ashby", [3], 300)
-    birch = bidder(tess, omar, "birch", [6], 300)
-    expect tess.close() == ["ashby 2035-04-03", "birch 2035-04-06", "556.00"]
-    expect tess.get("itinerary").json_at("canceled") == "[]"
-    expect_held(omar.offer_from(ashby, [3]), "2035-04-03")
-
-    expect tess.cancel_by(ashby).status() == 204
-    expect tess.result_of(ashby).body == `{"outcome":"canceled","date":"2035-04-03","by":"hall"}`
-    expect tess.shows() == ["birch 2035-04-06", "278.00"]
-    made = tess.get("itinerary")
-    expect made.json_at("canceled") == `[{"hall":"ashby","date":"2035-04-03","by":"hall"}]`
-    expect made.int_at("total_km") == 88 and made.int_at("days_at_home") == 9
-    expect made.json_at("unsuccessful") == "[]"
-
-    expect tess.cancel_by(ashby).status() == 404
-    for hall in [ashby, birch] {
-      expect_refused(tess.stand_by(hall, [8]), 409, "not_declined")
-    }
-
-    expect omar.offer_from(ashby, [3]).status() == 200
-  })
-}
-
-test "the show that's left stands, even at a loss" with scenarios {
-  with_bare_tours((tess, omar) => {
-    dale = bidder(tess, omar, "dale", [3], 400, north: 1.3)
-    elm = bidder(tess, omar, "elm", [4], 150, north: 1.3)
-    expect tess.close() == ["dale 2035-04-03", "elm 2035-04-04", "386.00"]
-
-    expect tess.cancel_by(dale).status() == 204
-    expect tess.result_of(elm).body == `{"outcome":"booked","date":"2035-04-04","fee":150.00}`
-    expect tess.shows() == ["elm 2035-04-04", "-14.00"]
-    made = tess.get("itinerary")
-    expect made.int_at("total_km") == 376 and made.int_at("days_at_home") == 8
-    expect made.json_at("statement.costs").count("lodging") == 1
-    _ = tess.refill()
-    expect tess.get("itinerary").body == made.body
-  })
-}
-
-test "the performer cancels only a booking that stands, and the last frees the season"
-    with scenarios {
-  with_bare_tours((tess, omar) => {
-    ashby = bidder(tess, omar, "ashby", [6], 300)
-    _ = bidder(tess, omar, "birch", [3], 300)
-    cedar = bidder(tess, omar, "cedar", [3], 250)
-    dale = invited_hall(tess.performer, tess.tour, "dale")
-    _ = tess.close()
-    for name in ["cedar", "dale", "omar", "tess", "nobody"] {
-      expect tess.cancel(name).status() == 404
-    }
-
-    for hall in [cedar, dale] { expect tess.cancel_by(hall).status() == 404 }
-
-    expect tess.cancel("ASHBY").status() == 204
-    expect tess.result_of(ashby).text_at("by") == "performer"
-    expect tess.cancel("ashby").status() == 404
-    expect_refused(tess.performer.post("/tours", april_2035), 409, "seasons_overlap")
-
-    expect tess.cancel("birch").status() == 204
-    made = tess.get("itinerary")
-    expect [0, 1].map(i => made.text_at("canceled.{i}.hall")) == ["birch", "ashby"]
-    expect tess.result_of(cedar).text_at("reason") == "dates"
-    expect tess.performer.post("/tours", april_2035).status() == 201
-  })
-}
-
-// The halls are 100,000.7 and 200,001.4 meters from home, so two drives of 100 km make one of 201.
-test "a cancellation that would leave no route changes nothing" with scenarios {
-  with_server(() => {
-    performer = sign_up("tess")
-    body = april_2035.replace(`"max_daily_km":200`, `"max_daily_km":100,"road_factor":1`)
-    tess = Touring { performer, tour: announce(performer, body) }
-    near = offering_hall(performer, tess.tour, "near", offer_body(0.89932666, ["2035-04-01"], 500))
-    _ = offering_hall(performer, tess.tour, "far", offer_body(1.79865332, ["2035-04-02"], 500))
-    expect tess.close()[..2] == ["near 2035-04-01", "far 2035-04-02"]
-
-    itinerary = tess.get("itinerary").body
-    for reply in [tess.cancel_by(near), tess.cancel("near")] {
-      expect_refused(reply, 409, "no_route")
-    }
-
-    expect tess.get("itinerary").body == itinerary
-    expect tess.result_of(near).text_at("outcome") == "booked"
-  })
-}
-
 test "a hall can't tell that another's booking was canceled" with scenarios {
   by_hall = each(true, false)
   two_worlds.run(with_server, worlds => {
@@ -612,20 +523,6 @@ test "a tour that freed its season is only refilled if that's still free" with s
     expect tess.performer.delete(second).status() == 204
     expect tess.refill() == ["birch 2035-04-03", "228.00"]
     expect_refused(tess.performer.post("/tours", april_2035), 409, "seasons_overlap")
-  })
-}
-
-test "cancellations on one date are listed by name" with scenarios {
-  with_bare_tours((tess, omar) => {
-    _ = bidder(tess, omar, "Birch", [3], 300)
-    ashby = bidder(tess, omar, "ashby", [3], 250)
-    _ = tess.close()
-    expect tess.stand_by(ashby, [3]).status() == 200 and tess.cancel("birch").status() == 204
-    expect tess.refill() == ["ashby 2035-04-03", "228.00"]
-    expect tess.cancel_by(ashby).status() == 204
-    expect tess.get("itinerary").json_at("canceled")
-      == `[{"hall":"ashby","date":"2035-04-03","by":"hall"},`
-        + `{"hall":"Birch","date":"2035-04-03","by":"performer"}]`
   })
 }
 

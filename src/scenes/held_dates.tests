@@ -2,17 +2,18 @@
 // are in standbys.tests.
 import tasks
 import server/scenarios { TestClient, start, wait }
-import ./helpers { Offer, Tour, announce, expect_held, expect_refused, sign_up, with_server }
+import ./helpers {
+  Offer, Tour, announce, expect_held, expect_refused, omars_tour, sign_up, with_server,
+}
 
 with scenarios
 
 // Gives the scene Ashby, and then Tess's tour and Omar's, which have both invited it.
 fn with_ashby_invited_twice(scene: fn(TestClient, Tour, Tour)) {
   with_server(() => {
-    (tour, omars) = (announce(sign_up("tess")), announce(sign_up("omar")))
+    tour = announce(sign_up("tess"))
     ashby = tour.invited_hall("ashby")
-    expect omars.invite("ashby").status() == 201
-    scene(ashby, tour, omars)
+    scene(ashby, tour, omars_tour(["ashby"]))
   })
 }
 

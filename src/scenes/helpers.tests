@@ -217,3 +217,12 @@ pub fn Tour.refill(self) {
   expect @ask_to_refill().status() == 202
   @wait_until_planned()
 }
+
+// ## Scenes that several subjects start from
+
+// Omar announces the usual tour too, and invites these halls, which have already signed up.
+pub fn omars_tour(names: [Str]) -> Tour {
+  tour = announce(sign_up("omar"))
+  for name in names { expect tour.invite(name).status() == 201 }
+  tour
+}
