@@ -405,45 +405,6 @@ fn close_with_birch_declined(tess: Touring, omar: Touring) -> (TestClient, TestC
   halls
 }
 
-test "a declined hall makes, changes and withdraws a standby, which holds its dates"
-    with scenarios {
-  with_bare_tours((tess, omar) => {
-    silent = invited_hall(tess.performer, tess.tour, "silent")
-    (ashby, birch) = close_with_birch_declined(tess, omar)
-    expect_refused(tess.stand_by(silent, [11]), 409, "not_declined")
-    expect tess.stand_by(birch, []).status() == 400
-    expect tess.standby_of(birch).status() == 404
-
-    made = tess.stand_by(birch, [7, 5])
-    expect made.status() == 200 and made.body == `{"dates":["2035-04-07","2035-04-05"]}`
-    expect tess.standby_of(birch).body == made.body
-    expect tess.standby_of(ashby).status() == 404
-    expect_refused(tess.get("standby"), 403, "not_a_hall")
-    expect_held(omar.offer_from(birch, [7, 5]), "2035-04-05")
-
-    expect tess.stand_by(birch, [5]).status() == 200
-    expect omar.offer_from(birch, [7]).status() == 200
-    expect_held(tess.stand_by(birch, [7]), "2035-04-07")
-    expect tess.standby_of(birch).body == `{"dates":["2035-04-05"]}`
-
-    expect [birch, birch, ashby].map(hall => tess.withdraw_standby(hall).status())
-      == [204, 404, 404]
-    expect tess.standby_of(birch).status() == 404 and tess.on_standby() == []
-    expect omar.offer_from(birch, [5]).status() == 200
-  })
-}
-
-test "of a standby and an offer for one date at the same moment, one is refused" with scenarios {
-  with_bare_tours((tess, omar) => {
-    (_, birch) = close_with_birch_declined(tess, omar)
-    statuses = simulate(only: [], () => tasks.map_index(2, i => {
-      if i == 0 { tess.stand_by(birch, [6]).status() } else { omar.offer_from(birch, [6]).status() }
-    }))
-
-    expect statuses.sorted() == [200, 409]
-  })
-}
-
 // ## Refilling
 
 fn Touring.ask_refill(self) -> Reply { @performer.post("{@tour}/refill", "") }
@@ -474,23 +435,6 @@ test "a canceled hall's distance condition no longer keeps a standby out" with s
     expect tess.get("itinerary").json_at("unsuccessful") == "[]"
     expect tess.standby_of(cedar).status() == 404 and tess.on_standby() == []
     expect cedar.get("{tess.tour}/offer").json_at("dates") == `["2035-04-05"]`
-  })
-}
-
-test "a standby outlasts a restart, and a hall that's added holds only its date" with scenarios {
-  with_bare_tours((tess, omar) => {
-    (_, birch) = close_with_birch_declined(tess, omar)
-    expect omar.offer_from(birch, [6]).status() == 200
-    expect_held(tess.stand_by(birch, [5, 6]), "2035-04-06")
-    expect_refused(tess.stand_by(birch, [5, 11]), 400, "out_of_season")
-    expect tess.stand_by(birch, [3, 5]).status() == 200
-    expect tess.on_standby() == ["birch"]
-    expect_held(omar.offer_from(birch, [3]), "2035-04-03")
-
-    start([])
-    expect tess.refill() == ["ashby 2035-04-03", "birch 2035-04-05", "506.00"]
-    expect omar.offer_from(birch, [3]).status() == 200
-    expect_held(omar.offer_from(birch, [5]), "2035-04-05")
   })
 }
 
@@ -531,69 +475,6 @@ test "a tour that freed its season is only refilled if that's still free" with s
 fn set_clock(to: Str) {
   wanted = time.parse(to) else panic("that isn't a time")
   scenarios.move_clock(wanted - Moment.from_ms(scenarios.checkpoint().at))
-}
-
-// Each change that needs a planned tour, from a caller who may make it.
-fn Touring.try_changes(self, booked: TestClient, declined: TestClient) -> List<Reply> {
-  [
-    @cancel_by(booked),
-    @cancel("ashby"),
-    @cancel("nobody"),
-    @stand_by(declined, [7]),
-    @stand_by(booked, [11]),
-    @ask_refill(),
-  ]
-}
-
-test "a tour is changed by the right caller, once it's planned and until its season"
-    with scenarios {
-  with_bare_tours((first, omar) => {
-    var tess = first
-    var ashby = bidder(tess, omar, "ashby", [3], 300), birch = bidder(tess, omar, "birch", [3], 250)
-    for reply in tess.try_changes(ashby, birch) + [tess.withdraw_standby(birch)] {
-      expect_refused(reply, 409, "not_planned")
-    }
-
-    expect tess.standby_of(birch).status() == 404
-    closed = tess.close()
-    expect tess.stand_by(birch, [5]).status() == 200
-
-    // The sessions have run out by now.
-    set_clock("2035-03-31T23:59:00Z")
-    tess.performer = log_in("tess")
-    ashby = log_in("ashby")
-    birch = log_in("birch")
-    eve = sign_up("eve")
-    expect_wrong_callers_refused(tess, ashby, eve)
-    expect tess.stand_by(birch, [6]).status() == 200
-
-    set_clock("2035-04-01T00:00:00Z")
-    expect_wrong_callers_refused(tess, ashby, eve)
-    for reply in tess.try_changes(ashby, birch) { expect_refused(reply, 409, "season_started") }
-    expect tess.shows() == closed and tess.standby_of(birch).body == `{"dates":["2035-04-06"]}`
-    expect tess.withdraw_standby(birch).status() == 204
-  })
-}
-
-fn expect_wrong_callers_refused(tess: Touring, hall: TestClient, stranger: TestClient) {
-  as_hall = Touring { ..tess, performer: hall }
-  for reply in [as_hall.ask_refill(), as_hall.cancel("birch")] {
-    expect_refused(reply, 403, "not_the_performer")
-  }
-
-  performer = tess.performer
-  for reply in [
-    tess.stand_by(performer, [5]),
-    tess.withdraw_standby(performer),
-    tess.cancel_by(performer),
-  ] {
-    expect_refused(reply, 403, "not_a_hall")
-  }
-
-  as_stranger = Touring { ..tess, performer: stranger }
-  for reply in as_stranger.try_changes(stranger, stranger) { expect reply.status() == 404 }
-  expect tess.standby_of(stranger).status() == 404
-    and tess.withdraw_standby(stranger).status() == 404
 }
 
 // The data is from the release before cancellations. In it, Tess's tour has booked Ashby for 3

@@ -226,3 +226,19 @@ pub fn omars_tour(names: [Str]) -> Tour {
   for name in names { expect tour.invite(name).status() == 201 }
   tour
 }
+
+// Gives the scene Tess's planned tour, and then Ashby and Birch. Ashby is booked for the 3rd, and
+// Birch, whose fee is 250, was declined for it. A hall named "silent" was invited and made no
+// offer.
+pub fn with_birch_declined(scene: fn(Tour, TestClient, TestClient)) {
+  with_server(() => {
+    tour = announce(sign_up("tess"))
+    ashby = tour.offering_hall("ashby", Offer { days: [3], fee: 300 })
+    birch = tour.offering_hall("birch", Offer { days: [3], fee: 250 })
+    _ = tour.invited_hall("silent")
+    tour.close()
+    expect tour.shows() == ["ashby 2035-04-03"] and tour.earnings() == "278.00"
+    expect tour.result_of(birch).text_at("reason") == "dates"
+    scene(tour, ashby, birch)
+  })
+}
