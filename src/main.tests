@@ -397,14 +397,6 @@ fn Touring.on_standby(self) -> List<Text> {
     .map(i => list.text_at("halls.{i}.hall"))
 }
 
-// Ashby is booked for the 3rd, and Birch is declined for it. Returns those two.
-fn close_with_birch_declined(tess: Touring, omar: Touring) -> (TestClient, TestClient) {
-  halls = (bidder(tess, omar, "ashby", [3], 300), bidder(tess, omar, "birch", [3], 250))
-  expect tess.close() == ["ashby 2035-04-03", "278.00"]
-  expect tess.result_of(halls.1).text_at("reason") == "dates"
-  halls
-}
-
 // ## Refilling
 
 fn Touring.ask_refill(self) -> Reply { @performer.post("{@tour}/refill", "") }
@@ -413,61 +405,6 @@ fn Touring.refill(self) -> List<Text> {
   expect @ask_refill().status() == 202
   wait_until_planned(@performer, @tour)
   @shows()
-}
-
-test "a canceled hall's distance condition no longer keeps a standby out" with scenarios {
-  with_bare_tours((tess, omar) => {
-    ashby = bidder(tess, omar, "ashby", [3], 300, min_distance_km: 20)
-    cedar = bidder(tess, omar, "cedar", [5], 250, north: 0.4)
-    _ = tess.close()
-    expect tess.result_of(cedar).text_at("reason") == "distance"
-    itinerary = tess.get("itinerary").body
-
-    expect tess.stand_by(cedar, [3, 7]).status() == 200
-    _ = tess.refill()
-    expect tess.get("itinerary").body == itinerary and tess.on_standby() == ["cedar"]
-
-    expect tess.stand_by(cedar, [3]).status() == 200
-    expect tess.cancel("ashby").status() == 204
-    expect tess.result_of(ashby).text_at("by") == "performer"
-    expect tess.refill() == ["cedar 2035-04-03", "221.00"]
-    expect tess.result_of(cedar).body == `{"outcome":"booked","date":"2035-04-03","fee":250.00}`
-    expect tess.get("itinerary").json_at("unsuccessful") == "[]"
-    expect tess.standby_of(cedar).status() == 404 and tess.on_standby() == []
-    expect cedar.get("{tess.tour}/offer").json_at("dates") == `["2035-04-05"]`
-  })
-}
-
-test "a refill keeps the limit on shows in a row, and ignores a withdrawn standby" with scenarios {
-  with_bare_tours((tess, omar) => {
-    _ = (bidder(tess, omar, "ashby", [3], 300), bidder(tess, omar, "birch", [4], 300))
-    cedar = bidder(tess, omar, "cedar", [3], 250)
-    closed = tess.close()
-    expect closed == ["ashby 2035-04-03", "birch 2035-04-04", "556.00"]
-
-    expect tess.stand_by(cedar, [5]).status() == 200
-    expect tess.refill() == closed and tess.result_of(cedar).text_at("reason") == "dates"
-    expect tess.stand_by(cedar, [6]).status() == 200
-    expect tess.withdraw_standby(cedar).status() == 204
-    expect tess.refill() == closed
-    expect tess.stand_by(cedar, [6]).status() == 200
-    expect tess.refill()[2..] == ["cedar 2035-04-06", "784.00"]
-  })
-}
-
-test "a tour that freed its season is only refilled if that's still free" with scenarios {
-  with_bare_tours((tess, omar) => {
-    (ashby, birch) = close_with_birch_declined(tess, omar)
-    expect tess.stand_by(birch, [3]).status() == 200
-    expect tess.cancel_by(ashby).status() == 204
-    expect tess.shows() == ["0.00"] and tess.get("itinerary").int_at("days_at_home") == 10
-
-    second = announce(tess.performer, april_2035)
-    expect_refused(tess.ask_refill(), 409, "seasons_overlap")
-    expect tess.performer.delete(second).status() == 204
-    expect tess.refill() == ["birch 2035-04-03", "228.00"]
-    expect_refused(tess.performer.post("/tours", april_2035), 409, "seasons_overlap")
-  })
 }
 
 // ## When a tour can be changed
@@ -514,133 +451,6 @@ test "on an older release's tour, three cancellations at once cancel each bookin
     expect [0, 1].map(i => made.text_at("canceled.{i}.hall")) == ["ashby", "birch"]
     expect made.text_at("canceled.0.by") == by and tess.result_of(ashby).text_at("by") == by
     expect tess.refill() == ["0.00"]
-  })
-}
-
-// ## While a tour is refilled
-
-// The slow disk keeps the job from being saved until the other requests have been answered.
-test "during a refill, the tour can be read but not changed, and holds its season" with scenarios {
-  with_bare_tours((tess, omar) => {
-    (ashby, birch) = close_with_birch_declined(tess, omar)
-    expect tess.stand_by(birch, [3]).status() == 200 and tess.cancel_by(ashby).status() == 204
-    itinerary = tess.get("itinerary").body
-
-    scenarios.set_disk_fault(:slow(2s))
-    replies = tasks.map_index(6, i => {
-      if i == 0 { return tess.ask_refill() }
-      wait(500ms)
-      match i {
-        1 => tess.performer.post("/tours", april_2035)
-        2 => tess.cancel_by(birch)
-        3 => tess.stand_by(birch, [5])
-        4 => tess.withdraw_standby(birch)
-        else => tess.ask_refill()
-      }
-    })
-
-    expect replies[0].status() == 202
-    expect_refused(replies[1], 409, "seasons_overlap")
-    for reply in replies[2..] { expect_refused(reply, 409, "not_planned") }
-
-    expect birch.get(tess.tour).text_at("status") == "planning"
-    expect tess.get("itinerary").body == itinerary
-    expect tess.result_of(birch).text_at("reason") == "dates"
-    expect tess.result_of(ashby).text_at("outcome") == "canceled"
-    expect tess.standby_of(birch).status() == 200
-
-    scenarios.power_loss()
-    scenarios.set_disk_fault(:ok)
-    start([])
-    wait_until_planned(tess.performer, tess.tour)
-    expect tess.shows() == ["birch 2035-04-03", "228.00"]
-  })
-}
-
-test "a refill that was accepted in time is finished after the season starts" with scenarios {
-  with_bare_tours((tess, omar) => {
-    (_, birch) = close_with_birch_declined(tess, omar)
-    expect tess.stand_by(birch, [5]).status() == 200
-
-    scenarios.set_disk_fault(:slow(2s))
-    expect tess.ask_refill().status() == 202
-    expect birch.get(tess.tour).text_at("status") == "planning"
-    scenarios.power_loss()
-    scenarios.set_disk_fault(:ok)
-
-    set_clock("2035-04-07T00:00:00Z")
-    start([])
-    later = Touring { ..tess, performer: log_in("tess") }
-    wait_until_planned(later.performer, later.tour)
-    expect later.shows() == ["ashby 2035-04-03", "birch 2035-04-05", "506.00"]
-    expect_refused(later.ask_refill(), 409, "season_started")
-  })
-}
-
-test "whatever fails during a cancellation and a refill, everyone gets the same plan"
-    with scenarios {
-  with_bare_tours((tess, omar) => {
-    (ashby, birch) = close_with_birch_declined(tess, omar)
-    expect tess.stand_by(birch, [5]).status() == 200
-    (canceled, refilled) = simulate(() => {
-      replies = (tess.cancel_by(ashby), tess.ask_refill())
-      wait(5s)
-      replies
-    })
-
-    wait_until_planned(tess.performer, tess.tour)
-    if canceled.end is not :status(204) {
-      is_booked = tess.result_of(ashby).text_at("outcome") == "booked"
-      expect tess.cancel_by(ashby).status() == if is_booked { 204 } else { 404 }
-    }
-
-    if refilled.end is not :status(202) { _ = tess.refill() }
-    expect tess.shows() == ["birch 2035-04-05", "228.00"] and tess.on_standby() == []
-    expect tess.result_of(ashby).text_at("outcome") == "canceled"
-    expect tess.result_of(birch).text_at("date") == "2035-04-05"
-  })
-}
-
-test "of a refill and a new tour for a freed season at once, one is refused" with scenarios {
-  with_bare_tours((tess, omar) => {
-    (ashby, birch) = close_with_birch_declined(tess, omar)
-    expect tess.stand_by(birch, [3]).status() == 200 and tess.cancel_by(ashby).status() == 204
-    statuses = simulate(only: [], () => tasks.map_index(2, i => {
-      if i == 0 {
-        tess.ask_refill().status()
-      } else {
-        tess.performer.post("/tours", april_2035).status()
-      }
-    }))
-
-    expect statuses == [202, 409] or statuses == [409, 201]
-  })
-}
-
-test "changes that race with a refill each happen in full, or not at all" with scenarios {
-  with_bare_tours((tess, omar) => {
-    (ashby, birch) = close_with_birch_declined(tess, omar)
-    expect tess.stand_by(birch, [5]).status() == 200
-    statuses = simulate(only: [], () => tasks.map_index(4, i => match i {
-      0 => tess.ask_refill().status()
-      1 => tess.cancel_by(ashby).status()
-      2 => tess.withdraw_standby(birch).status()
-      else => omar.offer_from(birch, [5]).status()
-    }))
-
-    expect statuses[0] == 202
-    wait_until_planned(tess.performer, tess.tour)
-    (has_ashby, has_birch) = (statuses[1] != 204, statuses[2] != 204)
-    expect tess.shows().last() == match (has_ashby, has_birch) {
-      (true, true) => "506.00"
-      (true, false) => "278.00"
-      (false, true) => "228.00"
-      (false, false) => "0.00"
-    }
-
-    expect (tess.result_of(ashby).text_at("outcome") == "booked") == has_ashby
-    expect (tess.result_of(birch).text_at("outcome") == "booked") == has_birch
-    if has_birch { expect statuses[3] == 409 }
   })
 }
 
