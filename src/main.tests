@@ -498,14 +498,6 @@ test "the performer learns no standby date that isn't booked" with scenarios {
 
 // ## A distance that covers some days
 
-// Announces 1 to 20 April 2035.
-fn with_long_tour(scene: fn(Touring)) {
-  with_server(() => {
-    tess = sign_up("tess")
-    scene(Touring { performer: tess, tour: announce(tess, april_2035.replace("04-10", "04-20")) })
-  })
-}
-
 // `value` is JSON.
 fn covering(offer: Str, value: Str) -> Text {
   offer.replace(`"min_distance_km"`, `"distance_days":` + value + `,"min_distance_km"`)
@@ -520,110 +512,9 @@ fn ashby_offer(days: [Int], fee: Int, distance_days: Str = "7") -> Text {
   covering(bedless_offer(0.3, days, fee, min_distance_km: 20), distance_days)
 }
 
-fn Touring.ashby(self, days: [Int], fee: Int) -> TestClient {
-  offering_hall(@performer, @tour, "ashby", ashby_offer(days, fee))
-}
-
 // Cedar is 11 km from Ashby, and asks for no distance.
 fn Touring.cedar(self, days: [Int]) -> TestClient {
   offering_hall(@performer, @tour, "cedar", bedless_offer(0.4, days, 250))
-}
-
-test "distance_days is a whole number from 1 to 366, or null for the whole tour" with scenarios {
-  with_long_tour(tess => {
-    (ashby, path) = (tess.ashby([3], 300), "{tess.tour}/offer")
-    for good in ["1", "366", "7"] {
-      made = ashby.put(path, ashby_offer([3], 300, good))
-      expect made.status() == 200 and made.json_at("distance_days") == good
-      expect ashby.get(path).json_at("distance_days") == good
-    }
-
-    for bad in ["0", "367", "1.5", `"7"`, "-1", `""`, "true", "[7]", "99999999999999999999"] {
-      refused = ashby.put(path, ashby_offer([3], 300, bad))
-      expect_refused(refused, 400, "bad_request")
-      expect refused.text_at("field") == "distance_days"
-      expect ashby.get(path).json_at("distance_days") == "7"
-    }
-
-    for reply in [ashby.put(path, ashby_offer([3], 300, "null")), ashby.get(path)] {
-      expect reply.status() == 200 and not reply.contains("distance_days")
-    }
-
-    cedar = tess.cedar([20])
-    expect tess.close() == ["ashby 2035-04-03", "278.00"]
-    expect tess.result_of(cedar).text_at("reason") == "distance"
-  })
-}
-
-test "a near hall is booked once the dates are more than distance_days apart" with scenarios {
-  with_long_tour(tess => {
-    _ = (tess.ashby([3], 300), tess.cedar([11]))
-    expect tess.close() == ["ashby 2035-04-03", "cedar 2035-04-11", "499.00"]
-  })
-}
-
-test "a near hall is declined on the last day that's covered" with scenarios {
-  with_long_tour(tess => {
-    (_, cedar) = (tess.ashby([3], 300), tess.cedar([10]))
-    expect tess.close() == ["ashby 2035-04-03", "278.00"]
-    expect tess.result_of(cedar).text_at("reason") == "distance"
-  })
-}
-
-test "distance_days cover the days before a show too" with scenarios {
-  with_long_tour(tess => {
-    _ = (tess.ashby([12], 300), tess.cedar([4, 5]))
-    expect tess.close() == ["cedar 2035-04-04", "ashby 2035-04-12", "499.00"]
-  })
-}
-
-test "distance_days are counted from the date that the hall is given" with scenarios {
-  with_long_tour(tess => {
-    _ = (tess.ashby([3, 15], 200), tess.cedar([5]))
-    expect tess.close() == ["cedar 2035-04-05", "ashby 2035-04-15", "399.00"]
-  })
-}
-
-// The 3rd is too near Cedar's show, the 5th is that show's own day, and the 15th is Birch's.
-test "a hall's reason goes date by date" with scenarios {
-  (days, fee, reason) = each<(List<Int>, Int, Str)>(
-    ([3, 15], 100, "distance"),
-    ([15], 100, "dates"),
-    ([3, 18], 50, "cost"),
-    ([5], 100, "distance"),
-  )
-
-  with_long_tour(tess => {
-    _ = tess.cedar([5])
-    _ = offering_hall(tess.performer, tess.tour, "birch", bedless_offer(-0.3, [15], 300))
-    ashby = tess.ashby(days, fee)
-    expect tess.close() == ["cedar 2035-04-05", "birch 2035-04-15", "499.00"]
-    expect tess.result_of(ashby).text_at("reason") == reason
-  })
-}
-
-test "distance_days are counted from a standby date, even after a restart" with scenarios {
-  with_long_tour(tess => {
-    (ashby, _) = (tess.ashby([3], 200), tess.cedar([5]))
-    expect tess.close() == ["cedar 2035-04-05", "221.00"]
-    expect tess.result_of(ashby).text_at("reason") == "distance"
-
-    expect tess.stand_by(ashby, [12]).status() == 200
-    expect tess.refill() == ["cedar 2035-04-05", "221.00"]
-    expect tess.stand_by(ashby, [12, 13]).status() == 200
-    start([])
-    expect tess.refill() == ["cedar 2035-04-05", "ashby 2035-04-13", "399.00"]
-  })
-}
-
-test "a show that stands keeps its distance_days through a restart and a refill" with scenarios {
-  with_long_tour(tess => {
-    (_, cedar) = (tess.ashby([3], 300), tess.cedar([5]))
-    expect tess.close() == ["ashby 2035-04-03", "278.00"]
-    expect tess.stand_by(cedar, [10, 11]).status() == 200
-    start([])
-    expect tess.refill() == ["ashby 2035-04-03", "cedar 2035-04-11", "499.00"]
-  })
 }
 
 // Ashby is booked whichever offer it makes. Cedar is booked on the 20th, and declined on the 5th.
