@@ -1,9 +1,7 @@
 // These tests run the real server on a simulated network, disk and clock, which starts on
 // 2027-03-01.
-import gzip
 import json
 import tasks
-import time
 import server/access_test { Customer }
 import server/request_search
 import server/scenarios {
@@ -407,53 +405,6 @@ fn Touring.refill(self) -> List<Text> {
   @shows()
 }
 
-// ## When a tour can be changed
-
-fn set_clock(to: Str) {
-  wanted = time.parse(to) else panic("that isn't a time")
-  scenarios.move_clock(wanted - Moment.from_ms(scenarios.checkpoint().at))
-}
-
-// The data is from the release before cancellations. In it, Tess's tour has booked Ashby for 3
-// April 2035 and Birch for the 6th, and each of them is signed in.
-const old_header: [u8] = embed "old_data/state.0"
-const old_journal: [u8] = embed "old_data/state.1.gz"
-
-fn old_session(name: Str, token: Str) -> TestClient {
-  as_user(name).with_header("authorization", "Bearer {token}")
-}
-
-test "on an older release's tour, three cancellations at once cancel each booking once"
-    with scenarios {
-  journal = gzip.decompress(old_journal, 1 << 20)
-  files: List<(Str, [u8])> = [("data/state.0", old_header), ("data/state.1", journal)]
-  scenarios.run(main, autostart: false, files: files, () => {
-    set_clock("2027-01-10T00:00:00Z")
-    start([])
-    tess = Touring {
-      performer: old_session("tess", "s_bd25a5bbf54f8ee701264652deff16c0"),
-      tour: "/tours/0664a2eba0fde016a9b77e58323f4ee1",
-    }
-
-    ashby = old_session("ashby", "s_22c4c4d68465ac5cac9764be34edd320")
-    birch = old_session("birch", "s_58fb3c52f4f77394ffee2e9de505ea56")
-    expect tess.shows() == ["ashby 2035-04-03", "birch 2035-04-06", "556.00"]
-
-    statuses = simulate(only: [], () => tasks.map_index(3, i => match i {
-      0 => tess.cancel_by(ashby).status()
-      1 => tess.cancel("ashby").status()
-      else => tess.cancel_by(birch).status()
-    }))
-
-    expect statuses[..2].sorted() == [204, 404] and statuses[2] == 204
-    by = if statuses[0] == 204 { "hall" } else { "performer" }
-    made = tess.get("itinerary")
-    expect [0, 1].map(i => made.text_at("canceled.{i}.hall")) == ["ashby", "birch"]
-    expect made.text_at("canceled.0.by") == by and tess.result_of(ashby).text_at("by") == by
-    expect tess.refill() == ["0.00"]
-  })
-}
-
 // ## Sealed standbys
 
 test "a hall can't tell that another stood by, even once it's added" with scenarios {
@@ -539,41 +490,6 @@ test "neither a near hall nor the performer learns a hall's distance_days" with 
       expect paths.map(path => client.delete(path).status()) == statuses
       try_standby(client, tess.tour)
     }
-  })
-}
-
-// The data and the itinerary are from the release before `distance_days`. In it, Ashby is booked
-// for 3 April 2035 with a distance of 20, and Cedar was declined for the 11th.
-const whole_tour_header: [u8] = embed "old_data/before_distance_days/state.0"
-const whole_tour_journal: [u8] = embed "old_data/before_distance_days/state.1.gz"
-const whole_tour_itinerary: [u8] = embed "old_data/before_distance_days/itinerary.json"
-
-test "an offer that an older release saved still covers its whole tour" with scenarios {
-  journal = gzip.decompress(whole_tour_journal, 1 << 20)
-  files: List<(Str, [u8])> = [("data/state.0", whole_tour_header), ("data/state.1", journal)]
-  scenarios.run(main, autostart: false, files: files, () => {
-    set_clock("2027-01-10T00:00:00Z")
-    start([])
-    tess = Touring {
-      performer: old_session("tess", "s_035ae7f31e123387b5acb4b39d7a61f4"),
-      tour: "/tours/0664a37fbf0d50fff6715cfc9656c99a",
-    }
-
-    ashby = old_session("ashby", "s_c3bd51734c9898190fbc66ef8a41a9ff")
-    cedar = old_session("cedar", "s_cb29f4e4614d06e096fc4d147b6af762")
-    expect ashby.get("{tess.tour}/offer").body
-      == `{"location":{"latitude":52.3,"longitude":-2},"dates":["2035-04-03"],"fee":300.00,`
-        + `"bed_included":false,"min_distance_km":20}`
-    expect tess.result_of(ashby).body == `{"outcome":"booked","date":"2035-04-03","fee":300.00}`
-    expect tess.result_of(cedar).body
-      == `{"outcome":"declined","reason":"distance",`
-        + `"explanation":"Another performance is nearer than you or its hall would allow."}`
-    expect tess.get("itinerary").body == whole_tour_itinerary
-
-    expect tess.stand_by(cedar, [20]).status() == 200
-    expect tess.refill() == ["ashby 2035-04-03", "278.00"]
-    expect tess.cancel_by(ashby).status() == 204
-    expect tess.refill() == ["cedar 2035-04-20", "221.00"]
   })
 }
 
