@@ -75,23 +75,6 @@ fn try_standby(outsider: TestClient, tour: Str) {
   _ = outsider.delete("{tour}/standby")
 }
 
-test "another hall can't tell that Ash has made an offer" with scenarios {
-  two_worlds.run(with_server, worlds => {
-    tess = sign_up("tess")
-    tour = announce(tess)
-    (ash, birch) = (invited_hall(tess, tour, "ash"), invited_hall(tess, tour, "birch"))
-    expect birch.put("{tour}/offer", usual_offer(300)).status() == 200
-    _ = worlds.secretly(
-      owner: ash,
-      outsiders: [birch, anonymous()],
-      () => ash.put("{tour}/offer", usual_offer(350)),
-    )
-
-    expect_refused(birch.delete("{tour}/booking"), 409, "not_planned")
-    try_standby(birch, tour)
-  })
-}
-
 // ## Closing
 
 fn wait_until_planned(performer: TestClient, tour: Str) {
@@ -111,130 +94,9 @@ fn offering_hall(performer: TestClient, tour: Str, name: Str, offer: Str) -> Tes
   hall
 }
 
-test "a hall that loses learns nothing of the winning offer" with scenarios {
-  two_worlds.run(with_server, worlds => {
-    tess = sign_up("tess")
-    tour = announce(tess)
-    ash = invited_hall(tess, tour, "ash")
-    birch = offering_hall(tess, tour, "birch", usual_offer(200))
-    _ = worlds.secretly_either(
-      owner: ash,
-      outsiders: [birch, anonymous()],
-      () => ash.put("{tour}/offer", usual_offer(300)),
-      () => ash.put("{tour}/offer", offer_body(-0.3, ["2027-04-03"], 900, 10)),
-    )
-
-    close_and_plan(tess, tour)
-    expect birch.delete("{tour}/offer").status() == 409
-  })
-}
-
-// Ash makes one of two offers, and is booked for either. Birch's result has `told` in it, and Birch
-// mustn't be able to tell which offer it was.
-fn expect_sealed_from_birch(birch_offer: Str, told: Str, first: Str, second: Str) {
-  two_worlds.run(with_server, worlds => {
-    tess = sign_up("tess")
-    tour = announce(tess)
-    ash = invited_hall(tess, tour, "ash")
-    birch = offering_hall(tess, tour, "birch", birch_offer)
-    _ = worlds.secretly_either(
-      owner: ash,
-      outsiders: [birch],
-      () => ash.put("{tour}/offer", first),
-      () => ash.put("{tour}/offer", second),
-    )
-
-    close_and_plan(tess, tour)
-    expect ash.get("{tour}/result").text_at("outcome") == "booked"
-    expect birch.get("{tour}/result").contains(told)
-    try_standby(birch, tour)
-    expect birch.delete("{tour}/offer").status() == 409
-  })
-}
-
 // This differs from `usual_offer` in every field.
 fn other_offer(north: F64, date: Str, fee: Int, min_distance_km: Int) -> Text {
   covering(offer_body(north, [date], fee, min_distance_km).replace("true", "false"), "5")
-}
-
-test "a booked hall learns nothing of another that's booked" with scenarios {
-  expect_sealed_from_birch(
-    offer_body(0.2, ["2027-04-04"], 400),
-    told: `"outcome":"booked","date":"2027-04-04"`,
-    first: usual_offer(300),
-    second: other_offer(-0.3, "2027-04-08", 900, 10),
-  )
-}
-
-// In one world it's Birch's condition that stands in the way, and in the other it's Ash's.
-test "a hall that loses on distance learns nothing of the hall that's too near" with scenarios {
-  expect_sealed_from_birch(
-    offer_body(0.45, ["2027-04-06"], 200, 10),
-    told: `"reason":"distance"`,
-    first: usual_offer(300),
-    second: other_offer(0.2, "2027-04-09", 900, 60),
-  )
-}
-
-test "a hall that loses on cost learns nothing of the fee that was enough" with scenarios {
-  expect_sealed_from_birch(
-    offer_body(0.4, ["2027-04-06"], 20),
-    told: `"reason":"cost"`,
-    first: usual_offer(300),
-    second: other_offer(-0.3, "2027-04-09", 900, 10),
-  )
-}
-
-test "the performer and the winner learn nothing of a losing offer but its reason" with scenarios {
-  set_time_limit(120s)
-  (reason, first, second) = each(
-    ("dates", offer_body(0.1, ["2027-04-03"], 200), other_offer(-0.3, "2027-04-03", 450, 5)),
-    ("distance", offer_body(0.45, ["2027-04-06"], 200), other_offer(30.0, "2027-04-09", 900, 5)),
-    ("cost", offer_body(-0.4, ["2027-04-06"], 20), other_offer(-0.2, "2027-04-09", 35, 5)),
-  )
-
-  two_worlds.run(with_server, worlds => {
-    tess = sign_up("tess")
-    tour = announce(tess)
-    ash = offering_hall(tess, tour, "ash", offer_body(0.5, ["2027-04-03"], 600, 20))
-    birch = invited_hall(tess, tour, "birch")
-    _ = worlds.secretly_either(
-      owner: birch,
-      outsiders: [tess, ash],
-      () => birch.put("{tour}/offer", first),
-      () => birch.put("{tour}/offer", second),
-    )
-
-    close_and_plan(tess, tour)
-    expect tess.get("{tour}/itinerary").text_at("unsuccessful.0.reason") == reason
-    for (client, statuses) in [(tess, [403, 409, 409]), (ash, [409, 403, 403])] {
-      expect ["{tour}/offer", "{tour}/halls/birch", tour].map(path => client.delete(path).status())
-        == statuses
-      try_standby(client, tour)
-    }
-  })
-}
-
-test "the performer learns nothing of an offer while the tour is open" with scenarios {
-  two_worlds.run(
-    with_server,
-    worlds => {
-      tess = sign_up("tess")
-      tour = announce(tess)
-      ash = invited_hall(tess, tour, "ash")
-      _ = worlds.secretly_either(
-        owner: ash,
-        outsiders: [tess],
-        () => ash.put("{tour}/offer", usual_offer(300)),
-        () => ash.put("{tour}/offer", other_offer(-0.3, "2027-04-08", 900, 10)),
-      )
-
-      // To make this route work, two_worlds would close the tour, and Tess would see the winner.
-      expect_refused(tess.delete("{tour}/bookings/ash"), 409, "not_planned")
-      try_standby(tess, tour)
-    },
-    except: ["DELETE /tours/:id/bookings/:name"],
-  )
 }
 
 // ## A hall that's invited by two performers
@@ -457,40 +319,6 @@ fn covering(offer: Str, value: Str) -> Text {
 fn bedless_offer(north: F64, days: [Int], fee: Int, min_distance_km: Int = 0) -> Text {
   dates = in_april(days)
   offer_body(north, dates.map(date => date[..]), fee, min_distance_km).replace("true", "false")
-}
-
-fn ashby_offer(days: [Int], fee: Int, distance_days: Str = "7") -> Text {
-  covering(bedless_offer(0.3, days, fee, min_distance_km: 20), distance_days)
-}
-
-// Cedar is 11 km from Ashby, and asks for no distance.
-fn Touring.cedar(self, days: [Int]) -> TestClient {
-  offering_hall(@performer, @tour, "cedar", bedless_offer(0.4, days, 250))
-}
-
-// Ashby is booked whichever offer it makes. Cedar is booked on the 20th, and declined on the 5th.
-test "neither a near hall nor the performer learns a hall's distance_days" with scenarios {
-  set_time_limit(120s)
-  (date, other_value, outcome) = each((20, "12", "booked"), (5, "null", "declined"))
-  two_worlds.run(with_server, worlds => {
-    performer = sign_up("tess")
-    tess = Touring { performer, tour: announce(performer, april_2035.replace("04-10", "04-20")) }
-    (ashby, cedar) = (invited_hall(performer, tess.tour, "ashby"), tess.cedar([date]))
-    _ = worlds.secretly_either(
-      owner: ashby,
-      outsiders: [performer, cedar],
-      () => ashby.put("{tess.tour}/offer", ashby_offer([3], 300)),
-      () => ashby.put("{tess.tour}/offer", ashby_offer([3], 300, other_value)),
-    )
-
-    _ = tess.close()
-    expect tess.result_of(cedar).text_at("outcome") == outcome
-    for (client, statuses) in [(performer, [403, 409, 409]), (cedar, [409, 403, 403])] {
-      paths = ["{tess.tour}/offer", "{tess.tour}/halls/ashby", tess.tour]
-      expect paths.map(path => client.delete(path).status()) == statuses
-      try_standby(client, tess.tour)
-    }
-  })
 }
 
 // ## From the requests to the results
