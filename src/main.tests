@@ -7,7 +7,6 @@ import server/request_search
 import server/scenarios {
   Reply, TestClient, anonymous, as_user, becomes_true, day, kill, start, wait,
 }
-import server/two_worlds
 import ./offer { Bid, Offer }
 import ./planner
 import ./terms { Season, Terms }
@@ -67,14 +66,6 @@ fn offer_body(north: F64, dates: [Str], fee: Int, min_distance_km: Int = 0) -> T
 
 fn usual_offer(fee: Int) -> Text { offer_body(0.5, ["2027-04-03"], fee) }
 
-// two_worlds can't make these requests up, but does compare the replies.
-fn try_standby(outsider: TestClient, tour: Str) {
-  month = copy outsider.get(tour).text_at("season.first_day")[..7]
-  dates: List<Text> = ["{month}-03", "{month}-06"]
-  _ = outsider.put("{tour}/standby", json.object().put("dates", dates).finish())
-  _ = outsider.delete("{tour}/standby")
-}
-
 // ## Closing
 
 fn wait_until_planned(performer: TestClient, tour: Str) {
@@ -87,12 +78,6 @@ fn close_and_plan(performer: TestClient, tour: Str) {
 }
 
 // ## Results
-
-fn offering_hall(performer: TestClient, tour: Str, name: Str, offer: Str) -> TestClient {
-  hall = invited_hall(performer, tour, name)
-  expect hall.put("{tour}/offer", offer).status() == 200
-  hall
-}
 
 // This differs from `usual_offer` in every field.
 fn other_offer(north: F64, date: Str, fee: Int, min_distance_km: Int) -> Text {
@@ -112,13 +97,6 @@ fn offer_for_days(days: [Int], fee: Int = 300) -> Text {
 }
 
 data Touring { performer: TestClient, tour: Text }
-
-// Announces 1 to 10 April 2035, and invites Ashby.
-fn touring_april(performer: TestClient) -> Touring {
-  tour = announce(performer, april_2035)
-  expect invite(performer, tour, "ashby").status() == 201
-  Touring { performer, tour }
-}
 
 fn Touring.offer_from(self, hall: TestClient, days: [Int], fee: Int = 300) -> Reply {
   hall.put("{@tour}/offer", offer_for_days(days, fee))
@@ -149,38 +127,6 @@ fn expect_refused(reply: Reply, status: Int, code: Str) {
 fn expect_held(reply: Reply, date: Str) {
   expect_refused(reply, 409, "date_held")
   expect reply.text_at("message").contains(date)
-}
-
-test "a performer can't tell what a hall has offered to someone else" with scenarios {
-  two_worlds.run(with_server, worlds => {
-    ashby = sign_up("ashby")
-    (tess, omar) = (touring_april(sign_up("tess")), touring_april(sign_up("omar")))
-    expect omar.offer_from(ashby, [8]).status() == 200
-    _ = worlds.secretly(owner: ashby, outsiders: [omar.performer], () => {
-      made = tess.offer_from(ashby, [6, 7])
-      expect_held(omar.offer_from(ashby, [7]), "2035-04-07")
-      made
-    })
-
-    expect omar.close() == ["ashby 2035-04-08", "278.00"]
-    try_standby(omar.performer, omar.tour)
-    for path in ["{omar.tour}/halls/ashby", omar.tour] {
-      expect omar.performer.delete(path).status() == 409
-    }
-  })
-}
-
-test "a refusal for a held date tells a hall nothing of another's offer" with scenarios {
-  two_worlds.run(with_server, worlds => {
-    ashby = sign_up("ashby")
-    (tess, omar) = (touring_april(sign_up("tess")), touring_april(sign_up("omar")))
-    birch = invited_hall(tess.performer, tess.tour, "birch")
-    expect tess.offer_from(ashby, [6]).status() == 200
-    _ = worlds.secretly(owner: birch, outsiders: [ashby], () => tess.offer_from(birch, [3, 6]))
-    expect_held(omar.offer_from(ashby, [3, 6]), "2035-04-06")
-    expect_refused(tess.cancel_by(ashby), 409, "not_planned")
-    try_standby(ashby, tess.tour)
-  })
 }
 
 // ## Canceling a booking
@@ -219,33 +165,11 @@ fn Touring.cancel_by(self, hall: TestClient) -> Reply { hall.delete("{@tour}/boo
 
 fn Touring.cancel(self, name: Str) -> Reply { @performer.delete("{@tour}/bookings/{name}") }
 
-test "a hall can't tell that another's booking was canceled" with scenarios {
-  by_hall = each(true, false)
-  two_worlds.run(with_server, worlds => {
-    ashby = sign_up("ashby")
-    tess = touring_april(sign_up("tess"))
-    expect tess.offer_from(ashby, [3]).status() == 200
-    birch = offering_hall(tess.performer, tess.tour, "birch", offer_for_days([6]))
-    cedar = offering_hall(tess.performer, tess.tour, "cedar", offer_for_days([3], 250))
-    _ = tess.close()
-    _ = worlds.secretly(owner: ashby, outsiders: [birch, cedar], () => {
-      if by_hall { tess.cancel_by(ashby) } else { tess.cancel("ashby") }
-    })
-
-    for hall in [birch, cedar] {
-      expect_refused(hall.delete("{tess.tour}/offer"), 409, "closed")
-      try_standby(hall, tess.tour)
-    }
-  })
-}
-
 // ## Standby
 
 fn Touring.stand_by(self, hall: TestClient, days: [Int]) -> Reply {
   hall.put("{@tour}/standby", json.object().put("dates", in_april(days)).finish())
 }
-
-fn Touring.standby_of(self, hall: TestClient) -> Reply { hall.get("{@tour}/standby") }
 
 fn Touring.withdraw_standby(self, hall: TestClient) -> Reply { hall.delete("{@tour}/standby") }
 
@@ -265,48 +189,6 @@ fn Touring.refill(self) -> List<Text> {
   expect @ask_refill().status() == 202
   wait_until_planned(@performer, @tour)
   @shows()
-}
-
-// ## Sealed standbys
-
-test "a hall can't tell that another stood by, even once it's added" with scenarios {
-  two_worlds.run(with_server, worlds => {
-    ashby = sign_up("ashby")
-    tess = touring_april(sign_up("tess"))
-    expect tess.offer_from(ashby, [3]).status() == 200
-    birch = offering_hall(tess.performer, tess.tour, "birch", offer_for_days([3], 250))
-    _ = tess.close()
-    _ = worlds.secretly(owner: birch, outsiders: [ashby], () => tess.stand_by(birch, [3, 6]))
-    _ = tess.refill()
-    expect_refused(ashby.delete("{tess.tour}/offer"), 409, "closed")
-    try_standby(ashby, tess.tour)
-  })
-}
-
-// The 3rd is taken, and the 4th would make too long a run. So Birch either stays on standby, or is
-// booked for the 6th.
-test "the performer learns no standby date that isn't booked" with scenarios {
-  (first, second) = each<(List<Int>, List<Int>)>(([3], [4]), ([6, 8], [3, 6, 9]))
-  two_worlds.run(with_server, worlds => {
-    ashby = sign_up("ashby")
-    tess = touring_april(sign_up("tess"))
-    expect tess.offer_from(ashby, [3]).status() == 200
-    birch = offering_hall(tess.performer, tess.tour, "birch", offer_for_days([3], 250))
-    _ = offering_hall(tess.performer, tess.tour, "cedar", offer_for_days([2]))
-    _ = tess.close()
-    _ = worlds.secretly_either(
-      owner: birch,
-      outsiders: [tess.performer],
-      () => tess.stand_by(birch, first),
-      () => tess.stand_by(birch, second),
-    )
-
-    expect tess.standby_of(birch).status() == 200
-    _ = tess.refill()
-    expect [tess.tour, "{tess.tour}/offer", "{tess.tour}/halls/birch"].map(
-      path => tess.performer.delete(path).status()
-    ) == [409, 403, 409]
-  })
 }
 
 // ## A distance that covers some days

@@ -205,3 +205,96 @@ test "neither a near hall nor the performer learns a hall's distance_days" {
     }
   })
 }
+
+// ## Held dates
+
+test "a performer can't tell what a hall has offered to someone else" {
+  two_worlds.run(with_server, worlds => {
+    tour = announce(sign_up("tess"))
+    ashby = tour.invited_hall("ashby")
+    omars = omars_tour(["ashby"])
+    expect omars.offer_from(ashby, Offer { days: [8] }).status() == 200
+    _ = worlds.secretly(owner: ashby, outsiders: [omars.performer], () => {
+      made = tour.offer_from(ashby, Offer { days: [6, 7] })
+      expect_held(omars.offer_from(ashby, Offer { days: [7] }), 7)
+      made
+    })
+
+    omars.close()
+    expect omars.shows() == ["ashby 2035-04-08"] and omars.earnings() == "278.00"
+    try_standby(omars, omars.performer)
+    expect try_deleting(omars, omars.performer, "ashby") == [403, 409, 409]
+  })
+}
+
+test "a refusal for a held date tells a hall nothing of another's offer" {
+  two_worlds.run(with_server, worlds => {
+    tour = announce(sign_up("tess"))
+    (ashby, birch) = (tour.offering_hall("ashby", Offer { days: [6] }), tour.invited_hall("birch"))
+    omars = omars_tour(["ashby"])
+    both_days = Offer { days: [3, 6] }
+    _ = worlds.secretly(owner: birch, outsiders: [ashby], () => tour.offer_from(birch, both_days))
+    expect_held(omars.offer_from(ashby, both_days), 6)
+    expect_refused(tour.cancel_by(ashby), 409, "not_planned")
+    try_standby(tour, ashby)
+  })
+}
+
+// ## Cancellations and standbys
+
+test "a hall can't tell that another's booking was canceled" {
+  by_hall = each(true, false)
+  two_worlds.run(with_server, worlds => {
+    tour = announce(sign_up("tess"))
+    ashby = tour.offering_hall("ashby", Offer { days: [3] })
+    birch = tour.offering_hall("birch", Offer { days: [6] })
+    cedar = tour.offering_hall("cedar", Offer { days: [3], fee: 250 })
+    tour.close()
+    _ = worlds.secretly(owner: ashby, outsiders: [birch, cedar], () => {
+      if by_hall { tour.cancel_by(ashby) } else { tour.cancel_booking("ashby") }
+    })
+
+    for hall in [birch, cedar] {
+      expect_refused(tour.withdraw_offer(hall), 409, "closed")
+      try_standby(tour, hall)
+    }
+  })
+}
+
+test "a hall can't tell that another stood by, even once it's added" {
+  two_worlds.run(with_server, worlds => {
+    tour = announce(sign_up("tess"))
+    ashby = tour.offering_hall("ashby", Offer { days: [3] })
+    birch = tour.offering_hall("birch", Offer { days: [3], fee: 250 })
+    tour.close()
+    _ = worlds.secretly(owner: birch, outsiders: [ashby], () => tour.stand_by(birch, [3, 6]))
+    tour.refill()
+    expect_refused(tour.withdraw_offer(ashby), 409, "closed")
+    try_standby(tour, ashby)
+  })
+}
+
+// The 3rd is taken, and the 4th would make too long a run. So Birch either stays on standby, or is
+// booked for the 6th.
+test "the performer learns no standby date that isn't booked" {
+  (first, second) = each<(List<Int>, List<Int>)>(([3], [4]), ([6, 8], [3, 6, 9]))
+  two_worlds.run(with_server, worlds => {
+    tess = sign_up("tess")
+    tour = announce(tess)
+    _ = tour.offering_hall("ashby", Offer { days: [3] })
+    birch = tour.offering_hall("birch", Offer { days: [3], fee: 250 })
+    _ = tour.offering_hall("cedar", Offer { days: [2] })
+    tour.close()
+    _ = worlds.secretly_either(
+      owner: birch,
+      outsiders: [tess],
+      () => tour.stand_by(birch, first),
+      () => tour.stand_by(birch, second),
+    )
+
+    expect tour.standby_of(birch).status() == 200
+    tour.refill()
+    expect tour.itinerary().status() == 200
+    expect try_deleting(tour, tess, "birch") == [403, 409, 409]
+  })
+}
