@@ -19,12 +19,12 @@ pub fn set_clock(to: Str) {
   scenarios.move_clock(wanted - Moment.from_ms(scenarios.checkpoint().at))
 }
 
-// Starts the server on an empty disk, two weeks before the usual tour closes.
+// Starts the server on an empty disk. The clock says 1 March 2027, which is two weeks before the
+// usual tour closes. Don't move it here, or the request search's replays get expired sessions.
 pub fn with_server(scene: fn()) { with_settings([], scene) }
 
 pub fn with_settings(settings: [Str], scene: fn()) {
   main.with_stopped_server(settings, [], () => {
-    set_clock("2035-03-01T09:00:00Z")
     start([])
     scene()
   })
@@ -56,7 +56,7 @@ pub fn log_in(name: Str) -> TestClient {
 // Home is at longitude -2, a night's lodging costs 70, and a day at home is worth 40.
 pub data NewTour {
   title: Text = "Spring tales",
-  closes_at: Text = "2035-03-15T12:00:00Z",
+  closes_at: Text = "2027-03-15T12:00:00Z",
   first_day: Int = 1,
   last_day: Int = 10,
   latitude: F64 = 52.0,

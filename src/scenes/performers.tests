@@ -58,7 +58,7 @@ test "a stranger's tour is refused once it can be read, whatever its deadline" {
     eve = sign_up("eve")
     expect try_announce(eve, NewTour { fuel_per_km: -0.25 }).status() == 400
 
-    overdue = NewTour { closes_at: "2035-02-15T12:00:00Z" }
+    overdue = NewTour { closes_at: "2027-02-15T12:00:00Z" }
     expect_refused(try_announce(eve, overdue), 403, "not_approved")
   })
 }

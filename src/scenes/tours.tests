@@ -21,7 +21,7 @@ test "a tour that makes no sense is refused" {
     tess = sign_up("tess")
     for bad in [
       NewTour { title: " " },
-      NewTour { closes_at: "2035-02-15T12:00:00Z" },  // It has closed already.
+      NewTour { closes_at: "2027-02-15T12:00:00Z" },  // It has closed already.
       NewTour { closes_at: "2035-04-01T12:00:00Z" },  // It closes after the season has begun.
       NewTour { last_day: 0 },
       NewTour { last_day: 367 },

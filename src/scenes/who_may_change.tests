@@ -49,7 +49,7 @@ test "a tour is changed by the right caller, once it's planned and until its sea
     itinerary = tour.itinerary().body
     expect tour.stand_by(birch, [5]).status() == 200
 
-    // A month goes by, so everyone logs in again.
+    // The sessions have run out by now.
     set_clock("2035-03-31T23:59:00Z")
     tour.performer = log_in("tess")
     ashby = log_in("ashby")
