@@ -48,6 +48,13 @@ fn gap_wanted(offer: Offer, meters: Int, season_days: Int) -> Int {
   (offer.distance_days else return season_days) + 1
 }
 
+// Days of the season, from `first` up to but not including `end`.
+pub data Span { first: Int, end: Int }
+
+pub fn Span.has(self, day: Int) -> Bool { @first <= day < @end }
+
+pub fn Problem.whole_season(self) -> Span { Span { first: 0, end: @dates.size } }
+
 // Home is the place that comes after the halls.
 pub fn Problem.home(self) -> Size { @bids.size }
 

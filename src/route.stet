@@ -5,7 +5,7 @@
 // the best gain on either side for both kinds of evening, and adding or removing one booking can be
 // priced exactly from its two neighbors.
 import ./legs { Evening, Visit, leg }
-import ./problem { Problem }
+import ./problem { Problem, Span }
 import ./terms { Money }
 
 pub data Booking { hall: Size, day: Int }
@@ -112,8 +112,6 @@ pub fn Route.day_of(self, hall: Size) -> Int? {
 // to be compared one by one, which is none if every distance covers the whole tour.
 pub data Clear { days: List<Int>, steps: Int }
 
-data Span { first: Int, last: Int }
-
 // This takes one pass over the bookings and one over the days, since the search often asks. It's
 // inline because the call would cost more than the answer, when most halls are shut out at once.
 pub inline fn Route.clear_days(self, problem: Problem, hall: Size) -> Clear {
@@ -124,9 +122,9 @@ pub inline fn Route.clear_days(self, problem: Problem, hall: Size) -> Clear {
     if gap >= problem.dates.size { return Clear { days: [], steps } }
 
     steps += 1
-    var span = Span { first: booking.day - gap + 1, last: booking.day + gap - 1 }
-    while ruled_out.last() is some(earlier) and earlier.last >= span.first {
-      span = Span { first: min(earlier.first, span.first), last: max(earlier.last, span.last) }
+    var span = Span { first: booking.day - gap + 1, end: booking.day + gap }
+    while ruled_out.last() is some(earlier) and earlier.end > span.first {
+      span = Span { first: min(earlier.first, span.first), end: max(earlier.end, span.end) }
       ruled_out.pop()
     }
 
@@ -138,7 +136,7 @@ pub inline fn Route.clear_days(self, problem: Problem, hall: Size) -> Clear {
 
   var days = List<Int>(), next = 0
   for day in offered {
-    while next < ruled_out.size and ruled_out[next].last < day { next += 1 }
+    while next < ruled_out.size and ruled_out[next].end <= day { next += 1 }
     if next == ruled_out.size or day < ruled_out[next].first { days.push(day) }
   }
 

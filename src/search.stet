@@ -3,8 +3,8 @@
 // to the best. That finds good routes, but not always the best. It works around any bookings that
 // already stand.
 import random { Rng }
-import ./choices { Choices }
-import ./problem { Problem }
+import ./candidates { Candidates }
+import ./problem { Problem, Span }
 import ./route { are_rivals, Booking, Opening, Route }
 import ./sweep { Choice, sweep }
 import ./terms { Money }
@@ -37,38 +37,38 @@ const max_choices_swept = 2_000
 // that unsuccessful halls are given rely on that.
 pub fn best_route(problem: Problem, work_allowed: Int = usual_work_allowed) -> Route {
   standing = Route.standing(problem) else panic("the shows that stand can be driven")
-  choices = Choices(problem, standing)
-  if choices.halls.is_empty() { return standing }
+  candidates = Candidates(problem, standing)
+  if candidates.halls.is_empty() { return standing }
 
   // The first start is the better of a route built from the highest fees down, and a plain sweep.
   var work = 0, rng = random.new(1)
-  var best = settle(problem, standing, choices.halls, edit work)
-  whole_season = Days { first: 0, end: problem.dates.size }
-  all = sample(problem, standing, choices.halls, whole_season, 0, edit rng, edit work)
+  var best = settle(problem, standing, candidates.halls, edit work)
+  whole_season = problem.whole_season()
+  all = sample(problem, standing, candidates.halls, whole_season, 0, edit rng, edit work)
   if sweep(problem, standing, all, work_allowed, edit work) is some(swept) {
-    route = settle(problem, swept, choices.halls, edit work)
+    route = settle(problem, swept, candidates.halls, edit work)
     if is_better(route, best) { best = route }
   }
 
   // A round is charged at least its share of the allowance, so that a small tour ends early.
-  hall_count = choices.halls.size
+  hall_count = candidates.halls.size
   most_rounds = hall_count * (rounds_per_hall + rounds_per_pair_of_halls * hall_count)
   work_per_round = work_allowed.ceil_div(most_rounds)
   work_per_start = work_allowed / (2 * start_count)
-  best = improve(problem, best, choices, work_per_start, work_per_round, edit rng, edit work)
+  best = improve(problem, best, candidates, work_per_start, work_per_round, edit rng, edit work)
 
   // Each of the others is a sweep of one region.
   for start in 2..=start_count {
     limit = start * work_per_start
-    region = choices.nearest(choices.any(edit rng).hall, 1 + rng.below(hall_count))
+    region = candidates.nearest(candidates.any(edit rng).hall, 1 + rng.below(hall_count))
     drawn = sample(problem, standing, region, whole_season, max_bonus_percent, edit rng, edit work)
     swept = sweep(problem, standing, drawn, limit, edit work) else continue
-    settled = settle(problem, swept, choices.halls, edit work)
-    route = improve(problem, settled, choices, limit, work_per_round, edit rng, edit work)
+    settled = settle(problem, swept, candidates.halls, edit work)
+    route = improve(problem, settled, candidates, limit, work_per_round, edit rng, edit work)
     if is_better(route, best) { best = route }
   }
 
-  best = improve(problem, best, choices, work_allowed, work_per_round, edit rng, edit work)
+  best = improve(problem, best, candidates, work_allowed, work_per_round, edit rng, edit work)
 
   // Rounding can put a hall within reach by way of another, though it isn't from home.
   settle(problem, best, List<Size>.filled_by(problem.bids.size, hall => hall), edit work)
@@ -78,13 +78,13 @@ pub fn best_route(problem: Problem, work_allowed: Int = usual_work_allowed) -> R
 fn improve(
   problem: Problem,
   take start: Route,
-  choices: Choices,
+  candidates: Candidates,
   work_limit: Int,
   work_per_round: Int,
   edit rng: Rng,
   edit work: Int,
 ) -> Route {
-  var halls = copy choices.halls, best = start, current = start, sweep_work = 0
+  var halls = copy candidates.halls, best = start, current = start, sweep_work = 0
   work_at_start = work
 
   // A round may make the route worse, to get away from one that no small change improves. How much
@@ -95,18 +95,18 @@ fn improve(
     work_before = work
     is_sweep = 100 * sweep_work < percent_of_work_for_sweeps * (work - work_at_start)
     changed = if is_sweep {
-      sweep_again(problem, current, choices, work_limit, edit rng, edit work)
+      sweep_again(problem, current, candidates, work_limit, edit rng, edit work)
     } else {
-      shake(problem, current, choices, edit rng, edit work)
+      shake(problem, current, candidates, edit rng, edit work)
     }
 
     if changed is some(route) {
       rng.shuffle(edit halls)
-      candidate = settle(problem, route, halls, edit work)
-      if is_better(candidate, best) { best = candidate }
+      settled = settle(problem, route, halls, edit work)
+      if is_better(settled, best) { best = settled }
 
       slack = (first_slack * (work_limit - work_before)).div(work_limit - work_at_start, :down)
-      if candidate.gain >= current.gain - slack { current = candidate }
+      if settled.gain >= current.gain - slack { current = settled }
     }
 
     work = max(work, work_before + work_per_round)
@@ -121,18 +121,13 @@ fn is_better(a: Route, b: Route) -> Bool { (a.gain, a.bookings.size) > (b.gain, 
 // Each change to a route prices all of its stops again.
 fn work_to_price(route: Route) -> Int { work_per_stop_priced * (route.bookings.size + 1) }
 
-// Days of the season, up to but not including `end`.
-data Days { first: Int, end: Int }
-
-fn Days.has(self, day: Int) -> Bool { @first <= day < @end }
-
 // What a sweep may add to a route, from these halls and days. Each hall gets a random bonus, of up
 // to that share of its fee, so that one sweep doesn't make the same mistakes as the last.
 fn sample(
   problem: Problem,
   kept: Route,
   halls: [Size],
-  open: Days,
+  open: Span,
   bonus_percent: Int,
   edit rng: Rng,
   edit work: Int,
@@ -161,39 +156,49 @@ fn sample(
 fn sweep_again(
   problem: Problem,
   route: Route,
-  choices: Choices,
+  candidates: Candidates,
   work_limit: Int,
   edit rng: Rng,
   edit work: Int,
 ) -> Route? {
-  middle = choices.any(edit rng)
+  middle = candidates.any(edit rng)
   reach = 1 + any_scale(problem.dates.size, edit rng)
-  open = Days { first: middle.day - rng.below(reach), end: middle.day + 1 + rng.below(reach) }
-  neighbors = some_neighbors(choices, middle.hall, edit rng)
+  open = Span { first: middle.day - rng.below(reach), end: middle.day + 1 + rng.below(reach) }
+  neighbors = some_neighbors(candidates, middle.hall, edit rng)
   torn = try tear_out(problem, route, open, neighbors, edit work)
 
-  region_size = if rng.chance(0.5) { choices.halls.size } else { 1 + rng.below(choices.halls.size) }
-  region = choices.nearest(middle.hall, region_size)
+  region_size = if rng.chance(0.5) {
+    candidates.halls.size
+  } else {
+    1 + rng.below(candidates.halls.size)
+  }
+
+  region = candidates.nearest(middle.hall, region_size)
   bonus_percent = rng.below(max_bonus_percent + 1)
   drawn = sample(problem, torn, region, open, bonus_percent, edit rng, edit work)
   work += work_to_price(route)
   sweep(problem, torn, drawn, work_limit, edit work)
 }
 
-// Frees a few days in a row, and then forces one of the choices in.
+// Frees a few days in a row, and then forces one of the candidates in.
 fn shake(
   problem: Problem,
   route: Route,
-  choices: Choices,
+  candidates: Candidates,
   edit rng: Rng,
   edit work: Int,
 ) -> Route? {
-  wanted = if rng.chance(0.5) { choices.any(edit rng) } else { choices.beside(route, edit rng) }
+  wanted = if rng.chance(0.5) {
+    candidates.any(edit rng)
+  } else {
+    candidates.beside(route, edit rng)
+  }
+
   first = rng.below(problem.dates.size)
-  open = Days { first, end: first + rng.below(max_days_torn_out + 1) }
+  open = Span { first, end: first + rng.below(max_days_torn_out + 1) }
 
   // The halls around it are freed too, whatever their dates, so that they can join its trip.
-  neighbors = some_neighbors(choices, wanted.hall, edit rng)
+  neighbors = some_neighbors(candidates, wanted.hall, edit rng)
   torn = try tear_out(problem, route, open, neighbors, edit work)
   var forced = try force(problem, torn, wanted, edit work)
 
@@ -215,13 +220,13 @@ fn any_scale(most: Int, edit rng: Rng) -> Int {
   scale
 }
 
-fn some_neighbors(choices: Choices, hall: Size, edit rng: Rng) -> List<Size> {
+fn some_neighbors(candidates: Candidates, hall: Size, edit rng: Rng) -> List<Size> {
   scale = any_scale(max_neighbors_torn_out, edit rng)
-  copy choices.nearest(hall, rng.below(scale + 1))
+  copy candidates.nearest(hall, rng.below(scale + 1))
 }
 
 // Removes the bookings on these days, and those of these halls, unless they stand.
-fn tear_out(problem: Problem, route: Route, days: Days, halls: [Size], edit work: Int) -> Route? {
+fn tear_out(problem: Problem, route: Route, days: Span, halls: [Size], edit work: Int) -> Route? {
   work += work_to_price(route)
   route.keeping(problem, booking => {
     problem.is_standing(booking.hall) or not (days.has(booking.day) or halls.has(booking.hall))

@@ -5,13 +5,13 @@ import random { Rng }
 import ./problem { Problem }
 import ./route { Booking, Route }
 
-pub type Choices {
+pub type Candidates {
   pub readonly halls: List<Size>,  // From the highest fee down.
   days: List<List<Int>>,           // For each hall of the problem, in order.
   by_distance: List<List<Size>>,   // For each hall of the problem, `halls` from the nearest.
 }
 
-pub fn Choices.new(problem: Problem, standing: Route) -> Choices {
+pub fn Candidates.new(problem: Problem, standing: Route) -> Candidates {
   all = List<Size>.filled_by(problem.bids.size, hall => hall)
   days = all.map(hall => {
     if problem.is_standing(hall) { return List<Int>() }
@@ -23,17 +23,17 @@ pub fn Choices.new(problem: Problem, standing: Route) -> Choices {
   var halls = all.filter(hall => not days[hall].is_empty())
   halls.sort_by(hall => -problem.bids[hall].offer.fee)
   by_distance = all.map(from => halls.sorted_by(to => problem.km(from, to)))
-  Choices { halls, days, by_distance }
+  Candidates { halls, days, by_distance }
 }
 
 // The hall is drawn first, so that one with a single date comes up as often as one with hundreds.
-pub fn Choices.any(self, edit rng: Rng) -> Booking {
+pub fn Candidates.any(self, edit rng: Rng) -> Booking {
   hall = @halls[rng.below(@halls.size)]
   Booking { hall, day: @days[hall][rng.below(@days[hall].size)] }
 }
 
 // Any hall, on or next to the day of one of the route's shows, or else as soon after as it can be.
-pub fn Choices.beside(self, route: Route, edit rng: Rng) -> Booking {
+pub fn Candidates.beside(self, route: Route, edit rng: Rng) -> Booking {
   drawn = @any(edit rng)
   show = rng.choice(route.bookings) else return drawn
   (days, wanted) = (@days[drawn.hall], show.day - 1 + rng.below(3))
@@ -41,6 +41,6 @@ pub fn Choices.beside(self, route: Route, edit rng: Rng) -> Booking {
 }
 
 // Up to `count` of the halls, starting in this one's own village.
-pub fn Choices.nearest(self, hall: Size, count: Int) -> [Size] {
+pub fn Candidates.nearest(self, hall: Size, count: Int) -> [Size] {
   @by_distance[hall].first_items(count)
 }
