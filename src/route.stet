@@ -12,7 +12,8 @@ pub data Booking { hall: Size, day: Int }
 
 // Whether either hall's distance condition rules out making both bookings.
 pub fn are_rivals(problem: Problem, a: Booking, b: Booking) -> Bool {
-  (a.day - b.day).abs() < problem.gap_needed(a.hall, b.hall)
+  gap = problem.gap_needed(a.hall, b.hall)
+  gap > 0 and (a.day - b.day).abs() < gap  // Most pairs need no gap, and a sweep asks very often.
 }
 
 // A gain for each Evening, or none if the tour can't be driven that way.

@@ -8,13 +8,7 @@ import ./legs { Evening, Visit, leg }
 import ./problem { Problem }
 import ./route { are_rivals, Booking, Route }
 import ./terms { Money }
-
-// These are in the search's units of work.
-const work_per_day = 10
-const work_per_visit = 30
-const work_per_trail_passed = 3
-const work_per_leg_priced = 8
-const work_per_stop_compared = 2
+import ./work { Work }
 
 // A booking that may be made. Its bonus counts as part of the fee, but only while choosing.
 pub data Choice { booking: Booking, bonus: Money = 0 }
@@ -37,13 +31,7 @@ data Trails {
 
 // Adds the best of the choices to a route. None of them may share a hall with one of its bookings,
 // or be its rival. Returns none if the work passes its limit.
-pub fn sweep(
-  problem: Problem,
-  kept: Route,
-  choices: [Choice],
-  work_limit: Int,
-  edit work: Int,
-) -> Route? {
+pub fn sweep(problem: Problem, kept: Route, choices: [Choice], edit work: Work) -> Route? {
   var by_day = List.filled(problem.dates.size, List<Choice>())
   for choice in choices { by_day[choice.booking.day].push(choice) }
   for booking in kept.bookings { by_day[booking.day] = [Choice { booking }] }
@@ -51,10 +39,10 @@ pub fn sweep(
   start = Trail { visit: legs.setting_out(problem), previous: 0, shows_in_a_row: 0, gain: 0 }
   var trails = Trails { all: [start], most_gain: [0] }, next_kept = 0
   for day, todays in by_day {
-    work += work_per_day
+    work.charge(:day_swept)
     var found = List<Trail>()
     for choice in todays {
-      if work > work_limit { return none }
+      if work.is_over_limit() { return none }
       trails.find_ways_through(problem, choice, edit found, edit work)
     }
 
@@ -83,7 +71,7 @@ fn Trails.find_ways_through(
   problem: Problem,
   choice: Choice,
   edit found: List<Trail>,
-  edit work: Int,
+  edit work: Work,
 ) {
   for evening in Evening.all {
     visit = Visit { place: choice.booking.hall, day: choice.booking.day, evening }
@@ -95,12 +83,13 @@ fn Trails.find_ways_through(
 }
 
 // The ways to the door of a visit that no other beats.
-fn Trails.ways_to(self, problem: Problem, visit: Visit, edit work: Int) -> List<Trail> {
+fn Trails.ways_to(self, problem: Problem, visit: Visit, edit work: Work) -> List<Trail> {
   is_show = visit.place != problem.home()
   var ways = List<Trail>()
-  work += work_per_visit
+  work.charge(:visit_tried)
   for at in reverse @first_open..@all.size {
-    work += work_per_trail_passed + ways.size
+    work.charge(:trail_passed)
+    work.charge(:way_compared, ways.size)
 
     // No leg gains anything, so none of the trails that are left could do better.
     if ways.any(way => way.beats(1, @most_gain[at])) { break }
@@ -111,7 +100,7 @@ fn Trails.ways_to(self, problem: Problem, visit: Visit, edit work: Int) -> List<
     if shows_in_a_row > problem.terms.max_consecutive_shows { continue }
     if ways.any(way => way.beats(shows_in_a_row, from.gain)) { continue }
 
-    work += work_per_leg_priced
+    work.charge(:leg_priced)
     gain = from.gain - (leg(problem, from.visit, visit) else continue).cost
     if ways.any(way => way.beats(shows_in_a_row, gain)) { continue }
 
@@ -125,10 +114,10 @@ fn Trails.ways_to(self, problem: Problem, visit: Visit, edit work: Int) -> List<
 }
 
 // Whether the trail at `last` already has this booking's hall, or a rival.
-fn Trails.rules_out(self, problem: Problem, last: Size, wanted: Booking, edit work: Int) -> Bool {
+fn Trails.rules_out(self, problem: Problem, last: Size, wanted: Booking, edit work: Work) -> Bool {
   var at = last
   while at > 0 {
-    work += work_per_stop_compared
+    work.charge(:stop_compared)
     booking = @all[at].booking()
     if booking.hall == wanted.hall or are_rivals(problem, booking, wanted) { return true }
     at = @all[at].previous

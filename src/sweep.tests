@@ -6,14 +6,14 @@ import ./offer { Bid, Offer }
 // Sweeps every date of every hall, around the shows that stand.
 fn sweep_all(problem: Problem, work_limit: Int = Int.max_value()) -> Route? {
   kept = Route.standing(problem) else panic("the show that stands is at home")
-  var choices = List<Choice>(), work = 0
+  var choices = List<Choice>(), work = Work(work_limit)
   for hall in problem.standing_days.size..problem.bids.size {
     for day in kept.clear_days(problem, hall).days {
       choices.push(Choice { booking: Booking { hall, day } })
     }
   }
 
-  sweep(problem, kept, choices, work_limit, edit work)
+  sweep(problem, kept, choices, edit work)
 }
 
 test "it finds the best route if each hall has one date and wants no distance" (seed: Int) {
