@@ -7,8 +7,8 @@ limits src/main.stet
   // `including` lets an operator link a subfolder to another disk, which they name in MORE_DATA.
   may edit ($DATA or data) including $MORE_DATA
   // No route may read several halls' offers or standbys.
-  only src/closing may use src/access.open_offers, src/access.open_standbys
+  only src/planning_job may use src/job_input.open_offers, src/job_input.open_standbys
   // It opens the plan, whoever is asking.
-  only src/bookings may use src/access.plan_without
+  only src/bookings may use src/sealed_plan.without_booking
   // That would let a route out of the proofs in `State.rules`.
   nobody may use saved_state.Tx.skip_proof

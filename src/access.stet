@@ -1,15 +1,14 @@
-// Who may see and do what. Handlers look inside private rows only through these functions, and
-// don't test the caller themselves.
+// Who may see and do what. Handlers read private rows only through these functions, which open a
+// row just for its owner, and don't test the caller themselves.
 import error
 import time { Date }
 import server/http
 import server/private_rows { Private, Reader }
 import server/saved_state { Tx }
-import ./offer { Bid, Dates, Offer, Standby }
-import ./planner { Cancellation, Outcome, Plan }
-import ./rework
-import ./state { booked_nobody, HallKey, has_outcome, holds, State, Tour }
-import ./terms { Season, Terms }
+import ./offer { Offer, Standby }
+import ./planner { Outcome, Plan }
+import ./state { booked_nobody, HallKey, holds, State, Tour }
+import ./terms { Terms }
 
 // Who is asking. The field is private, so that handlers can't read a row themselves.
 pub check Viewer { reader: Reader }
@@ -150,133 +149,4 @@ pub fn is_own_empty_tour(state: State, viewer: Viewer, tour_id: Str) -> Bool {
   })
 
   is_empty else panic("a planned tour has a plan")
-}
-
-// A tour's plan, once a hall's booking is canceled. The caller may be that hall, so this stays
-// sealed. It's none if there would be no route.
-pub fn plan_without(
-  state: State,
-  tour_id: Str,
-  hall_name: Str,
-  cancellation: Cancellation,
-) -> Private<Plan>? {
-  claim if result is some(sealed) {
-    state.tours.row(tour_id)?.performer_id == sealed.owner
-      and has_outcome(sealed, hall_name, :canceled(cancellation))
-      and state.plans.row(tour_id) is not none
-      and not booked_nobody(state, tour_id)
-  }
-
-  planned = state.tours.get(tour_id) else panic("a tour that has closed is kept")
-  performer = Viewer { reader: private_rows.read_as(planned.performer_id) }
-  saved = plan(state, performer, tour_id) else panic("a planned tour has a plan")
-  performer_terms = terms(performer, planned) else panic("the terms belong to the performer")
-  if saved.days.all(day => day.show is none) { panic("a booking is one of the plan's shows") }
-
-  made = try rework.cancel(saved, planned.season, performer_terms, hall_name, cancellation)
-  Private(planned.performer_id, made)
-}
-
-pub data Opened { season: Season, terms: Terms, bids: List<Bid> }
-
-// Whether this is the offer that's saved under `key`, with the name that its hall was invited by.
-spec fn is_saved_as(state: State, key: HallKey, bid: Bid) -> Bool {
-  state.offers.row(key) is some(stored)
-    and stored == Private(key.1, bid.offer)
-    and state.invitations.row(key)?.hall_name == bid.hall
-}
-
-// The one way to read several halls' offers. package.stet keeps it for the planning job.
-pub fn open_offers(state: State, tour_id: Str) -> Opened {
-  claim state.tours.row(tour_id)?.status == :planning
-  claim state.tours.row(tour_id) is some(tour)
-    and tour.season == result.season
-    and tour.terms == Private(tour.performer_id, result.terms)
-
-  // The bids are all of this tour's offers, and nothing else.
-  claim result.bids.size == state.offers.count_under(tour_id)
-  claim every hall_id: Text {
-    if state.offers.row((tour_id, hall_id)) is not none {
-      any bid in result.bids { is_saved_as(state, (tour_id, hall_id), bid) }
-    }
-  }
-
-  claim every bid in result.bids {
-    any hall_id: Text { is_saved_as(state, (tour_id, hall_id), bid) }
-  }
-
-  closed = state.tours.get(tour_id) else panic("a tour that has closed is kept")
-  if closed.status is not :planning { panic("offers are only opened to plan a tour") }
-
-  keys = state.offers.keys_in(:under(tour_id))
-  bids = keys.map(key => open_offer(state, key))
-  prove every i in 0..keys.size { is_saved_as(state, (tour_id, keys[i].1), bids[i]) }
-
-  performer_terms = closed.terms.read(private_rows.read_as(closed.performer_id))
-    else panic("the terms belong to the performer")
-  Opened { season: closed.season, terms: performer_terms, bids }
-}
-
-fn open_offer(state: State, key: HallKey) -> Bid {
-  claim is_saved_as(state, key, result)
-
-  stored = state.offers.get(key) else panic("the key is an offer's")
-  invitation = state.invitations.get(key) else panic("only an invited hall makes an offer")
-  offer = stored.read(private_rows.read_as(key.1)) else panic("an offer belongs to its hall")
-  Bid { hall: invitation.hall_name, offer }
-}
-
-pub data OpenedStandbys { plan: Plan, season: Season, terms: Terms, bids: List<Bid> }
-
-// Whether this is the hall's saved offer, but with the dates that it stands by for.
-spec fn stands_by_as(state: State, key: HallKey, bid: Bid) -> Bool {
-  state.standbys.row(key) == Private(key.1, Standby { dates: bid.offer.dates })
-    and any dates: Dates {
-      is_saved_as(state, key, Bid { ..bid, offer: Offer { ..bid.offer, dates } })
-    }
-}
-
-// The one way to read several halls' standbys, which is kept for the planning job too.
-pub fn open_standbys(state: State, tour_id: Str) -> OpenedStandbys {
-  claim state.tours.row(tour_id) is some(tour)
-    and tour.status == :refilling
-    and tour.season == result.season
-    and tour.terms == Private(tour.performer_id, result.terms)
-    and state.plans.row(tour_id) == Private(tour.performer_id, result.plan)
-
-  // The bids are all of this tour's standbys, and nothing else.
-  claim result.bids.size == state.standbys.count_under(tour_id)
-  claim every hall_id: Text {
-    if state.standbys.row((tour_id, hall_id)) is not none {
-      any bid in result.bids { stands_by_as(state, (tour_id, hall_id), bid) }
-    }
-  }
-
-  claim every bid in result.bids {
-    any hall_id: Text { stands_by_as(state, (tour_id, hall_id), bid) }
-  }
-
-  closed = state.tours.get(tour_id) else panic("a tour that has closed is kept")
-  if closed.status is not :refilling { panic("standbys are only opened to refill a tour") }
-
-  keys = state.standbys.keys_in(:under(tour_id))
-  bids = keys.map(key => open_standby(state, key))
-  prove every i in 0..keys.size { stands_by_as(state, (tour_id, keys[i].1), bids[i]) }
-
-  performer = Viewer { reader: private_rows.read_as(closed.performer_id) }
-  OpenedStandbys {
-    plan: plan(state, performer, tour_id) else panic("a tour that's being refilled has a plan"),
-    season: closed.season,
-    terms: terms(performer, closed) else panic("the terms belong to the performer"),
-    bids,
-  }
-}
-
-fn open_standby(state: State, key: HallKey) -> Bid {
-  claim stands_by_as(state, key, result)
-
-  hall = Viewer { reader: private_rows.read_as(key.1) }
-  standby = own_standby(state, hall, key.0) else panic("the key is a standby's")
-  bid = open_offer(state, key)
-  Bid { ..bid, offer: Offer { ..bid.offer, dates: standby.dates } }
 }

@@ -5,6 +5,7 @@ import server/private_rows { Private }
 import server/verbs { Verbs }
 import ./access
 import ./planner { Cancellation, Outcome }
+import ./sealed_plan
 import ./state { booked_nobody, database, HallKey, has_outcome, State }
 
 pub fn add_routes(edit router: http.Router<Text>) {
@@ -58,7 +59,7 @@ fn cancel(edit state: State, key: HallKey, cancellation: Cancellation) {
   if not is_told or not state.offers.has(key) { panic("a booked hall has an offer and a result") }
 
   invitation = state.invitations.get(key) else panic("only an invited hall is booked")
-  plan = access.plan_without(state, key.0, invitation.hall_name, cancellation)
+  plan = sealed_plan.without_booking(state, key.0, invitation.hall_name, cancellation)
     else fail error.conflict("no route within the limits would be left", code: "no_route")
   state.plans.put(key.0, plan)
   state.outcomes.put(key, Private(key.1, Outcome.canceled(cancellation)))

@@ -13,11 +13,13 @@ import server/saved_state
 import ./access
 import ./accounts
 import ./bookings
-import ./closing
 import ./invitations
+import ./job_input
 import ./offers
+import ./planning_job
 import ./privacy
 import ./results
+import ./sealed_plan
 import ./standby
 import ./state { database }
 import ./tours
@@ -26,9 +28,9 @@ import ./tours
 claim never uses private_rows.read_as except [
   access.viewer_for,
   access.writer_for,
-  access.open_offers,
-  access.open_standbys,
-  access.plan_without,
+  job_input.open_offers,
+  job_input.open_standbys,
+  sealed_plan.without_booking,
   state.State.rules,
 ]
 
@@ -43,7 +45,7 @@ fn add_routes(edit router: http.Router<Text>) {
   results.add_routes(edit router)
   bookings.add_routes(edit router)
   standby.add_routes(edit router)
-  closing.add_jobs(edit router)
+  planning_job.add_jobs(edit router)
   router.health("/healthz", () => true)
 }
 

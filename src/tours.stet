@@ -6,8 +6,8 @@ import server/http { Created, Reply, Request, Response, SignedIn }
 import server/private_rows { Private }
 import server/verbs { Verbs }
 import ./access { Performers, Viewer }
-import ./closing
 import ./paging { Paging }
+import ./planning_job
 import ./state { are_apart, booked_nobody, database, State, Status, Title, Tour }
 import ./terms { Season, Terms }
 
@@ -116,7 +116,7 @@ pub fn tour_for(state: State, viewer: Viewer, id: Str) -> TourView {
 fn close_early(caller: SignedIn<Text>, request: Request, id: Str) -> Response {
   database.write(request, caller, (state, tx) => {
     access.own_tour(state, access.writer_for(tx), id).check_is_open(tx.now)
-    closing.close(edit state, edit tx, id)
+    planning_job.close(edit state, edit tx, id)
     http.empty(202)
   })
 }
@@ -130,7 +130,7 @@ fn refill(caller: SignedIn<Text>, request: Request, id: Str) -> Response {
       check_is_free(state, performer, tour.season)
     }
 
-    closing.start_refill(edit state, edit tx, id)
+    planning_job.start_refill(edit state, edit tx, id)
     http.empty(202)
   })
 }

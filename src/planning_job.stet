@@ -1,6 +1,7 @@
-// Planning a tour, when it closes or is refilled. That can take seconds, so it's a saved job that
-// works outside any change. The offers, standbys and bookings are frozen meanwhile, and so a job
-// that's run again gives the same plan, unless it's a closing and more of the season has passed.
+// The job that plans a tour, when it closes or is refilled: starting it, running it and saving its
+// plan. Planning can take seconds, so it works outside any change. The offers, standbys and
+// bookings are frozen meanwhile, and so a job that's run again gives the same plan, unless it's a
+// closing and more of the season has passed.
 import cores
 import error
 import tasks
@@ -9,7 +10,7 @@ import server/http
 import server/jobs
 import server/private_rows { Private }
 import server/saved_state { Tx }
-import ./access
+import ./job_input
 import ./planner { Obstacle, Outcome, Plan }
 import ./rework
 import ./state { database, HallKey, is_declined, State, Tour }
@@ -66,11 +67,11 @@ fn work_out(job: jobs.Job<Text>) -> Plan {
 fn make_plan(job: jobs.Job<Text>) -> Plan {
   // The plan is the planner's, for just what was opened for this job's tour.
   claim before planner.plan(season, terms, bids, _) {
-    any access.open_offers(_, tour_id) returned opened {
+    any job_input.open_offers(_, tour_id) returned input {
       tour_id == job.value
-        and season == opened.season
-        and identical(terms, opened.terms)
-        and identical(bids, opened.bids)
+        and season == input.season
+        and identical(terms, input.terms)
+        and identical(bids, input.bids)
     }
   }
 
@@ -78,21 +79,21 @@ fn make_plan(job: jobs.Job<Text>) -> Plan {
     any planner.plan(_, _, _, _) returned made { identical(made, result) }
   }
 
-  opened = access.open_offers(database.state(), job.value)
+  input = job_input.open_offers(database.state(), job.value)
   today = time.date(Clock.now())
-  cores.compute(() => planner.plan(opened.season, opened.terms, opened.bids, today))
+  cores.compute(() => planner.plan(input.season, input.terms, input.bids, today))
     else fail error.unavailable("planning was interrupted")
 }
 
 fn make_refill(job: jobs.Job<Text>) -> Plan {
   // Likewise, this is the refill of just what was opened for this job's tour.
   claim before rework.refill(plan, season, terms, bids) {
-    any access.open_standbys(_, tour_id) returned opened {
+    any job_input.open_standbys(_, tour_id) returned input {
       tour_id == job.value
-        and identical(plan, opened.plan)
-        and season == opened.season
-        and identical(terms, opened.terms)
-        and identical(bids, opened.bids)
+        and identical(plan, input.plan)
+        and season == input.season
+        and identical(terms, input.terms)
+        and identical(bids, input.bids)
     }
   }
 
@@ -100,8 +101,8 @@ fn make_refill(job: jobs.Job<Text>) -> Plan {
     any rework.refill(_, _, _, _) returned made { identical(made, result) }
   }
 
-  opened = access.open_standbys(database.state(), job.value)
-  cores.compute(() => rework.refill(opened.plan, opened.season, opened.terms, opened.bids))
+  input = job_input.open_standbys(database.state(), job.value)
+  cores.compute(() => rework.refill(input.plan, input.season, input.terms, input.bids))
     else fail error.unavailable("planning was interrupted")
 }
 
@@ -191,6 +192,8 @@ fn book_standbys(edit state: State, tour_id: Str, plan: Plan) {
   }
 }
 
+// The job may not open a hall's outcome, but a sealed row can be compared with a guess at it. So
+// this guesses each way of being declined.
 fn was_declined(state: State, key: HallKey) -> Bool {
   claim result == is_declined(state, key)
 
