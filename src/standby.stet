@@ -5,8 +5,8 @@ import server/http { Request, Response, SignedIn }
 import server/private_rows { Private }
 import server/verbs { Verbs }
 import ./access { Viewer }
+import ./hall_dates { check_dates }
 import ./offer { Standby }
-import ./offers
 import ./state { database, State }
 
 pub fn add_routes(edit router: http.Router<Text>) {
@@ -25,9 +25,7 @@ fn stand_by(caller: SignedIn<Text>, request: Request, id: Str, standby: Standby)
       fail error.conflict("only a hall that was declined can stand by", code: "not_declined")
     }
 
-    if offers.check_dates(state, hall, id, tour.season, standby.dates) is some(refusal) {
-      return refusal
-    }
+    if check_dates(state, hall, id, tour.season, standby.dates) is some(refusal) { return refusal }
 
     state.standbys.put((id, tx.user_id), Private(tx.user_id, standby))
     http.json_of(200, standby)
