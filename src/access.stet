@@ -6,7 +6,8 @@ import server/http
 import server/private_rows { Private, Reader }
 import server/saved_state { Tx }
 import ./offer { Offer, Standby }
-import ./planner { Outcome, Plan }
+import ./outcome { Outcome }
+import ./plan { Plan }
 import ./state { booked_nobody, HallKey, holds, State, Tour }
 import ./terms { Terms }
 

@@ -4,7 +4,7 @@ import server/http { Request, Response, SignedIn }
 import server/private_rows { Private }
 import server/verbs { Verbs }
 import ./access
-import ./planner { Cancellation, Outcome }
+import ./outcome { Cancellation, Outcome }
 import ./sealed_plan
 import ./state { booked_nobody, database, HallKey, has_outcome, State }
 

@@ -2,7 +2,7 @@
 // standbys, so package.stet keeps it for that job.
 import server/private_rows { Private }
 import ./offer { Bid, Dates, Offer, Standby }
-import ./planner { Plan }
+import ./plan { Plan }
 import ./state { HallKey, State }
 import ./terms { Season, Terms }
 

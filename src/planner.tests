@@ -243,8 +243,3 @@ test "distance_days that reach across the season change no route or reason" (see
   expect plan(problem.season, problem.terms, bids, april(1)).outcomes
     == plan(problem.season, problem.terms, problem.bids, april(1)).outcomes
 }
-
-test "each obstacle is put down to dates, distance or cost" {
-  expect [Obstacle.too_far, :too_near, :no_free_date, :fee_too_low].map(it => it.reason)
-    == [:distance, :distance, :dates, :cost]
-}

@@ -11,7 +11,9 @@ import server/jobs
 import server/private_rows { Private }
 import server/saved_state { Tx }
 import ./job_input
-import ./planner { Obstacle, Outcome, Plan }
+import ./outcome { Obstacle, Outcome }
+import ./plan { Plan }
+import ./planner
 import ./rework
 import ./state { database, HallKey, is_declined, State, Tour }
 

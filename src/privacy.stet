@@ -7,8 +7,9 @@ import ./access { Viewer }
 import ./invitations
 import ./offer { Offer, Standby }
 import ./offers
+import ./outcome { Outcome }
 import ./paging { Paging }
-import ./planner { Outcome, Plan }
+import ./plan { Plan }
 import ./results
 import ./standby
 import ./state { HallKey, State }

@@ -9,8 +9,9 @@ import server/verbs { Verbs }
 import ./access { Viewer }
 import ./earnings { Statement }
 import ./itinerary { Day, Night }
+import ./outcome { Cancellation, Party, Reason }
 import ./place { Place }
-import ./planner { Cancellation, Party, Plan, Reason }
+import ./plan { Plan }
 import ./state { database, State }
 import ./terms { Money }
 
@@ -105,11 +106,15 @@ fn itinerary_view(plan: Plan) -> ItineraryView {
   }
 
   days = List<DayView>.filled_by(plan.days.size, i => day_view(plan.days[i], plan.days[i..]))
+
+  // These keep the plan's order, which the planner makes that of their names. They aren't sorted
+  // here, since a tour that an earlier release closed has to keep the order that it was given.
   unsuccessful = plan.outcomes.filter_map((hall, outcome) => match outcome {
     :declined(obstacle) => some(Unsuccessful { hall, reason: obstacle.reason })
     :booked(_) | :canceled(_) => none
   })
 
+  // The plan's order says nothing of dates, so these are sorted below.
   canceled = plan.outcomes.filter_map((hall, outcome) => match outcome {
     :canceled(it) => some(Canceled { hall, date: it.date, by: it.by })
     :booked(_) | :declined(_) => none

@@ -4,7 +4,8 @@ import ./earnings
 import ./itinerary { Day }
 import ./legs
 import ./offer { Bid, in_order_of_names }
-import ./planner { Cancellation, Outcome, Plan }
+import ./outcome { Cancellation, Outcome }
+import ./plan { agrees, check_promises, is_sound, Plan }
 import ./problem { Problem }
 import ./route { Route }
 import ./search
@@ -19,7 +20,7 @@ pub fn cancel(
   cancellation: Cancellation,
 ) -> Plan? {
   claim if result is some(made) {
-    planner.is_sound(made, season, terms) and made.statement == earnings.statement(made.days, terms)
+    is_sound(made, season, terms) and made.statement == earnings.statement(made.days, terms)
   }
 
   // Every other show stays on its day and its terms, and none is added.
@@ -49,7 +50,7 @@ pub fn cancel(
 
 // The plan with the halls on standby that are worth adding. Their bids have their standby dates.
 pub fn refill(plan: Plan, season: Season, terms: Terms, standbys: [Bid]) -> Plan {
-  claim planner.is_sound(result, season, terms)
+  claim is_sound(result, season, terms)
   claim result.statement == earnings.statement(result.days, terms)
 
   // Each show stays on its day and its terms, and any new one is on a standby's.
@@ -115,17 +116,17 @@ fn checked_plan(
   terms: Terms,
   bids: [Bid],
 ) -> Plan {
-  claim planner.is_sound(result, season, terms)
+  claim is_sound(result, season, terms)
   claim result.statement == earnings.statement(result.days, terms)
   claim identical(result.days, days) and identical(result.outcomes, outcomes)
 
-  planner.check_promises(days, season, terms, bids)
+  check_promises(days, season, terms, bids)
   if not is_agreed(outcomes, days) { panic("a result disagrees with the itinerary") }
   Plan { statement: earnings.statement(days, terms), days, outcomes }
 }
 
 fn is_agreed(outcomes: Map<Text, Outcome>, days: [Day]) -> Bool {
-  claim if result { planner.agrees(outcomes, days) }
+  claim if result { agrees(outcomes, days) }
 
   are_shows_told = days.all(day => match day.show {
     some(bid) => outcomes.get(bid.hall) == Outcome.booked(day.date)

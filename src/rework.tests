@@ -6,6 +6,7 @@ import ./cases { Cover, small_problem }
 import ./globe { travel }
 import ./model { Model }
 import ./offer { Offer }
+import ./planner
 import ./samples { april, offer_at, season, usual_terms }
 
 fn plan_for(offers: [Offer], terms: Terms = usual_terms) -> Plan {

@@ -1,7 +1,8 @@
 // Reworks a saved plan for a caller who may not read it, as when a hall cancels. It opens the plan
 // whoever is asking, and so package.stet keeps it for bookings.stet.
 import server/private_rows { Private }
-import ./planner { Cancellation, Plan }
+import ./outcome { Cancellation }
+import ./plan { Plan }
 import ./rework
 import ./state { booked_nobody, has_outcome, State }
 

@@ -8,7 +8,8 @@ import server/saved_state { Tx }
 import server/store
 import ./itinerary { Day }
 import ./offer { Offer, Standby }
-import ./planner { Outcome, Plan }
+import ./outcome { Outcome }
+import ./plan { Plan }
 import ./terms { Season, Terms }
 
 pub type Title = Text where not it.is_blank() and it.size <= 400, "must be 1 to 400 bytes of text"

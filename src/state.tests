@@ -1,7 +1,8 @@
 // These tests break each rule in `State.rules` on purpose. The routes never do, so nothing else
 // would notice if a rule were weakened or removed.
 import ./offer { Bid }
-import ./planner { Cancellation, Party }
+import ./outcome { Cancellation, Party }
+import ./planner
 import ./rework
 import ./samples { april, offer_at, season, usual_terms }
 
