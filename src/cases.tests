@@ -4,10 +4,22 @@ import time
 import ./offer { Bid, DistanceDays, Offer }
 import ./place { Place }
 import ./problem { Problem }
-import ./samples { april, east, offer_at, season, usual_terms }
+import ./samples { april, bids_of, east, offer_at, usual_terms }
 import ./terms { Money, Price, Season, Terms }
 
 fn price(edit rng: random.Rng, choices: [Price]) -> Price { choices[rng.below(choices.size)] }
+
+fn some_of(edit rng: random.Rng, dates: [time.Date], count: Int) -> List<time.Date> {
+  List<time.Date>.filled_by(count, _ => dates[rng.below(dates.size)])
+}
+
+// This many days from 1 April.
+fn season_of(day_count: Int) -> Season {
+  Season {
+    first_day: april(1),
+    last_day: april(1).plus_days(day_count - 1) else panic("there's no such day"),
+  }
+}
 
 pub fn small_problem(seed: Int, max_halls: Int = 7, max_days: Int = 14) -> Problem {
   var rng = random.new(seed)
@@ -22,24 +34,22 @@ pub fn small_problem(seed: Int, max_halls: Int = 7, max_days: Int = 14) -> Probl
     road_factor: 1.25,
   }
 
-  var bids = List<Bid>()
-  for hall in 0..rng.below(max_halls + 1) {
+  var offers = List<Offer>()
+  for _ in 0..rng.below(max_halls + 1) {
     // Halls are on a coarse grid, so that some are at home or in the same village.
     location = Place { latitude: F64(rng.below(4)) * 0.4, longitude: F64(rng.below(7) - 2) * 0.5 }
     var dates = List<time.Date>()
     for _ in 0..=rng.below(4) { dates.push(april(1 + rng.below(day_count))) }
-    offer = Offer {
+    offers.push(Offer {
       location,
       dates,
       fee: Money.units(rng.below(50_000)),
       bed_included: rng.chance(0.5),
       min_distance_km: if rng.chance(0.6) { 0 } else { rng.below(120) },
-    }
-
-    bids.push(Bid { hall: "hall {hall}", offer })
+    })
   }
 
-  Problem(season(1, day_count), terms, bids)
+  Problem(season_of(day_count), terms, bids_of(offers))
 }
 
 // Whether a generated tour is used as it is, or most of its halls give `distance_days`.
@@ -62,8 +72,8 @@ pub fn Cover.apply(self, problem: Problem, seed: Int) -> Problem {
 // and their fees may be so low that each only pays once the one before it is booked.
 pub fn awkward_problem(seed: Int) -> Problem {
   var rng = random.new(seed)
-  last_day = april(1).plus_days(150 + rng.below(216)) else panic("there's no such day")
-  dates = april(1).through(last_day)
+  season = season_of(151 + rng.below(216))
+  dates = season.first_day.through(season.last_day)
   terms = Terms {
     ..usual_terms,
     max_daily_km: if rng.chance(0.7) { 5_000 } else { 50 },
@@ -86,35 +96,25 @@ pub fn awkward_problem(seed: Int) -> Problem {
 
   if rng.chance(0.5) { offers.push(Offer { ..offer_at(-3_500, [1], 0), dates }) }
 
-  bids = List<Bid>.filled_by(offers.size, i => Bid { hall: "hall {i}", offer: offers[i] })
-  Problem(Season { first_day: april(1), last_day }, terms, bids)
+  Problem(season, terms, bids_of(offers))
 }
 
 // Three months, and halls that are scattered over a country. There are too many routes to try.
 pub fn spring_problem(seed: Int, hall_count: Int) -> Problem {
   var rng = random.new(seed)
-  last_day = april(1).plus_days(90) else panic("there's no such day")
-  days = april(1).through(last_day)
-  bids = List<Bid>.filled_by(hall_count, hall => {
-    offer = Offer {
+  season = season_of(91)
+  days = season.first_day.through(season.last_day)
+  offers = List<Offer>.filled_by(hall_count, _ => {
+    Offer {
       location: Place { latitude: rng.float() * 7.0 - 2.0, longitude: rng.float() * 4.0 - 2.0 },
-      dates: List<time.Date>.filled_by(1 + rng.below(12), _ => days[rng.below(days.size)]),
+      dates: some_of(edit rng, days, 1 + rng.below(12)),
       fee: Money.units(15_000 + rng.below(30_000)),
       bed_included: rng.chance(0.5),
       min_distance_km: rng.below(30),
     }
-
-    Bid { hall: "hall {hall}", offer }
   })
 
-  Problem(Season { first_day: april(1), last_day }, usual_terms, bids)
-}
-
-fn season_of(day_count: Int) -> Season {
-  Season {
-    first_day: april(1),
-    last_day: april(1).plus_days(day_count - 1) else panic("there's no such day"),
-  }
+  Problem(season, usual_terms, bids_of(offers))
 }
 
 // An offer from within about 35 km of the place that's `km` east of home.
@@ -133,17 +133,6 @@ fn offer_around(edit rng: random.Rng, km: Int, dates: [time.Date], fee: Int) -> 
   }
 }
 
-fn some_of(edit rng: random.Rng, dates: [time.Date], count: Int) -> List<time.Date> {
-  List<time.Date>.filled_by(count, _ => dates[rng.below(dates.size)])
-}
-
-fn problem_of(season: Season, offers: [Offer]) -> Problem {
-  Problem(season, usual_terms, List<Bid>.filled_by(offers.size, i => Bid {
-    hall: "hall {i}",
-    offer: offers[i],
-  }))
-}
-
 // A few halls in a long season. Up to three offer every day, and the others just a date or two.
 pub fn flexible_problem(seed: Int) -> Problem {
   var rng = random.new(seed)
@@ -156,7 +145,7 @@ pub fn flexible_problem(seed: Int) -> Problem {
   })
 
   rng.shuffle(edit offers)
-  problem_of(season, offers)
+  Problem(season, usual_terms, bids_of(offers))
 }
 
 // One or two regions that are days away, in opposite directions. Their halls want the same few days
@@ -181,7 +170,7 @@ pub fn far_problem(seed: Int, max_weeks: Int, spare_dates: Int) -> Problem {
   }
 
   rng.shuffle(edit offers)
-  problem_of(season, offers)
+  Problem(season, usual_terms, bids_of(offers))
 }
 
 // A refill of the same offers, around a show that stands at home, and so can be driven on any

@@ -5,12 +5,7 @@ import ./globe { Bearing, travel }
 import ./model { Model }
 import ./offer { DistanceDays, Offer }
 import ./place { Place }
-import ./samples { april, offer_at, season, usual_terms }
-
-fn plan_for(offers: [Offer], terms: Terms = usual_terms) -> Plan {
-  bids = List<Bid>.filled_by(offers.size, i => Bid { hall: "hall {i}", offer: offers[i] })
-  plan(season(1, 10), terms, bids, april(1))
-}
+import ./samples { april, offer_at, plan_for, usual_terms }
 
 fn outcomes(offers: [Offer]) -> List<Outcome> { plan_for(offers).outcomes.values() }
 
@@ -212,14 +207,13 @@ test "at a late closing, halls are judged on the dates and days that are left" (
 
 test "a hall with no date left is told dates, even if it's out of reach" {
   offers = [offer_at(50, [2], 300), offer_at(1_001, [2], 9_000), offer_at(500, [9], 9_000)]
-  bids = List<Bid>.filled_by(3, i => Bid { hall: "hall {i}", offer: offers[i] })
   for (today, last) in [
     (4, Obstacle.no_free_date),
     (6, :too_far),
     (10, :no_free_date),
     (30, :no_free_date),
   ] {
-    made = plan(season(1, 10), usual_terms, bids, april(today))
+    made = plan_for(offers, today: april(today))
     expect made.outcomes.values()
       == [:declined(:no_free_date), :declined(:no_free_date), :declined(last)]
     expect made.days.size == 10 and made.days.all(day => day == Day { date: day.date })

@@ -7,12 +7,7 @@ import ./globe { travel }
 import ./model { Model }
 import ./offer { Offer }
 import ./planner
-import ./samples { april, offer_at, season, usual_terms }
-
-fn plan_for(offers: [Offer], terms: Terms = usual_terms) -> Plan {
-  bids = List<Bid>.filled_by(offers.size, i => Bid { hall: "hall {i}", offer: offers[i] })
-  planner.plan(season(1, 10), terms, bids, april(1))
-}
+import ./samples { april, offer_at, plan_for, season, usual_terms }
 
 fn without(plan: Plan, hall: Str, season: Season, terms: Terms) -> Plan? {
   some(:booked(date)) = plan.outcomes.get(hall) else panic("the hall is booked")

@@ -8,18 +8,10 @@ import ./model { Model }
 import ./offer { Bid, Offer }
 import ./samples { april, east, offer_at, season, usual_terms }
 
-// The search doesn't promise the best route, so these seeds are fixed.
-test "it finds the best route of 300 small tours" {
-  set_time_limit(120s)
-  cover = each(Cover.all)
-  var missed = List<Int>()
-  for seed in 0..300 {
-    problem = cover.apply(small_problem(seed), seed)
-    best = Model(problem.season, problem.terms, problem.bids).best_possible()
-    if best_route(problem).gain != best { missed.push(seed) }
-  }
-
-  expect missed == []
+// The seeds below `count` on which the search does worse than it should. It doesn't promise the
+// best route, so these tests keep to fixed seeds.
+fn missed_seeds(count: Int, does_well: fn(Int) -> Bool) -> List<Int> {
+  List.filled_by(count, seed => seed).filter(seed => not does_well(seed))
 }
 
 // The most that the model says a route can gain, around the shows that stand.
@@ -27,6 +19,16 @@ fn best_possible(problem: Problem) -> Money? {
   days = problem.standing_days
   standing = List<(Size, time.Date)>.filled_by(days.size, hall => (hall, problem.dates[days[hall]]))
   Model(problem.season, problem.terms, problem.bids).best_possible(standing)
+}
+
+fn finds_best(problem: Problem, work_allowed: Int = usual_work_allowed) -> Bool {
+  best_route(problem, work_allowed).gain == best_possible(problem)
+}
+
+test "it finds the best route of 300 small tours" {
+  set_time_limit(120s)
+  cover = each(Cover.all)
+  expect missed_seeds(300, seed => finds_best(cover.apply(small_problem(seed), seed))) == []
 }
 
 type Occasion = closing | refill
@@ -38,13 +40,7 @@ fn Occasion.apply(self, problem: Problem, seed: Int) -> Problem {
 test "it finds the best route of 60 long tours in which some halls offer every day" {
   set_time_limit(120s)
   occasion = each(Occasion.all)
-  var missed = List<Int>()
-  for seed in 0..60 {
-    problem = occasion.apply(flexible_problem(seed), seed)
-    if best_route(problem).gain != best_possible(problem) { missed.push(seed) }
-  }
-
-  expect missed == []
+  expect missed_seeds(60, seed => finds_best(occasion.apply(flexible_problem(seed), seed))) == []
 }
 
 // Halls with one date each need no luck, and so those tours are longer and get less work.
@@ -52,13 +48,10 @@ test "it finds the best route of 30 far tours, in one region or two" {
   set_time_limit(120s)
   (max_weeks, spare_dates, share) = each((10, 0, 200), (5, 2, 20))
   occasion = each(Occasion.all)
-  var missed = List<Int>()
-  for seed in 0..30 {
+  missed = missed_seeds(30, seed => {
     problem = occasion.apply(far_problem(seed, max_weeks, spare_dates), seed)
-    if best_route(problem, usual_work_allowed / share).gain != best_possible(problem) {
-      missed.push(seed)
-    }
-  }
+    finds_best(problem, usual_work_allowed / share)
+  })
 
   expect missed == []
 }
@@ -66,16 +59,15 @@ test "it finds the best route of 30 far tours, in one region or two" {
 // With distance conditions, these tours are too large for the model.
 test "a far tour is worth as much as either of its regions would be alone" {
   set_time_limit(120s)
-  var missed = List<Int>()
-  for seed in 0..20 {
+  missed = missed_seeds(20, seed => {
     problem = Cover.some_days.apply(far_problem(seed, max_weeks: 6, spare_dates: 2), seed)
     gain = best_route(problem, usual_work_allowed / 20).gain
-    for is_east in [true, false] {
+    [true, false].all(is_east => {
       bids = problem.bids.filter(bid => (bid.offer.location.longitude > 0.0) == is_east)
       alone = best_route(Problem(problem.season, problem.terms, bids), usual_work_allowed / 20)
-      if alone.gain > gain { missed.push(seed) }
-    }
-  }
+      alone.gain <= gain
+    })
+  })
 
   expect missed == []
 }
@@ -141,8 +133,8 @@ fn shows(problem: Problem) -> List<(Text, Int)> {
   route.bookings.map(booking => (problem.bids[booking.hall].hall, booking.day))
 }
 
-// The totals are those of the release before routes were allowed to change. The larger tours get
-// just a share of the usual work, as they did there, to keep this quick.
+// The totals are what the search found at commit 94c5e79, before it had sweeps. The larger tours
+// get just a share of the usual work, as they did there, to keep this quick.
 test "ordinary springs do no worse on the whole than they used to" {
   set_time_limit(120s)
   (hall_count, cover, tours, share, total_before) = each<(Int, Cover, Int, Int, Money)>(

@@ -1,5 +1,5 @@
-// These tests break each rule in `State.rules` on purpose. The routes never do, so nothing else
-// would notice if a rule were weakened or removed.
+// These tests break each rule in rules/ on purpose. The routes never do, so nothing else would
+// notice if a rule were weakened or removed.
 import ./offer { Bid }
 import ./outcome { Cancellation, Party }
 import ./planner
@@ -32,6 +32,48 @@ fn make_offer(edit state: State, hall: Str, fee: terms.Price) {
 
 fn invite(edit state: State, hall: Str) {
   state.invitations.put(("spring", hall), Invitation { hall_name: hall })
+}
+
+fn set_status(edit state: State, status: Status) {
+  state.tours.put("spring", Tour { ..tour_by("tess"), status })
+}
+
+// At its usual fee, the plan books Ash for the 12th.
+fn save_plan(edit state: State, owner: Str = "tess", fee: terms.Price = 300) {
+  bids = [Bid { hall: "ash", offer: offer_at(50, [12], fee) }]
+  state.plans.put(
+    "spring",
+    Private(owner, planner.plan(season(10, 20), usual_terms, bids, april(5))),
+  )
+  set_status(edit state, :planned)
+}
+
+fn save_outcome(edit state: State, owner: Str = "ash", outcome: Outcome = :booked(april(12))) {
+  state.outcomes.put(("spring", "ash"), Private(owner, outcome))
+}
+
+fn save_results(edit state: State) {
+  save_plan(edit state)
+  save_outcome(edit state)
+}
+
+fn closed_state() -> State {
+  var state = sample_state()
+  set_status(edit state, :planning)
+  state
+}
+
+fn planned_state() -> State {
+  var state = closed_state()
+  save_results(edit state)
+  state
+}
+
+// Tess's tour from the 10th to the 20th has been planned, and Ash's fee was too low.
+fn empty_tour_state() -> State {
+  var state = closed_state()
+  save_plan(edit state, fee: 1)
+  state
 }
 
 // Returns the first rule that `user_id` would break by making this edit, or "" if there's none.
@@ -97,16 +139,7 @@ test "a whole day lies between a performer's tours" {
   expect not is_allowed("bo", state => for day in [7, 8] { add_tour(edit state, "bo", day, day) })
 }
 
-// Tess's tour from the 10th to the 20th has been planned, and Ash's fee was too low.
-fn empty_tour_state() -> State {
-  var state = closed_state()
-  save_plan(edit state, fee: 1)
-  state
-}
-
 test "only a planned tour that booked nobody gives up its season" {
-  var booked = closed_state()
-  save_results(edit booked)
   var unfinished = empty_tour_state()
   set_status(edit unfinished, :planning)
 
@@ -116,7 +149,11 @@ test "only a planned tour that booked nobody gives up its season" {
       state => add_tour(edit state, "tess", first, last),
       empty_tour_state(),
     )
-    expect not is_allowed("tess", state => add_tour(edit state, "tess", first, last), booked)
+    expect not is_allowed(
+      "tess",
+      state => add_tour(edit state, "tess", first, last),
+      planned_state(),
+    )
     expect not is_allowed("tess", state => add_tour(edit state, "tess", first, last), unfinished)
   }
 }
@@ -167,41 +204,12 @@ test "no offer changes after closing" {
   expect not is_allowed("ash", state => state.offers.remove(("spring", "ash")), now: closing)
 }
 
-fn set_status(edit state: State, status: Status) {
-  state.tours.put("spring", Tour { ..tour_by("tess"), status })
-}
-
-// At its usual fee, the plan books Ash for the 12th.
-fn save_plan(edit state: State, owner: Str = "tess", fee: terms.Price = 300) {
-  bids = [Bid { hall: "ash", offer: offer_at(50, [12], fee) }]
-  state.plans.put(
-    "spring",
-    Private(owner, planner.plan(season(10, 20), usual_terms, bids, april(5))),
-  )
-  set_status(edit state, :planned)
-}
-
-fn save_outcome(edit state: State, owner: Str = "ash", outcome: Outcome = :booked(april(12))) {
-  state.outcomes.put(("spring", "ash"), Private(owner, outcome))
-}
-
-fn save_results(edit state: State) {
-  save_plan(edit state)
-  save_outcome(edit state)
-}
-
 // Saves sound results, spoils them in the same change, and returns the rule that objects.
 fn rule_against(spoil: fn(edit State), before: State = closed_state()) -> Text {
   broken_rule("", state => {
     save_results(edit state)
     spoil(edit state)
   }, before)
-}
-
-fn closed_state() -> State {
-  var state = sample_state()
-  set_status(edit state, :planning)
-  state
 }
 
 test "a tour closes at its deadline or its performer's word, for good" {
@@ -225,8 +233,7 @@ test "results are saved after closing, for those that they belong to" {
   expect rule_against(state => save_outcome(edit state, "birch")) == outcome_rule
   expect broken_rule("", state => save_outcome(edit state), sample_state()) == outcome_rule
 
-  var planned = closed_state()
-  save_results(edit planned)
+  planned = planned_state()
   expect broken_rule("tess", state => state.plans.remove("spring"), planned) == plan_rule
   expect broken_rule("ash", state => save_outcome(edit state, "ash", :booked(april(13))), planned)
     == outcome_rule
@@ -249,12 +256,6 @@ test "a closing leaves the performer at home on days that have passed" {
       now: april(12).start_of_day(),
     )
   }
-}
-
-fn planned_state() -> State {
-  var state = closed_state()
-  save_results(edit state)
-  state
 }
 
 fn change_plan(edit state: State, change: fn(edit Plan)) {
