@@ -3,8 +3,8 @@
 // so trying it means building the whole line again.
 import exec
 import ./service {
-  Hall, Itinerary, Offer, Place, Terms, announce, home, insist, invite_and_offer, join, start,
-  wait_until_planned, year_ahead,
+  Hall, Offer, Place, Terms, announce, ask_to_close, home, insist, invite_and_offer, join,
+  planned_itinerary, start, year_ahead,
 }
 
 const halls_in_line = 120
@@ -40,10 +40,8 @@ fn main() {
   invite_and_offer(performer, id, "fussy", Hall { api: join("fussy"), offer })
 
   // The scripts' build is several times slower than a release.
-  _ = performer.post("/tours/{id}/close", :empty)
-  wait_until_planned(performer, id, 1m)
-
-  days = performer.get_json<Itinerary>("/tours/{id}/itinerary").days
+  ask_to_close(performer, id)
+  days = planned_itinerary(performer, id, 1m).days
   insist(days.count(day => day.activity == "show") == halls_in_line, "the whole line is booked")
   insist(exec.stop(server, :term, 10s) is :exited(0), "the server stops cleanly")
 }

@@ -2,12 +2,10 @@
 // Saturday. The north pays more on every date, so it has to be booked, at closing or in a refill,
 // whichever region joins first or comes first by name.
 import exec
-import json
 import time { Date }
-import web
 import ./service {
-  Hall, HallResult, Itinerary, Money, Offer, Place, Terms, announce, insist, invite_and_offer, join,
-  start, wait_until_planned, year_ahead,
+  Hall, Money, Offer, Place, Terms, announce, ask_to_close, ask_to_refill, insist, invite_and_offer,
+  join, planned_itinerary, result_of, stand_by, start, year_ahead,
 }
 
 const terms = Terms {
@@ -47,22 +45,18 @@ fn run(number: Int, trial: Trial) {
     }
   }
 
-  _ = performer.post("/tours/{id}/close", :empty)
-  wait_until_planned(performer, id, 2m)
+  ask_to_close(performer, id)
+  var itinerary = planned_itinerary(performer, id, 2m)
   if trial.is_refill {
-    for (hall, date) in halls {
-      body = json.object().put("dates", [date]).finish()
-      _ = hall.api.request("/tours/{id}/standby", web.Request { method: "PUT", body: :json(body) })
-    }
-
-    _ = performer.post("/tours/{id}/refill", :empty)
-    wait_until_planned(performer, id, 2m)
+    for (hall, date) in halls { stand_by(hall, id, [date]) }
+    ask_to_refill(performer, id)
+    itinerary = planned_itinerary(performer, id, 2m)
   }
 
-  earnings = performer.get_json<Itinerary>("/tours/{id}/itinerary").statement.earnings
+  earnings = itinerary.statement.earnings
   insist(earnings == trial.earnings, "trial {number} earns {trial.earnings}, and not {earnings}")
   for (hall, date) in halls {
-    told = hall.api.get_json<HallResult>("/tours/{id}/result")
+    told = result_of(hall, id)
     if hall.offer.location.latitude > terms.home.latitude {
       insist(told.date == date, "each northern hall is booked")
     } else {

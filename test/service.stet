@@ -98,7 +98,26 @@ pub fn invite_and_offer(performer: web.Client, id: Str, name: Str, hall: Hall) {
   })
 }
 
-pub fn wait_until_planned(performer: web.Client, id: Str, limit: Duration) {
+// This and `ask_to_refill` return before the tour is planned.
+pub fn ask_to_close(performer: web.Client, id: Str) {
+  _ = performer.post("/tours/{id}/close", :empty)
+}
+
+pub fn ask_to_refill(performer: web.Client, id: Str) {
+  _ = performer.post("/tours/{id}/refill", :empty)
+}
+
+pub fn stand_by(hall: Hall, id: Str, dates: [Date]) {
+  body = json.object().put("dates", dates).finish()
+  _ = hall.api.request("/tours/{id}/standby", web.Request { method: "PUT", body: :json(body) })
+}
+
+pub fn result_of(hall: Hall, id: Str) -> HallResult {
+  hall.api.get_json<HallResult>("/tours/{id}/result")
+}
+
+// Waits until the tour is planned, and returns its itinerary.
+pub fn planned_itinerary(performer: web.Client, id: Str, limit: Duration) -> Itinerary {
   began = Clock.monotonic()
   while performer.get_json<Tour>("/tours/{id}").status != "planned" {
     insist(Clock.monotonic() - began < limit, "the tour is planned in {limit}")
@@ -106,4 +125,5 @@ pub fn wait_until_planned(performer: web.Client, id: Str, limit: Duration) {
   }
 
   Log.line("planned in {Clock.monotonic() - began}")
+  performer.get_json<Itinerary>("/tours/{id}/itinerary")
 }

@@ -3,13 +3,12 @@
 // halls cancel, all of the declined ones stand by, and the same is done to a refill. All of that is
 // repeated for a later tour, in which most halls want far more distance, but only for some days.
 import exec
-import json
 import random
 import time { Date }
 import web
 import ./service {
-  Hall, HallResult, Itinerary, Money, Offer, Place, Terms, announce, home, insist, invite_and_offer,
-  join, start, wait_until_planned, year_ahead,
+  Hall, Itinerary, Money, Offer, Place, Terms, announce, ask_to_close, ask_to_refill, home, insist,
+  invite_and_offer, join, planned_itinerary, result_of, stand_by, start, year_ahead,
 }
 
 const hall_count = 500
@@ -73,7 +72,7 @@ fn audit(itinerary: Itinerary, halls: Map<Text, Hall>, id: Str) -> Map<Text, Dat
   insist(booked.size >= 200, "most of the year is used")
 
   for name, hall in halls {
-    told = hall.api.get_json<HallResult>("/tours/{id}/result")
+    told = result_of(hall, id)
     told_date = if told.outcome == "booked" { told.date } else { none }
     insist(told_date == booked.get(name), "a hall is told what the itinerary says")
     date = booked.get(name) else continue
@@ -102,6 +101,11 @@ fn cancel_some(booked: Map<Text, Date>, halls: Map<Text, Hall>, id: Str) -> Map<
   left
 }
 
+fn kill_and_restart(edit server: exec.Child) {
+  _ = exec.stop(server, :kill, 0s)
+  server = start()
+}
+
 fn run_tour(
   edit server: exec.Child,
   performer: web.Client,
@@ -121,25 +125,18 @@ fn run_tour(
   id = announce(performer, dates, terms)
   halls = gather_offers(performer, apis, id, dates, gives_days)
 
-  _ = performer.post("/tours/{id}/close", :empty)
-  _ = exec.stop(server, :kill, 0s)
-  server = start()
-
-  wait_until_planned(performer, id, 2m)
-  booked = audit(performer.get_json<Itinerary>("/tours/{id}/itinerary"), halls, id)
+  ask_to_close(performer, id)
+  kill_and_restart(edit server)
+  booked = audit(planned_itinerary(performer, id, 2m), halls, id)
 
   left = cancel_some(booked, halls, id)
-  standby = web.Request { method: "PUT", body: :json(json.object().put("dates", dates).finish()) }
   for name, hall in halls {
-    if not booked.has(name) { _ = hall.api.request("/tours/{id}/standby", standby) }
+    if not booked.has(name) { stand_by(hall, id, dates) }
   }
 
-  _ = performer.post("/tours/{id}/refill", :empty)
-  _ = exec.stop(server, :kill, 0s)
-  server = start()
-
-  wait_until_planned(performer, id, 2m)
-  refilled = audit(performer.get_json<Itinerary>("/tours/{id}/itinerary"), halls, id)
+  ask_to_refill(performer, id)
+  kill_and_restart(edit server)
+  refilled = audit(planned_itinerary(performer, id, 2m), halls, id)
   insist(left.all((name, date) => refilled.get(name) == date), "the other bookings stand")
   insist(refilled.all((name, _) => left.has(name) or not booked.has(name)), "canceling is final")
   insist(refilled.size > left.size, "the gap is refilled")
