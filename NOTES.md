@@ -31,8 +31,19 @@ None.
 
 ## Other rules
 
+### Approved performers
+- If `PERFORMERS` names anyone, an account that it doesn't name gets 403 `not_approved` for a new
+  tour, before its deadline or season is looked at. If it names nobody, anyone may announce.
+- Its names are separated by commas, so one that has a comma can't be listed. Spaces around them are
+  ignored, and they match as at login, whatever their case.
+- It's read at each start, and only governs announcing. A performer who's taken off the list can
+  still run the tours that they have.
+
 ### Tours, invitations and offers
-- A performer who isn't approved gets 403 before their deadline or season is looked at.
+- Offers close by midnight UTC at the start of the season.
+- A tour that would leave no whole day between it and another gets 409 `seasons_overlap`. So does a
+  refill of a tour that had freed its season. A planned tour that has no booking frees its season,
+  but keeps its itinerary and results, and counts toward the 1,000.
 - A tour's dates, deadline and terms can't be edited. Canceling an open tour or withdrawing an
   invitation deletes the offers concerned. A closed tour is kept for ever, and so is an account.
 - An account's name can't be an e-mail address.
@@ -40,6 +51,17 @@ None.
 - The service sends nobody word of a closing, a cancellation or a refill, so they have to ask.
 - Once the tour is planned, the performer sees the accepted offers. The others stay sealed, apart
   from each hall's name and reason.
+- A `distance_days` that's null counts as missing, and replies then leave the field out.
+
+### Held dates
+- An offer holds all of its dates until its tour is planned, and then only the one that was booked,
+  if any. A standby holds its dates until it's withdrawn or booked. An offer that's replaced,
+  withdrawn or deleted holds nothing, and nor does a canceled booking.
+- A hall that offers or stands by for a date that it holds for another tour gets 409 `date_held`,
+  after any other refusal. The message names the earliest such date, and the hall's earlier offer or
+  standby stands.
+- Offers and bookings that were saved before dates were held still stand, even if they share a date.
+  They hold their dates like any others, so neither can be sent again with the shared date.
 
 ### The route
 - The performer starts at home and is back by the end of the season's last day. Moving home between
@@ -52,6 +74,9 @@ None.
 - Each hall's distance goes with its own days. One hall's `distance_days` never shortens another's
   condition, and does nothing if its own distance is 0.
 - A hall that exactly covers its costs is booked. Between equal offers the choice is arbitrary.
+- If a closing is worked out late, as when the server was down, the days before that day's UTC date
+  have passed. The itinerary lists them as at home, and the route is chosen for the rest. If the
+  whole season has passed, the tour is planned with no booking.
 
 ### Results
 - An unsuccessful hall is compared with the route at closing, date by date, with no other show
@@ -65,9 +90,14 @@ None.
   halls are listed by name too, unless an earlier release closed the tour.
 
 ### Cancellations, standbys and refills
-- The message for `no_route` names no hall, place or date. But a hall that gets it, and is later
-  allowed to cancel, can tell that the tour has changed.
-- A standby can be read at any time, and holds its dates until it's withdrawn or booked. A body that
-  can't be read gets 400 first, as an offer's does, and `not_declined` comes before a bad date.
-- A refill is weighed as a whole, so it may add halls that only pay together. A tour holds its
-  season while it's being refilled, even if it has no booking.
+- Each of these needs a tour that's `planned`, or gets 409 `not_planned`. Once the season has
+  started they get 409 `season_started`, except that a standby can still be withdrawn.
+- A cancellation leaves the best journey between the other shows. If rounding leaves none within the
+  limits, it gets 409 `no_route`, whose message names no hall, place or date. But a hall that gets
+  it, and is later allowed to cancel, can tell that the tour has changed.
+- A standby can be read at any time. A hall that wasn't declined gets 409 `not_declined` for setting
+  one. That comes after the 400 for a body that can't be read, and before the one for a bad date.
+- A refill is weighed as a whole, so it may add halls that only pay together. A hall that's added
+  leaves standby. The others stay on it, and keep their reasons.
+- While a tour is being refilled it's shown as `planning`, and holds its season even if it has no
+  booking. Its itinerary and results can still be read.

@@ -1,20 +1,22 @@
 # Village Hall Tour Offers
 
-An HTTP service that turns village halls' sealed offers into a solo performer's tour. The performer
-announces a season and invites halls. Each offers dates, a fee, perhaps a bed, and says how near
-another performance may be. At closing the service builds and improves a route, weighing fees
-against fuel, lodging and days at home. The performer gets an itinerary with its earnings, and each
-hall gets its date, or learns whether dates, distance or cost stood in the way. Until the season
-starts, a booking can be canceled, and the tour refilled from declined halls that are on standby.
+This HTTP service plans a solo performer's tour from village halls' sealed offers. The performer
+announces a season and invites halls. Each hall offers some dates, a fee and perhaps a bed, and says
+how near another performance may be. When the offers close, the service chooses a route, weighing
+the fees against fuel, lodging and days at home.
 
-## Running it
+The performer then gets an itinerary with its earnings. Each hall gets its date, or learns whether
+dates, distance or cost stood in the way. Until the season starts, a booking can be canceled, and
+the tour can be refilled from declined halls that are on standby.
+
+## Planning a tour
+
+Build the server and start it. It listens on 127.0.0.1:8080, and keeps its data in data/.
 
     stet build
     tmp/main
 
-It listens on 127.0.0.1:8080 and keeps its data in data/. Set `HOST`, `PORT` and `DATA` to change
-those, `HOSTS` to the names that it answers to, and `PERFORMERS` to those who may announce tours
-(see below). Then, in another shell:
+Then run this in another shell. Tess announces a three-day season, and two halls want the same date.
 
 ```sh
 call() { curl -s -X "$2" "127.0.0.1:8080$3" -H "Authorization: Bearer $1" ${4:+--json "$4"}; echo; }
@@ -22,12 +24,13 @@ field() { sed -E "s/.*\"$1\":\"([^\"]*)\".*/\1/"; }
 join() { curl -s 127.0.0.1:8080/join -d "name=$1" -d "password=a long password" | field token; }
 
 tess=$(join tess)
-ash=$(join ashby)
+ashby=$(join ashby)
+birch=$(join birch)
 
 tour=/tours/$(call $tess POST /tours '{
   "title": "Spring tales",
   "closes_at": "2035-03-01T12:00:00Z",
-  "season": {"first_day": "2035-04-01", "last_day": "2035-04-04"},
+  "season": {"first_day": "2035-04-01", "last_day": "2035-04-03"},
   "terms": {
     "home": {"latitude": 52.19, "longitude": -2.22},
     "max_daily_km": 200, "max_consecutive_shows": 3,
@@ -35,216 +38,198 @@ tour=/tours/$(call $tess POST /tours '{
   }}' | field id)
 
 call $tess POST $tour/halls '{"hall": "ashby"}'
-call $ash PUT $tour/offer '{
-  "location": {"latitude": 52.75, "longitude": -1.47},
-  "dates": ["2035-04-02", "2035-04-03"],
+call $tess POST $tour/halls '{"hall": "birch"}'
+call $ashby PUT $tour/offer '{
+  "location": {"latitude": 52.75, "longitude": -1.47}, "dates": ["2035-04-02"],
   "fee": 350, "bed_included": true, "min_distance_km": 25}'
+call $birch PUT $tour/offer '{
+  "location": {"latitude": 51.9, "longitude": -2.6}, "dates": ["2035-04-02"],
+  "fee": 200, "bed_included": false, "min_distance_km": 0}'
 
 call $tess POST $tour/close
-sleep 1
+while [ "$(call $tess GET $tour | field status)" = planning ]; do sleep 1; done
+
 call $tess GET $tour/itinerary
-call $ash GET $tour/result    # {"outcome":"booked","date":"2035-04-02","fee":350.00}
+call $ashby GET $tour/result
+call $birch GET $tour/result
 ```
 
-## Approving performers
+The last three calls print Tess's itinerary and each hall's result, which are spaced out here.
 
-    PERFORMERS="tess, Omar Said" tmp/main
+```json
+{
+  "days": [
+    {"date": "2035-04-01", "activity": "at_home", "km": 0, "night": "home"},
+    {"date": "2035-04-02", "activity": "show", "hall": "ashby",
+     "location": {"latitude": 52.75, "longitude": -1.47}, "km": 105, "night": "hall_bed"},
+    {"date": "2035-04-03", "activity": "travel", "km": 105, "night": "home"}
+  ],
+  "days_at_home": 1,
+  "total_km": 210,
+  "statement": {
+    "fees": [{"date": "2035-04-02", "hall": "ashby", "amount": 350.00}],
+    "costs": [
+      {"date": "2035-04-02", "kind": "fuel", "amount": 26.25},
+      {"date": "2035-04-03", "kind": "fuel", "amount": 26.25}
+    ],
+    "total_fees": 350.00, "total_costs": 52.50, "earnings": 297.50
+  },
+  "unsuccessful": [{"hall": "birch", "reason": "dates"}],
+  "canceled": []
+}
+{"outcome": "booked", "date": "2035-04-02", "fee": 350.00}
+{"outcome": "declined", "reason": "dates",
+ "explanation": "Each of your dates is needed for another show, for driving or for rest."}
+```
 
-Only those accounts may then announce tours, and any other gets 403 `not_approved`. Names are
-separated by commas, spaces around them are ignored, and they match as at login, whatever their
-case. If the setting is missing or names nobody, anyone may announce.
+A `home_day_value` is what a whole day at home is worth to the performer. It steers the route, but
+isn't taken off the earnings. A drive is the straight line times `terms.road_factor`, which is 1.30
+unless you give it. Amounts have two decimal places, and are all in one currency.
 
-It's read at each start, and only governs announcing. Anyone may still join, be invited and offer,
-and a performer who's taken off the list can still run the tours that they have.
+A hall's `min_distance_km` is a straight line, and covers the whole tour, though no other tour. If
+the offer also has `distance_days`, from 1 to 366, the distance covers only that many days before
+and after its show. With 7, a show on 3 April covers 10 April, and not 11 April.
 
-- Have a performer join before you list them. Nothing verifies names, so whoever joins under a
-  listed name is approved.
-- A name that has a comma can't be listed.
+## What is proved, and what is only tested
+
+`stet prove --thorough` proves the claims, and `stet test --thorough --scripts` runs the tests.
+
+### Proved
+
+- **The earnings are exact.** They are the itemized fees minus the itemized costs. Those totals are
+  the itinerary's fees, kilometers and paid nights, at the performer's rates.
+- **Offers stay sealed.** No reply to a hall's GET, not even a refusal, depends on the saved plan,
+  or on another hall's offer, standby or result. The performer's GETs can tell who has offered and
+  who is on standby, and learn the rest only from the plan.
+- **No offer is left out.** The planner is given all of the tour's offers, or for a refill all of
+  its standbys, and no others. At closing each hall that offered gets a result, which is the one in
+  the saved plan. A hall is shown its saved result, and the performer is shown the saved plan's
+  shows, kilometers, nights, statement and reasons.
+- **A hall's offer is its own.** Only an invited hall writes its offer, though the offer is deleted
+  if its invitation is. It only changes while its tour counts as open, and a closed tour never
+  reopens.
+- **Only a declined hall stands by, and only the performer starts a refill,** both before the
+  season. Nobody can change a standby or cancel a booking during a refill.
+- **A result changes in just two ways.** Its hall or the performer cancels the booking before the
+  season, or a refill books a declined hall.
+- **A performer's tours have a whole day between them,** unless one is planned and has no booking.
+- **No offer, standby or cancellation leaves a hall holding one date for two tours,** unless it
+  already did.
+
+### Checked on every plan
+
+The search for a route isn't proved. Instead, each plan is checked before it's saved, and it's
+proved that none that fails is returned. If one did fail, the tour would stay in `planning`, or the
+cancellation would get 500, with an error in the log.
+
+- A hall is booked at most once, on a date that it offered or stood by for, and no other show is
+  nearer than it allowed on a day that its distance covers.
+- No day has more driving, and no run has more shows, than the performer allowed. The kilometers are
+  the whole journey from home and back, and a bed is only free if its hall offered one.
+- The earnings aren't negative, unless the tour has had a cancellation.
+- A cancellation takes out just that hall's show. A refill keeps every show, adds only standbys, and
+  doesn't lower the earnings less the value of the days away.
+
+### Checked at each change
+
+These rules aren't proved, but the store refuses any change that would break one.
+
+- A show keeps its day and its terms until it's canceled, and a reworked plan agrees with every
+  hall's saved result.
+- A hall is only booked on a date that it held. With the proof about held dates, that keeps it from
+  being booked twice for one date.
+- A closing has no show, driving or night away on a day that has passed.
+- A tour has at most 500 halls, no two of which have the same name, and a performer has at most
+  1,000 tours.
+
+### Only tested
+
+- **Tests judge the choice of route.** They cover whether a plan is found, whether it's a good one,
+  and whether each hall is given the right reason. Generated closings, cancellations and refills are
+  compared with an exhaustive model, which has distances and prices of its own. Other tests show
+  that the order of the halls changes nothing, and that awkward offers don't make the search
+  overrun.
+- **Tests cover the way to and from the saved data.** They show that an offer or a standby is saved
+  as it was sent, that the saved plan is the one that was worked out, and that a cancellation uses
+  the tour's own terms.
+- **Tests cover the rest of the itinerary.** That's whether a day is called travel or rest, where it
+  leads, `days_at_home`, `total_km`, the order of the lists, and the date and name on each item.
+- **Tests show that the replies to writes give no offer away,** and that a held date isn't logged.
+- **Tests cover the refusals and their order,** including `date_held`, `PERFORMERS`, and that offers
+  close at the deadline.
+- **Tests check the straight line between two places** to the meter. The proofs take it as given.
+- **Tests put the server through trouble,** such as crashes, disk faults, callers who race, the
+  largest tour and the data of earlier releases.
+
+### Where the proofs stop
+
+The proofs trust sign-in, the store, the job queue and JSON. They're about calls that finish, and
+say nothing of a panic or of how long a reply takes. Those about replies are on the functions that
+the GET handlers call, and nothing proves that a handler calls only that.
+
+They also don't say what an answer implies. A hall that's told `distance` knows that another show is
+near, and one that gets `no_route` knows that another show depends on its own. The performer is told
+each loser's reason. Losing offers and standby dates can affect which route is found, and the dates
+that are booked can hint at a hall's `distance_days`. Any invited hall can see a tour go back to
+`planning`, and so knows of a refill.
 
 ## Routes
 
 | Route | Who | What it does |
 |-|-|-|
 | `POST /join`, `POST /login` | anyone | Takes `name` and `password`, and returns a `token` |
-| `POST /logout` | signed in | Ends the session |
-| `POST /tours`, `GET /tours` | signed in | Announces a tour if you're approved, or lists your own |
+| `POST /logout` | signed in | Ends that session |
+| `POST /tours`, `GET /tours` | signed in | Announces a tour, or lists your own |
 | `GET /invitations` | signed in | Lists the tours that you're invited to |
-| `GET /tours/:id` | performer, hall | Its `status` is `open`, `planning` or `planned`. Only the performer sees `terms` |
+| `GET /tours/:id` | performer, hall | Shows a `status` of `open`, `planning` or `planned`. Only the performer sees `terms` |
 | `DELETE /tours/:id` | performer | Cancels an open tour |
-| `POST`, `GET /tours/:id/halls` | performer | Invites a hall, or lists the halls and whether each has offered or is on standby |
-| `DELETE /tours/:id/halls/:name` | performer | Withdraws an invitation |
-| `PUT`, `GET`, `DELETE /tours/:id/offer` | hall | Makes, reads or withdraws its own offer |
+| `POST`, `GET /tours/:id/halls` | performer | Invites a hall by its account's name, or lists the halls and whether each has offered or is on standby |
+| `DELETE /tours/:id/halls/:name` | performer | Withdraws an invitation, until closing |
+| `PUT`, `GET`, `DELETE /tours/:id/offer` | hall | Makes, replaces, reads or withdraws its one offer |
 | `POST /tours/:id/close` | performer | Closes now, without waiting for `closes_at` |
-| `GET /tours/:id/itinerary` | performer | Each day, each fee and cost, the earnings, and the unsuccessful and canceled halls |
-| `GET /tours/:id/result` | hall | Its date and fee, or a `reason` and an `explanation`, or who canceled it |
+| `GET /tours/:id/itinerary` | performer | Shows the days, the statement, and the unsuccessful and canceled halls |
+| `GET /tours/:id/result` | hall | Shows its date and fee, why it was declined, or who canceled it |
 | `DELETE /tours/:id/booking` | hall | Cancels its own booking |
 | `DELETE /tours/:id/bookings/:name` | performer | Cancels a hall's booking |
-| `PUT`, `GET`, `DELETE /tours/:id/standby` | hall | Once it's declined, sets, reads or withdraws its standby `dates` |
+| `PUT`, `GET`, `DELETE /tours/:id/standby` | hall | Sets, reads or withdraws its standby |
 | `POST /tours/:id/refill` | performer | Adds the halls on standby that are worth it |
 | `GET /healthz` | anyone | Says that the server is up |
 
-- `home_day_value` is what a whole day at home is worth to the performer. It steers the route, and
-  isn't taken off the earnings.
-- A drive is the straight line times `terms.road_factor`, which is 1.30 unless you give it.
-- An offer may have `distance_days`, a whole number from 1 to 366. Its `min_distance_km` then covers
-  only that many days before and after its show, whichever date it's given, at closing or in a
-  refill. With 7, a show on 3 April covers 10 April, and not 11 April. If it's missing or null, the
-  distance covers the whole tour, and replies leave the field out. Once it has been used, an earlier
-  release won't start on the data.
-- An offer holds all of its dates until its tour is planned, and then only the one that was booked,
-  if any. One that's replaced, withdrawn or deleted holds nothing, and nor does a canceled booking.
-  A standby holds its dates too. If a hall offers or stands by for a date that it holds for another
-  tour, it gets 409 `date_held`, after any other refusal. The message names the earliest such date,
-  and the hall's earlier offer or standby stands.
-- Offers and bookings that were saved before dates were held still stand, even if they share a date.
-  So those can still book a hall twice, unless it withdraws or moves one of them before closing.
-  They hold their dates like any others, so neither can be sent again with the shared date.
-- A performer's tours need a whole day between them, or the new one gets 409 `seasons_overlap`. A
-  planned tour that has no booking no longer holds its season. It's kept with its itinerary and
-  results, and counts toward the 1,000.
-- Amounts have two decimal places, and are all in one currency.
-- A season has up to 366 days and 500 halls, and a performer up to 1,000 tours. The largest take a
-  few seconds to plan. Offers close by midnight UTC at the start of the season.
-- If a closing is worked out late, as when the server was down, the days before that day's UTC date
-  have passed. The itinerary lists them as at home, and the route is chosen for the rest. A hall with
-  no date left is told `dates`. If the whole season has passed, the tour is planned with no booking.
+The two lists of tours take `?limit=`, from 1 to 200, and `?from=`, which is the `next` of the page
+before.
+
+A planned tour can be changed until midnight UTC at the start of its season. A cancellation is
+final, and the hall owes no fee. The journey between the other shows is reworked at once, and they
+stand even at a loss. A declined hall stands by with any dates in the season, as in
+`{"dates":["2035-04-03"]}`, on the other terms of its offer. A refill then adds halls around the
+shows that stand, with the same limits and weighing as at closing.
+
+NOTES.md has the finer rules, and the refusals that go with them.
+
+## Settings
+
+Set `HOST`, `PORT` and `DATA` to change where the server listens and keeps its data, and `HOSTS` to
+the names that it answers to.
+
+Anyone who can reach the service may join, and announce tours. To allow that only to some accounts,
+list them, as in `PERFORMERS="tess, Omar Said"`. Nothing verifies names, so have a performer join
+before you list them.
+
+## Limits
+
+- A season has up to 366 days and 500 halls, and a performer has up to 1,000 tours. The largest tour
+  takes a few seconds to plan. A cancellation in it takes about 50 ms, while other writes wait.
 - An offer is compared with all of its hall's others, which takes about 30 ms for every 1,000 that
   have a whole year of dates.
-- Anyone who can reach the service may join, and closed tours stay in memory. One performer can take
-  up 55 MB with empty tours, so set `PERFORMERS` if strangers can reach it.
-- The two lists of tours take `?limit=` and `?from=`, which is the `next` of the page before.
-
-## Changing a planned tour
-
-- **Canceling** is final. The hall owes no fee, and the days and the statement are reworked at once
-  for the best journey between the other shows. Those stand even at a loss. If rounding leaves no
-  journey within the limits, it gets 409 `no_route`. On the largest tour it takes about 50 ms, and
-  other writes wait for it.
-- **Standby** is for a hall that was declined, and any other gets 409 `not_declined`. It sends
-  `{"dates":["2035-04-03"]}`, with any dates in the season, on the other terms of its offer.
-- **A refill** adds halls on their standby dates, around the shows that stand, with the same limits
-  and weighing as at closing. The tour is `planning` until that's done, and its itinerary and
-  results can still be read. Halls that aren't added stay on standby, and keep their reasons. If the
-  tour had freed its season and another is now too close, it gets 409 `seasons_overlap`.
-- Each of these needs a tour that's `planned`, or gets 409 `not_planned`. **From midnight UTC at the
-  start of the season** they get 409 `season_started`, except that a standby can still be withdrawn.
+- Closed tours stay in memory. One performer can take up 55 MB with empty tours, so set `PERFORMERS`
+  if strangers can reach the service.
+- A hall is known by its account, so one with two accounts can be booked twice for one date. So can
+  one whose offers were saved before dates were held.
+- The day between two tours only keeps the performer's limits if both tours have the same home.
 - A refill that was accepted in time is finished even if the season starts first. So if the server
   is down over that midnight, it can book a date that has passed.
-- Tours that were saved by earlier releases can be changed too. But once any of this has been used,
-  an earlier release won't start on the data.
-
-NOTES.md has the choices that were made where the spec is silent.
-
-## How far it can be trusted
-
-**Proved, from the saved offers to the results**
-- The planner is given the tour's own season and terms, and all of its offers and no others, each
-  under the name on its hall's invitation.
-- A refill is given the tour's saved plan, season and terms, and all of its standbys and no others,
-  each on the terms of its hall's offer.
-- At closing, the planner gives each hall that offered an answer, which agrees with its itinerary.
-- Earnings are exactly the itemized fees minus the itemized costs, and those totals are the
-  itinerary's fees, kilometers and paid nights at the performer's rates.
-- When a tour is first planned, each hall that offered gets a saved result, which is the one in the
-  saved plan. That they still all agree after a cancellation or a refill is checked at each change.
-- A hall is shown its saved result. The performer is shown the saved plan's dates, shows,
-  kilometers, nights, statement, reasons and cancellations. Neither is refused once the tour is
-  planned, even during a refill.
-
-**Proved of every change to the stored data**
-- Only an invited hall writes its offer, though it's deleted if the invitation is. An offer only
-  changes while its tour counts as open, and a closed tour never reopens. That a tour stops counting
-  as open at its deadline, or when it's closed early, is only tested.
-- A result only changes in two ways. Its hall or the performer cancels the booking before the
-  season, and the result says which of them did. Or a refill books a declined hall, which leaves
-  standby. Either way, the new result is the one in the saved plan.
-- Only the performer starts a refill, and only before the season. Only a declined hall sets its
-  standby, also before the season. Nobody can change a standby or a booking during a refill.
-- No change leaves two of a performer's tours without a whole day between them, and the check for
-  that refuses no season needlessly. A planned tour that has no booking doesn't count. That day is
-  what keeps the limits from one tour to the next, if both have the same home.
-- No offer, standby or cancellation leaves a hall holding one date for two tours, unless it already
-  did. A new booking is checked instead (see below).
-
-**Proved of what can be read**
-- A saved offer or standby can only be opened for the hall that made it, or by the planning job. The
-  plan, which holds the accepted offers and standbys, can only be opened for the performer, or to
-  rework it for a cancellation or a refill. The rules that test each change open all of them too,
-  but only to allow or refuse it.
-- No reply to a hall's GET, not even a refusal, depends on the saved plan, or on another hall's
-  saved offer, standby or result. The performer's GETs can tell who has offered and who is on
-  standby, and learn the rest only from the plan.
-- When a hall sends dates, the check finds the earliest of them that it holds for another tour, if
-  there is one. No other hall's offer or standby affects that.
-
-**Checked on every plan,** and it's proved that the planner returns none that fails. If one did
-fail, the tour would stay in `planning`, or the cancellation would get 500, with an error in the
-log.
-- A hall is booked at most once, on a date that it offered or stood by for. No other show is nearer
-  than it allowed within its `distance_days`, or on any day of the tour if it gave none.
-- No day has more driving, and no run has more shows, than the performer's limits.
-- The days' kilometers are the whole journey, from home to each hall and back, and a bed is only
-  free if its hall offered one.
-- The earnings aren't negative, unless the tour has had a cancellation.
-- A cancellation takes out just that hall's show. A refill keeps every show, adds only standbys, and
-  doesn't lower the earnings less the value of the days away. After either, the plan's results agree
-  with its itinerary.
-
-**Checked at each change:** the limits of 500 halls and 1,000 tours, that no two halls of a tour
-have the same name, that a closing has no show, driving or night away on a day that has passed, that
-a reworked plan agrees with every saved result, that a show keeps its day and terms until it's
-canceled, and that a hall is only booked on a date that it held. With the proof about held dates,
-the last is what keeps a hall from being booked twice.
-
-**Where the proofs stop**
-- They trust sign-in, the store, the job queue and JSON.
-- They don't follow a plan all the way. It's only tested that the plan that's saved is the one that
-  was worked out, and that a cancellation is worked out with the tour's own limits and rates.
-- They're about calls that finish, and say nothing of a panic or of how long a reply takes.
-- They take the straight line between two places as given.
-- A distance condition is about one tour. Another tour may have a show nearer than the hall allowed.
-- They know a hall by its account, so one with two accounts can still be booked twice.
-- Those about replies are on the functions that the GET handlers call. A new GET fails the proof
-  until it's listed in src/privacy.stet, but nothing proves that its handler calls only that.
-- They don't say what a result implies. A hall that's told "distance" knows that another show is
-  near, and the performer is told each loser's reason. Which dates are booked or passed over can
-  hint at a hall's `distance_days`. The search tries any losing offer that's within reach, so those
-  can affect which route it finds, as a standby's dates can in a refill. A hall that gets `no_route`
-  knows that another show depends on its own. Any invited hall can see a tour go back to `planning`,
-  and so knows of a refill.
-
-**Only tested**
-- That an offer or a standby is saved as it was sent, and an invitation has its account's name.
-- That `date_held` is sent for just the date that was found, after the other refusals, and that
-  neither the log nor a performer learns of it.
-- That only the accounts in `PERFORMERS` can announce tours.
-- The straight line between two places, to the meter, and distance conditions a centimeter either
-  side of their edge.
-- That a plan is always found, and is a good one (see below). Small tours, far tours, and long ones
-  whose halls offer every day are compared with an exhaustive model, which has distances and prices
-  of its own, at closing and in a refill.
-- That a distance keeps nobody out beyond its `distance_days`. The tests against the model run both
-  with and without that field.
-- That the order in which halls join, are invited, offer or stand by changes no itinerary or result.
-- That a hall's bed is used where that saves money, and no night is paid for needlessly.
-- That awkward offers don't make the search overrun, and that an offer that's out of reach makes no
-  difference to the route.
-- The reasons that halls are given, against that model on generated tours. That includes late
-  closings, and that they use the days that are left.
-- The date and name on each item of the statement, and the rest of the itinerary: whether a day is
-  called travel or rest, where it leads, `days_at_home` and `total_km`.
-- That an offer is kept from others by the replies to writes, and through planning. That's tried for
-  a booked hall, for one that loses on dates, distance or cost, and for the performer.
-- That a cancellation leaves the best journey, and is only refused if there's none. That a refill
-  leaves no single hall on standby that's worth adding. Both are compared with the model on
-  generated tours.
-- The order of the refusals for a cancellation, a standby or a refill, and the order of `canceled`.
-- That the replies to writes tell no hall of another's standby or cancellation, and that the
-  itinerary shows no standby date that wasn't booked.
-- That a tour is still planned or refilled after a crash or a disk fault, and at the largest size,
-  and that a refill is finished after the season has started.
-- That a tour from the release before cancellations can be changed, and that an offer from before
-  `distance_days` still covers its whole tour. src/old_data has that data.
+- Tours that earlier releases saved can be changed too. But once a cancellation, a standby, a refill
+  or `distance_days` has been used, a release from before that won't start on the data.
 
 ## How far the route can miss
 
@@ -253,7 +238,8 @@ misses were measured by hand, on generated tours. Each is a share of what the be
 which is its earnings less the value of its days away. They aren't limits, and a tour that only just
 pays can miss by a larger share.
 
-Against the exhaustive model, with half of the tours as refills (src/cases.tests has the generators):
+These tours were compared with the exhaustive model, and half of them were refills. src/cases.tests
+has their generators.
 
 | Tours | Tried | Missed | Worst |
 |-|-:|-:|-:|
