@@ -5,7 +5,7 @@
 // and 31 is 1 May.
 import json
 import time { Date }
-import server/scenarios { Reply, TestClient, anonymous, as_user, becomes_true, start }
+import server/scenarios { Reply, TestClient, anonymous, as_user, becomes_true }
 import ../main
 
 // ## The server and its clock
@@ -21,14 +21,7 @@ pub fn set_clock(to: Str) {
 
 // Starts the server on an empty disk. The clock says 1 March 2027, which is two weeks before the
 // usual tour closes. Don't move it here, or the request search's replays get expired sessions.
-pub fn with_server(scene: fn()) { with_settings([], scene) }
-
-pub fn with_settings(settings: [Str], scene: fn()) {
-  main.with_stopped_server(settings, [], () => {
-    start([])
-    scene()
-  })
-}
+pub fn with_server(scene: fn()) { main.run_scene(scene) }
 
 pub fn expect_refused(reply: Reply, status: Int, code: Str) {
   expect reply.status() == status

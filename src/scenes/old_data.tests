@@ -11,7 +11,8 @@ with scenarios
 // Starts the server on that data, the day after it was saved.
 fn with_old_data(header: [u8], zipped_journal: [u8], scene: fn()) {
   journal = gzip.decompress(zipped_journal, 1 << 20)
-  main.with_stopped_server([], [("data/state.0", header), ("data/state.1", journal)], () => {
+  files: List<(Str, [u8])> = [("data/state.0", header), ("data/state.1", journal)]
+  main.run_scene(files: files, autostart: false, () => {
     set_clock("2027-01-10T00:00:00Z")
     start([])
     scene()

@@ -1,11 +1,14 @@
 // The setting PERFORMERS, which lists the accounts that may announce tours.
 import json
 import server/scenarios { anonymous, as_user, start }
-import ./helpers { NewTour, Offer, announce, expect_refused, sign_up, try_announce, with_settings }
+import ../main
+import ./helpers { NewTour, Offer, announce, expect_refused, sign_up, try_announce }
 
 with scenarios
 
-fn with_performers(names: Str, scene: fn()) { with_settings(["PERFORMERS={names}"], scene) }
+fn with_performers(names: Str, scene: fn()) {
+  main.run_scene(settings: ["PERFORMERS={names}"], scene)
+}
 
 test "only approved performers announce tours, and anyone can do the rest" {
   with_performers("Tess, omar", () => {
